@@ -1,0 +1,38 @@
+// The stored data, and the rules that every change to it has to pass.
+import error
+import server/saved_state { Tx }
+import server/store
+import ./roles { Role }
+
+pub data Employee { role: Role, token_hash: Text }
+pub data EmployeeIndexes { token_hash: store.Index<Text> }
+
+pub EmployeeIndexes is store.Indexes<Text, Employee> {
+  fn add_keys(edit self, _name: Text, employee: Employee) {
+    @token_hash.add_unique(employee.token_hash)
+  }
+}
+
+pub data State {
+  staff: store.Table<Text, Employee, store.InMemory, EmployeeIndexes> = store.Table(),  // by name
+}
+
+pub State is store.Tables
+
+pub const database = saved_state.Database<State>.new()
+
+pub State is saved_state.Stored {
+  // A token may be revoked while a request that used it is still running.
+  fn check_caller(self, user: saved_state.AppUser, _now: Moment) {
+    hash = user.key_hash else return
+    if @staff.get(user.id)?.token_hash != some(hash) { fail error.new(401, code: "token_revoked") }
+  }
+
+  fn rules(before: State, after: State, edit tx: Tx) {
+    // A new table won't compile until it's listed here.
+    State { staff } = after
+
+    by_admin = staff.all_changes(before.staff, (_, _, _) => tx.role == roles.admin_code)
+    tx.guard_rule("only the administrator changes the staff", by_admin)
+  }
+}
