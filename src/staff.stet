@@ -6,10 +6,15 @@ import server/auth
 import server/http { Request, Response }
 import server/verbs { Verbs }
 import ./access { Admin }
+import ./paging { Page, PageQuery }
 import ./roles { Role }
 import ./state { database, Employee }
 
-pub fn add_routes(edit router: http.Router<Text>) { router.write("POST /staff", add) }
+pub fn add_routes(edit router: http.Router<Text>) {
+  router.read("GET /staff", list)
+  router.write("POST /staff", add)
+  router.write("DELETE /staff/:name", remove)
+}
 
 const name_bytes = ascii_set_where(c => c is 'a'..='z' | '0'..='9' | '.' | '-' | '_')
 
@@ -19,6 +24,13 @@ type StaffName = Text
     "must be 1 to 64 lower-case letters, digits, dots, dashes or underscores, with no dot first"
 
 data Member is Json { name: StaffName, role: Role }
+
+fn list(_: Admin, request: Request, query: PageQuery) -> Page<Member> {
+  database.read(request, state => {
+    Page.of(state.staff.all()
+      .page(query.from, query.limit, (name, employee) => { Member { name, role: employee.role } }))
+  })
+}
 
 fn add(admin: Admin, request: Request, member: Member) -> Response {
   token = auth.new_token()
@@ -33,4 +45,16 @@ fn add(admin: Admin, request: Request, member: Member) -> Response {
   })
 
   response.with_token("token", token)
+}
+
+fn remove(admin: Admin, request: Request, name: Str) -> Response {
+  database.write(request, admin.caller, (state, tx) => {
+    if not state.staff.has(name) { fail error.not_found() }
+    tx.allow_when_full()
+    state.staff.remove(name)
+
+    // Whoever is given this name next mustn't be sent the replies that were stored for it.
+    tx.withhold_stored_responses(name)
+    http.empty(204)
+  })
 }

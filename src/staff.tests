@@ -31,3 +31,25 @@ test "a token outlasts a crash, and only its hash is stored" {
     expect count_writes_containing(token) == 0
   })
 }
+
+test "a revoked token stops working, and its name can be given a new one" {
+  with_server(() => {
+    before = hire("bo", "agent")
+    expect admin().delete("/staff/bo").status() == 204
+    expect admin().delete("/staff/bo").status() == 404
+
+    after = hire("bo", "screener")
+    expect before.get("/staff").status() == 401
+    expect after.get("/staff").status() == 403
+  })
+}
+
+test "the staff are listed in pages" {
+  with_server(() => {
+    for name in ["cy", "ann", "bo"] { _ = hire(name, "agent") }
+    first = admin().get("/staff?limit=2")
+    expect first.json_at("items") == `[{"name":"ann","role":"agent"},{"name":"bo","role":"agent"}]`
+    expect admin().get("/staff?from={first.text_at("next")}").body
+      == `{"items":[{"name":"cy","role":"agent"}],"next":null}`
+  })
+}
