@@ -1,6 +1,6 @@
 // What the scenario tests share. They run the real server on a simulated network, disk and clock.
 import json
-import server/scenarios { TestClient, as_user }
+import server/scenarios { Reply, TestClient, as_user }
 import ./main
 
 const admin_token = "the-administrators-own-token"
@@ -17,4 +17,13 @@ pub fn hire(name: Str, role: Str) -> TestClient {
   reply = admin().post("/staff", json.object().put("name", name).put("role", role).finish())
   expect reply.status() == 201
   as_user(name).with_login(reply)
+}
+
+pub fn add_category(client: TestClient, code: Str) -> Reply {
+  client.post("/categories", json.object().put("code", code).put("description", "goods").finish())
+}
+
+pub fn forbid(client: TestClient, first: Str, second: Str) -> Reply {
+  pair = json.object().put("first", first).put("second", second).put("reason", "unsafe together")
+  client.post("/incompatibilities", pair.finish())
 }

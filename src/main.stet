@@ -7,11 +7,13 @@ import server/config
 import server/http
 import server/saved_state
 import ./access
+import ./categories
 import ./staff
 import ./state { database }
 
 fn add_routes(edit router: http.Router<Text>) {
   staff.add_routes(edit router)
+  categories.add_routes(edit router)
   router.health("/healthz", () => true)
 }
 

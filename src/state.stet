@@ -2,7 +2,9 @@
 import error
 import server/saved_state { Tx }
 import server/store
+import ./goods { Category, Incompatibilities }
 import ./roles { Role }
+import ./words { Words }
 
 pub data Employee { role: Role, token_hash: Text }
 pub data EmployeeIndexes { token_hash: store.Index<Text> }
@@ -15,6 +17,8 @@ pub EmployeeIndexes is store.Indexes<Text, Employee> {
 
 pub data State {
   staff: store.Table<Text, Employee, store.InMemory, EmployeeIndexes> = store.Table(),  // by name
+  categories: store.Table<Category, Words> = store.Table(),  // Each has its description.
+  incompatibilities: Incompatibilities = store.Table(),
 }
 
 pub State is store.Tables
@@ -30,9 +34,16 @@ pub State is saved_state.Stored {
 
   fn rules(before: State, after: State, edit tx: Tx) {
     // A new table won't compile until it's listed here.
-    State { staff } = after
+    State { staff, categories, incompatibilities } = after
 
     by_admin = staff.all_changes(before.staff, (_, _, _) => tx.role == roles.admin_code)
     tx.guard_rule("only the administrator changes the staff", by_admin)
+
+    same_goods = categories.all_changes(before.categories, (_, _, _) => false)
+      and incompatibilities.all_changes(before.incompatibilities, (_, _, _) => false)
+    tx.guard_rule(
+      "only a supervisor changes the table of goods",
+      same_goods or tx.role == roles.supervisor_code,
+    )
   }
 }

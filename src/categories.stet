@@ -1,0 +1,86 @@
+// The routes by which supervisors keep the categories of goods, and the pairs that can't fly
+// together.
+import error
+import json { Json }
+import server/http { Request, Response }
+import server/verbs { Verbs }
+import ./access { AnyStaff, Supervisor }
+import ./goods { Category, Incompatibility }
+import ./paging { Page, PageQuery }
+import ./state { database }
+import ./words { Words }
+
+pub fn add_routes(edit router: http.Router<Text>) {
+  router.read("GET /categories", list)
+  router.write("POST /categories", add)
+  router.read("GET /incompatibilities", list_pairs)
+  router.write("POST /incompatibilities", add_pair)
+  router.write("DELETE /incompatibilities/:first/:second", remove_pair)
+}
+
+data Entry is Json { code: Category, description: Words }
+data Pair is Json { first: Category, second: Category, reason: Words }
+
+fn list(_: AnyStaff, request: Request, query: PageQuery) -> Page<Entry> {
+  database.read(request, state => {
+    rows = state.categories.all()
+    Page.of(rows.page(query.from, query.limit, (code, description) => Entry { code, description }))
+  })
+}
+
+fn add(supervisor: Supervisor, request: Request, entry: Entry) -> Response {
+  database.write(request, supervisor.caller, (state, _) => {
+    if state.categories.has(entry.code) {
+      fail error.conflict("that category already exists", code: "category_exists")
+    }
+
+    if state.categories.size() >= goods.max_categories {
+      fail error.conflict(
+        "the limit is {goods.max_categories} categories",
+        code: "too_many_categories",
+      )
+    }
+
+    state.categories.insert(entry.code, entry.description)
+    http.json_of(201, entry)
+  })
+}
+
+fn list_pairs(_: AnyStaff, request: Request, query: PageQuery) -> Page<Pair> {
+  database.read(request, state => {
+    Page.of(state.incompatibilities.all().page(query.from, query.limit, ((first, second), row) => {
+      Pair { first, second, reason: row.reason }
+    }))
+  })
+}
+
+fn add_pair(supervisor: Supervisor, request: Request, pair: Pair) -> Response {
+  error.check(pair.first != pair.second, "name two different categories", code: "same_category")
+  database.write(request, supervisor.caller, (state, _) => {
+    if not (state.categories.has(pair.first) and state.categories.has(pair.second)) {
+      fail error.conflict("add both categories first", code: "unknown_category")
+    }
+
+    key = goods.pair_key(pair.first, pair.second)
+    if state.incompatibilities.has(key) {
+      fail error.conflict("that pair is already in the table", code: "pair_exists")
+    }
+
+    state.incompatibilities.insert(key, Incompatibility { reason: pair.reason })
+    http.json_of(201, pair)
+  })
+}
+
+fn remove_pair(
+  supervisor: Supervisor,
+  request: Request,
+  first: Category,
+  second: Category,
+) -> Response {
+  database.write(request, supervisor.caller, (state, _) => {
+    key = goods.pair_key(first, second)
+    if not state.incompatibilities.has(key) { fail error.not_found() }
+    state.incompatibilities.remove(key)
+    http.empty(204)
+  })
+}
