@@ -27,3 +27,32 @@ pub fn forbid(client: TestClient, first: Str, second: Str) -> Reply {
   pair = json.object().put("first", first).put("second", second).put("reason", "unsafe together")
   client.post("/incompatibilities", pair.finish())
 }
+
+pub data Team { agent: TestClient, screener: TestClient, supervisor: TestClient }
+
+// Runs a scene at a desk that has a person in each role, and the categories ACID, FOOD and MAIL.
+pub fn with_desk(scene: fn(Team)) {
+  with_server(() => {
+    team = Team {
+      agent: hire("ann", "agent"),
+      screener: hire("sam", "screener"),
+      supervisor: hire("sue", "supervisor"),
+    }
+
+    for code in ["ACID", "FOOD", "MAIL"] {
+      expect add_category(team.supervisor, code).status() == 201
+    }
+
+    scene(team)
+  })
+}
+
+// A waybill from AMS to JFK, given each piece's weight and category.
+pub fn shipment(number: Str, pieces: [(Str, Str)]) -> Text {
+  listed =
+    pieces.map(((weight, category)) => "\{\"weight_kg\":{weight},\"category\":\"{category}\"}")
+  """
+    \{"number":"{number}","shipper":"Acme","consignee":"Bolt","description":"samples",
+    "origin":"AMS","destination":"JFK","piece_count":{pieces.size},"pieces":[{listed.join(",")}]}
+    """
+}

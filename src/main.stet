@@ -10,10 +10,12 @@ import ./access
 import ./categories
 import ./staff
 import ./state { database }
+import ./waybills
 
 fn add_routes(edit router: http.Router<Text>) {
   staff.add_routes(edit router)
   categories.add_routes(edit router)
+  waybills.add_routes(edit router)
   router.health("/healthz", () => true)
 }
 
@@ -22,7 +24,7 @@ fn main() {
   host = settings.host("HOST") else "127.0.0.1"
   port = settings.port("PORT") else 8080
   admin = config.token_from_env("ADMIN_TOKEN", "ADMIN")
-  http_config = http.Config { max_body: 65_536 }
+  http_config = http.Config { max_body: 1 << 20 }  // room for a waybill with the most pieces
 
   // Check the settings first, since opening the data may upgrade it, and that can't be undone.
   http_config.validate(host)

@@ -2,6 +2,7 @@
 import error
 import server/saved_state { Tx }
 import server/store
+import ./cargo { Piece, PieceKey, Waybill, WaybillNumber }
 import ./goods { Category, Incompatibilities }
 import ./roles { Role }
 import ./words { Words }
@@ -19,6 +20,8 @@ pub data State {
   staff: store.Table<Text, Employee, store.InMemory, EmployeeIndexes> = store.Table(),  // by name
   categories: store.Table<Category, Words> = store.Table(),  // Each has its description.
   incompatibilities: Incompatibilities = store.Table(),
+  waybills: store.Table<WaybillNumber, Waybill> = store.Table(),
+  pieces: store.Table<PieceKey, Piece> = store.Table(),
 }
 
 pub State is store.Tables
@@ -34,7 +37,7 @@ pub State is saved_state.Stored {
 
   fn rules(before: State, after: State, edit tx: Tx) {
     // A new table won't compile until it's listed here.
-    State { staff, categories, incompatibilities } = after
+    State { staff, categories, incompatibilities, waybills, pieces } = after
 
     by_admin = staff.all_changes(before.staff, (_, _, _) => tx.role == roles.admin_code)
     tx.guard_rule("only the administrator changes the staff", by_admin)
@@ -45,5 +48,19 @@ pub State is saved_state.Stored {
       "only a supervisor changes the table of goods",
       same_goods or tx.role == roles.supervisor_code,
     )
+
+    waybills_add_up = waybills.all_changes(before.waybills, (number, was, _) => {
+      was is none and after.has_every_piece(number)
+    })
+
+    pieces_add_up = pieces.all_changes(before.pieces, ((number, _), was, now) => {
+      now is not none and (was is not none or after.has_every_piece(number))
+    })
+
+    tx.guard_rule("a waybill keeps all of its pieces", waybills_add_up and pieces_add_up)
   }
+}
+
+fn State.has_every_piece(self, number: WaybillNumber) -> Bool {
+  @waybills.get(number) is some(waybill) and @pieces.count_under(number) == waybill.piece_count
 }

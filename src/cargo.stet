@@ -1,0 +1,59 @@
+// Waybills, their pieces, and the places where a piece can be.
+import json { Json }
+import ./goods { Category }
+import ./words { Words }
+
+// The most pieces on one waybill, on one flight or in one request. A change that moves this many
+// is short enough not to hold up the desk.
+pub const max_pieces = 5_000
+
+pub type Kilograms = Decimal(3)
+pub type Weight = Kilograms where 0 < it <= 1_000_000
+
+pub type Airport = Text
+  where it.size == 3 and it.bytes.all(c => c is 'A'..='Z'), "must be three capital letters"
+
+pub type WaybillNumber = Text where is_waybill_number(it), "must look like 074-12345675"
+
+fn is_waybill_number(text: Str) -> Bool {
+  text.size == 12 and text.get(3) == some('-') and text.bytes.count(c => c.is_digit()) == 11
+}
+
+pub type PieceNumber = Int where 1 <= it <= max_pieces
+
+pub data Waybill is Json {
+  shipper: Words,
+  consignee: Words,
+  description: Words,
+  origin: Airport,
+  destination: Airport,
+  piece_count: PieceNumber,
+}
+
+// It's written as on a piece's label: 074-12345675-2 is that waybill's second piece.
+pub data PieceId { waybill: WaybillNumber, number: PieceNumber }
+
+// The store needs a tuple to find a waybill's pieces together.
+pub type PieceKey = (WaybillNumber, PieceNumber)
+
+pub PieceId is Shown {
+  fn text(self) -> Text { "{@waybill}-{@number}" }
+}
+
+pub PieceId is FromText {
+  misfit = "must look like 074-12345675-1"
+  fn read(text: Str) -> PieceId? {
+    (waybill, suffix) = text.cut_last('-')
+    digits = try suffix
+    if digits.starts_with("0") { return none }
+    PieceId {
+      waybill: try WaybillNumber.of(waybill),
+      number: try PieceNumber.of(try digits.parse_digits(10)),
+    }
+  }
+}
+
+pub type Place = warehouse(Airport)
+
+// `place` is the only record of where a piece is, so it can't be in two places, or in none.
+pub data Piece { weight: Weight, category: Category, place: Place }

@@ -1,0 +1,109 @@
+// Accepting a shipment, and looking up its waybill.
+import error
+import format
+import json { Json }
+import server/http { Request, Response }
+import server/verbs { Verbs }
+import ./access { Agent, AnyStaff }
+import ./cargo { Airport, Kilograms, Piece, PieceNumber, Waybill, WaybillNumber, Weight }
+import ./goods { Category }
+import ./paging { Page, PageQuery }
+import ./state { database, State }
+import ./words { Words }
+
+pub fn add_routes(edit router: http.Router<Text>) {
+  router.read("GET /waybills", list)
+  router.write("POST /waybills", accept)
+  router.read("GET /waybills/:number", show)
+}
+
+data NewPiece is Json { weight_kg: Weight, category: Category }
+
+data Shipment is Json {
+  number: WaybillNumber,
+  shipper: Words,
+  consignee: Words,
+  description: Words,
+  origin: Airport,
+  destination: Airport,
+  piece_count: PieceNumber,
+  pieces: List<NewPiece>,
+}
+
+data Summary is Json { number: WaybillNumber, waybill: format.Flat<Waybill> }
+
+data WaybillView is Json {
+  number: WaybillNumber,
+  waybill: format.Flat<Waybill>,
+  weight_kg: Kilograms,
+}
+
+fn view(state: State, number: WaybillNumber) -> WaybillView {
+  waybill = error.found(state.waybills.get(number))
+  pieces = state.pieces.all().under(number).values()
+  WaybillView {
+    number,
+    waybill: format.Flat(waybill),
+    weight_kg: pieces.sum(piece => piece.weight),
+  }
+}
+
+fn list(_: AnyStaff, request: Request, query: PageQuery) -> Page<Summary> {
+  database.read(request, state => {
+    Page.of(state.waybills.all().page(query.from, query.limit, (number, waybill) => {
+      Summary { number, waybill: format.Flat(waybill) }
+    }))
+  })
+}
+
+fn show(_: AnyStaff, request: Request, number: WaybillNumber) -> WaybillView {
+  database.read(request, state => view(state, number))
+}
+
+fn accept(agent: Agent, request: Request, shipment: Shipment) -> Response {
+  database.write(request, agent.caller, (state, _) => {
+    check_shipment(state, shipment)
+    add_shipment(edit state, shipment)
+    http.json_of(201, view(state, shipment.number))
+  })
+}
+
+fn check_shipment(state: State, shipment: Shipment) {
+  error.check(
+    shipment.pieces.size == shipment.piece_count,
+    "the waybill has {shipment.piece_count} pieces, but {shipment.pieces.size} are listed",
+    code: "count_mismatch",
+  )
+
+  error.check(
+    shipment.origin != shipment.destination,
+    "the origin and the destination must differ",
+    code: "same_airport",
+  )
+
+  if state.waybills.has(shipment.number) {
+    fail error.conflict("that waybill has already been accepted", code: "waybill_exists")
+  }
+
+  if shipment.pieces.find_where(piece => not state.categories.has(piece.category)) is some(at) {
+    fail error.conflict("piece {at + 1} has an unknown category", code: "unknown_category")
+  }
+}
+
+fn add_shipment(edit state: State, shipment: Shipment) {
+  Shipment { number, shipper, consignee, description, origin, destination, piece_count, pieces } =
+    shipment
+  state.waybills.insert(number, Waybill {
+    shipper,
+    consignee,
+    description,
+    origin,
+    destination,
+    piece_count,
+  })
+
+  for at, new in pieces {
+    piece = Piece { weight: new.weight_kg, category: new.category, place: :warehouse(origin) }
+    state.pieces.insert((number, at + 1), piece)
+  }
+}
