@@ -5,7 +5,7 @@ import server/auth
 import server/config
 import server/http { SignedIn }
 import server/verbs
-import ./roles { Role, admin_code, agent_code, supervisor_code }
+import ./roles { Role, admin_code, agent_code, screener_code, supervisor_code }
 import ./state { database }
 
 pub fn sign_in(admin: config.Tokens, request: http.SignInRequest) -> auth.SignIn<Text> {
@@ -24,6 +24,7 @@ pub fn sign_in(admin: config.Tokens, request: http.SignInRequest) -> auth.SignIn
 pub check InRole<code> { pub readonly caller: SignedIn<Text> }
 
 pub type Agent = InRole<agent_code>
+pub type Screener = InRole<screener_code>
 pub type Supervisor = InRole<supervisor_code>
 pub type Admin = InRole<admin_code>
 

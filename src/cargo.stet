@@ -36,6 +36,9 @@ pub data PieceId { waybill: WaybillNumber, number: PieceNumber }
 // The store needs a tuple to find a waybill's pieces together.
 pub type PieceKey = (WaybillNumber, PieceNumber)
 
+pub fn PieceId.key(self) -> PieceKey { (@waybill, @number) }
+pub fn PieceId.of(key: PieceKey) -> PieceId { PieceId { waybill: key.0, number: key.1 } }
+
 pub PieceId is Shown {
   fn text(self) -> Text { "{@waybill}-{@number}" }
 }
@@ -55,5 +58,8 @@ pub PieceId is FromText {
 
 pub type Place = warehouse(Airport)
 
+// The result of a piece's latest security check.
+pub type Screening = unscreened | passed | failed
+
 // `place` is the only record of where a piece is, so it can't be in two places, or in none.
-pub data Piece { weight: Weight, category: Category, place: Place }
+pub data Piece { weight: Weight, category: Category, screening: Screening, place: Place }

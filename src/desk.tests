@@ -56,3 +56,16 @@ pub fn shipment(number: Str, pieces: [(Str, Str)]) -> Text {
     "origin":"AMS","destination":"JFK","piece_count":{pieces.size},"pieces":[{listed.join(",")}]}
     """
 }
+
+// Accepts such a waybill, and returns its pieces' ids.
+pub fn accept(team: Team, number: Str, pieces: [(Str, Str)]) -> List<Text> {
+  expect team.agent.post("/waybills", shipment(number, pieces)).status() == 201
+  List.filled_by(pieces.size, at => "{number}-{at + 1}")
+}
+
+pub fn check_piece(client: TestClient, id: Str, result: Str) -> Reply {
+  client.post(
+    "/pieces/{id}/checks",
+    json.object().put("result", result).put("method", "x-ray").finish(),
+  )
+}

@@ -8,6 +8,8 @@ import server/http
 import server/saved_state
 import ./access
 import ./categories
+import ./pieces
+import ./screening
 import ./staff
 import ./state { database }
 import ./waybills
@@ -16,6 +18,8 @@ fn add_routes(edit router: http.Router<Text>) {
   staff.add_routes(edit router)
   categories.add_routes(edit router)
   waybills.add_routes(edit router)
+  pieces.add_routes(edit router)
+  screening.add_routes(edit router)
   router.health("/healthz", () => true)
 }
 

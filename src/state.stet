@@ -2,8 +2,9 @@
 import error
 import server/saved_state { Tx }
 import server/store
-import ./cargo { Piece, PieceKey, Waybill, WaybillNumber }
+import ./cargo { Airport, Piece, PieceKey, PieceNumber, Waybill, WaybillNumber }
 import ./goods { Category, Incompatibilities }
+import ./history { Entry, Event }
 import ./roles { Role }
 import ./words { Words }
 
@@ -16,17 +17,35 @@ pub EmployeeIndexes is store.Indexes<Text, Employee> {
   }
 }
 
+pub data PieceIndexes { warehouse: store.Index<Airport> }
+
+pub PieceIndexes is store.Indexes<PieceKey, Piece> {
+  fn add_keys(edit self, _key: PieceKey, piece: Piece) {
+    match piece.place {
+      :warehouse(airport) => @warehouse.add(airport)
+    }
+  }
+}
+
 pub data State {
   staff: store.Table<Text, Employee, store.InMemory, EmployeeIndexes> = store.Table(),  // by name
   categories: store.Table<Category, Words> = store.Table(),  // Each has its description.
   incompatibilities: Incompatibilities = store.Table(),
   waybills: store.Table<WaybillNumber, Waybill> = store.Table(),
-  pieces: store.Table<PieceKey, Piece> = store.Table(),
+  pieces: store.Table<PieceKey, Piece, store.InMemory, PieceIndexes> = store.Table(),
+  history: store.Table<(WaybillNumber, PieceNumber, Int), Entry> = store.Table(),  // counted from 0
 }
 
 pub State is store.Tables
 
 pub const database = saved_state.Database<State>.new()
+
+// Saves a piece as it now is, and adds what happened to its history.
+pub fn State.save_piece(edit self, tx: Tx, key: PieceKey, take piece: Piece, take event: Event) {
+  @pieces.put(key, piece)
+  position = @history.count_under(key)
+  @history.insert((key.0, key.1, position), Entry { at: tx.now, by: tx.user_id, event })
+}
 
 pub State is saved_state.Stored {
   // A token may be revoked while a request that used it is still running.
@@ -37,7 +56,7 @@ pub State is saved_state.Stored {
 
   fn rules(before: State, after: State, edit tx: Tx) {
     // A new table won't compile until it's listed here.
-    State { staff, categories, incompatibilities, waybills, pieces } = after
+    State { staff, categories, incompatibilities, waybills, pieces, history } = after
 
     by_admin = staff.all_changes(before.staff, (_, _, _) => tx.role == roles.admin_code)
     tx.guard_rule("only the administrator changes the staff", by_admin)
@@ -58,6 +77,19 @@ pub State is saved_state.Stored {
     })
 
     tx.guard_rule("a waybill keeps all of its pieces", waybills_add_up and pieces_add_up)
+
+    is_recorded = pieces.all_changes(before.pieces, (key, _, _) => {
+      history.count_under(key) > before.history.count_under(key)
+    })
+
+    tx.guard_rule("each change to a piece is in its history", is_recorded)
+    tx.guard_rule("history is never rewritten", history.all_old_rows(before.history, _ => false))
+
+    by_screener = pieces.all_changes(before.pieces, (_, was, now) => {
+      now?.screening == some(was?.screening else :unscreened) or tx.role == roles.screener_code
+    })
+
+    tx.guard_rule("only a screener changes a piece's screening", by_screener)
   }
 }
 

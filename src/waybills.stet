@@ -3,10 +3,12 @@ import error
 import format
 import json { Json }
 import server/http { Request, Response }
+import server/saved_state { Tx }
 import server/verbs { Verbs }
 import ./access { Agent, AnyStaff }
 import ./cargo { Airport, Kilograms, Piece, PieceNumber, Waybill, WaybillNumber, Weight }
 import ./goods { Category }
+import ./history { Acceptance }
 import ./paging { Page, PageQuery }
 import ./state { database, State }
 import ./words { Words }
@@ -61,9 +63,9 @@ fn show(_: AnyStaff, request: Request, number: WaybillNumber) -> WaybillView {
 }
 
 fn accept(agent: Agent, request: Request, shipment: Shipment) -> Response {
-  database.write(request, agent.caller, (state, _) => {
+  database.write(request, agent.caller, (state, tx) => {
     check_shipment(state, shipment)
-    add_shipment(edit state, shipment)
+    add_shipment(edit state, tx, shipment)
     http.json_of(201, view(state, shipment.number))
   })
 }
@@ -90,7 +92,7 @@ fn check_shipment(state: State, shipment: Shipment) {
   }
 }
 
-fn add_shipment(edit state: State, shipment: Shipment) {
+fn add_shipment(edit state: State, tx: Tx, shipment: Shipment) {
   Shipment { number, shipper, consignee, description, origin, destination, piece_count, pieces } =
     shipment
   state.waybills.insert(number, Waybill {
@@ -103,7 +105,13 @@ fn add_shipment(edit state: State, shipment: Shipment) {
   })
 
   for at, new in pieces {
-    piece = Piece { weight: new.weight_kg, category: new.category, place: :warehouse(origin) }
-    state.pieces.insert((number, at + 1), piece)
+    piece = Piece {
+      weight: new.weight_kg,
+      category: new.category,
+      screening: :unscreened,
+      place: :warehouse(origin),
+    }
+
+    state.save_piece(tx, (number, at + 1), piece, :accepted(Acceptance { airport: origin }))
   }
 }

@@ -1,0 +1,15 @@
+// What can happen to a piece. Its history has an entry for each time that something did.
+import json { Json }
+import ./cargo { Airport }
+import ./words { Words }
+
+pub data Entry is Json { at: Moment, by: Text, event: Event }
+
+pub type Event = accepted(Acceptance) | screened(Check)
+pub Event is Json { tag = :member("type") }
+
+pub data Acceptance { airport: Airport }
+
+pub type Verdict = passed | failed
+
+pub data Check is Json { result: Verdict, method: Words, note: Words? }

@@ -1,0 +1,31 @@
+// Recording a piece's security check.
+import error
+import server/http { Request, Response }
+import server/saved_state { Tx }
+import server/verbs { Verbs }
+import ./access { Screener }
+import ./cargo { PieceId }
+import ./history { Check }
+import ./pieces
+import ./state { database, State }
+
+pub fn add_routes(edit router: http.Router<Text>) {
+  router.write("POST /pieces/:id/checks", add_check)
+}
+
+fn add_check(screener: Screener, request: Request, id: PieceId, check: Check) -> Response {
+  database.write(request, screener.caller, (state, tx) => {
+    screen(edit state, tx, id, check)
+    http.json_of(201, pieces.view(id, error.found(state.pieces.get(id.key()))))
+  })
+}
+
+pub fn screen(edit state: State, tx: Tx, id: PieceId, check: Check) {
+  var piece = error.found(state.pieces.get(id.key()))
+  piece.screening = match check.result {
+    :passed => :passed
+    :failed => :failed
+  }
+
+  state.save_piece(tx, id.key(), piece, :screened(check))
+}
