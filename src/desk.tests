@@ -69,3 +69,16 @@ pub fn check_piece(client: TestClient, id: Str, result: Str) -> Reply {
     json.object().put("result", result).put("method", "x-ray").finish(),
   )
 }
+
+// A flight from AMS to JFK.
+pub fn schedule(number: Str, capacity: Str) -> Text {
+  """
+    \{"number":"{number}","date":"2027-03-02","origin":"AMS","destination":"JFK",
+    "capacity_kg":{capacity}}
+    """
+}
+
+// Schedules such a flight, and returns its id.
+pub fn add_flight(team: Team, number: Str, capacity: Str) -> Text {
+  team.supervisor.post("/flights", schedule(number, capacity)).text_at("id")
+}

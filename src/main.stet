@@ -8,6 +8,7 @@ import server/http
 import server/saved_state
 import ./access
 import ./categories
+import ./flights
 import ./pieces
 import ./screening
 import ./staff
@@ -20,6 +21,7 @@ fn add_routes(edit router: http.Router<Text>) {
   waybills.add_routes(edit router)
   pieces.add_routes(edit router)
   screening.add_routes(edit router)
+  flights.add_routes(edit router)
   router.health("/healthz", () => true)
 }
 

@@ -1,8 +1,10 @@
 // The stored data, and the rules that every change to it has to pass.
 import error
+import time
 import server/saved_state { Tx }
 import server/store
 import ./cargo { Airport, Piece, PieceKey, PieceNumber, Waybill, WaybillNumber }
+import ./flight { Flight }
 import ./goods { Category, Incompatibilities }
 import ./history { Entry, Event }
 import ./roles { Role }
@@ -27,6 +29,18 @@ pub PieceIndexes is store.Indexes<PieceKey, Piece> {
   }
 }
 
+pub data FlightIndexes {
+  date: store.Index<time.Date>,
+  status_and_date: store.Index<(Text, time.Date)>,
+}
+
+pub FlightIndexes is store.Indexes<Text, Flight> {
+  fn add_keys(edit self, _id: Text, flight: Flight) {
+    @date.add(flight.schedule.date)
+    @status_and_date.add((flight.status.name, flight.schedule.date))
+  }
+}
+
 pub data State {
   staff: store.Table<Text, Employee, store.InMemory, EmployeeIndexes> = store.Table(),  // by name
   categories: store.Table<Category, Words> = store.Table(),  // Each has its description.
@@ -34,11 +48,14 @@ pub data State {
   waybills: store.Table<WaybillNumber, Waybill> = store.Table(),
   pieces: store.Table<PieceKey, Piece, store.InMemory, PieceIndexes> = store.Table(),
   history: store.Table<(WaybillNumber, PieceNumber, Int), Entry> = store.Table(),  // counted from 0
+  flights: store.Table<Text, Flight, store.InMemory, FlightIndexes> = store.Table(),
 }
 
 pub State is store.Tables
 
 pub const database = saved_state.Database<State>.new()
+
+pub fn State.flight(self, id: Str) -> Flight { error.found(@flights.get(id)) }
 
 // Saves a piece as it now is, and adds what happened to its history.
 pub fn State.save_piece(edit self, tx: Tx, key: PieceKey, take piece: Piece, take event: Event) {
@@ -56,7 +73,7 @@ pub State is saved_state.Stored {
 
   fn rules(before: State, after: State, edit tx: Tx) {
     // A new table won't compile until it's listed here.
-    State { staff, categories, incompatibilities, waybills, pieces, history } = after
+    State { staff, categories, incompatibilities, waybills, pieces, history, flights } = after
 
     by_admin = staff.all_changes(before.staff, (_, _, _) => tx.role == roles.admin_code)
     tx.guard_rule("only the administrator changes the staff", by_admin)
@@ -90,6 +107,12 @@ pub State is saved_state.Stored {
     })
 
     tx.guard_rule("only a screener changes a piece's screening", by_screener)
+
+    same_schedule = flights.all_changes(before.flights, (_, was, now) => {
+      was is none or was?.schedule == now?.schedule
+    })
+
+    tx.guard_rule("a flight's schedule and weight limit are fixed", same_schedule)
   }
 }
 

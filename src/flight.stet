@@ -1,0 +1,23 @@
+// A flight is one leg, from one airport to the next.
+import json { Json }
+import time
+import ./cargo { Airport, Weight }
+
+pub type FlightNumber = Text
+  where 3 <= it.size <= 8 and it.bytes.all(c => c is 'A'..='Z' | '0'..='9'),
+    "must be 3 to 8 capital letters or digits"
+
+pub data Schedule is Json {
+  number: FlightNumber,
+  date: time.Date,
+  origin: Airport,
+  destination: Airport,
+  capacity_kg: Weight,
+}
+
+// A flight number may have several legs in a day, so the id has the origin too.
+pub fn Schedule.id(self) -> Text { "{@number}-{@date}-{@origin}" }
+
+pub type Status = open | closed | departed | arrived
+
+pub data Flight { schedule: Schedule, status: Status = :open }
