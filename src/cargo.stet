@@ -56,10 +56,27 @@ pub PieceId is FromText {
   }
 }
 
-pub type Place = warehouse(Airport)
+pub type Place = warehouse(Airport) | assigned(flight: Text)
+
+pub fn Place.flight(self) -> Text? {
+  match self {
+    :assigned(flight) => flight
+    :warehouse(_) => none
+  }
+}
 
 // The result of a piece's latest security check.
 pub type Screening = unscreened | passed | failed
 
 // `place` is the only record of where a piece is, so it can't be in two places, or in none.
 pub data Piece { weight: Weight, category: Category, screening: Screening, place: Place }
+
+// How many pieces are in each kind of place.
+pub data Counts is Json { warehouse: Int, assigned: Int }
+
+pub fn count_places(pieces: [Piece]) -> Counts {
+  Counts {
+    warehouse: pieces.count(piece => piece.place is :warehouse(_)),
+    assigned: pieces.count(piece => piece.place is :assigned(_)),
+  }
+}

@@ -82,3 +82,7 @@ pub fn schedule(number: Str, capacity: Str) -> Text {
 pub fn add_flight(team: Team, number: Str, capacity: Str) -> Text {
   team.supervisor.post("/flights", schedule(number, capacity)).text_at("id")
 }
+
+pub fn assign(client: TestClient, flight: Str, ids: [Text]) -> Reply {
+  client.post("/flights/{flight}/assign", json.object().put("pieces", ids).finish())
+}

@@ -1,4 +1,5 @@
 // A flight is one leg, from one airport to the next.
+import error
 import json { Json }
 import time
 import ./cargo { Airport, Weight }
@@ -21,3 +22,9 @@ pub fn Schedule.id(self) -> Text { "{@number}-{@date}-{@origin}" }
 pub type Status = open | closed | departed | arrived
 
 pub data Flight { schedule: Schedule, status: Status = :open }
+
+pub fn Flight.expect_status(self, wanted: Status) {
+  if @status != wanted {
+    fail error.conflict("the flight has to be {wanted}, but is {@status}", code: "wrong_status")
+  }
+}

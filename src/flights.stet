@@ -5,6 +5,7 @@ import json { Json }
 import server/http { Request, Response }
 import server/verbs { Verbs }
 import ./access { AnyStaff, Supervisor }
+import ./cargo { Kilograms }
 import ./flight { Flight, Schedule, Status }
 import ./paging { Page, PageQuery }
 import ./state { database, State }
@@ -15,11 +16,23 @@ pub fn add_routes(edit router: http.Router<Text>) {
   router.read("GET /flights/:id", show)
 }
 
-pub data FlightView is Json { id: Text, schedule: format.Flat<Schedule>, status: Status }
+pub data FlightView is Json {
+  id: Text,
+  schedule: format.Flat<Schedule>,
+  status: Status,
+  load_kg: Kilograms,
+  piece_count: Int,
+}
 
 pub fn view(state: State, id: Str) -> FlightView {
   flight = state.flight(id)
-  FlightView { id, schedule: format.Flat(flight.schedule), status: flight.status }
+  FlightView {
+    id,
+    schedule: format.Flat(flight.schedule),
+    status: flight.status,
+    load_kg: state.load(id),
+    piece_count: state.count_aboard(id),
+  }
 }
 
 data Filter is http.Query { status: Status? }

@@ -5,10 +5,12 @@ import ./words { Words }
 
 pub data Entry is Json { at: Moment, by: Text, event: Event }
 
-pub type Event = accepted(Acceptance) | screened(Check)
+pub type Event = accepted(Acceptance) | screened(Check) | assigned(Assignment)
 pub Event is Json { tag = :member("type") }
 
 pub data Acceptance { airport: Airport }
+
+pub data Assignment { flight: Text }
 
 pub type Verdict = passed | failed
 

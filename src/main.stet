@@ -9,7 +9,9 @@ import server/saved_state
 import ./access
 import ./categories
 import ./flights
+import ./loading
 import ./pieces
+import ./refusals
 import ./screening
 import ./staff
 import ./state { database }
@@ -22,6 +24,7 @@ fn add_routes(edit router: http.Router<Text>) {
   pieces.add_routes(edit router)
   screening.add_routes(edit router)
   flights.add_routes(edit router)
+  loading.add_routes(edit router)
   router.health("/healthz", () => true)
 }
 
@@ -41,7 +44,7 @@ fn main() {
         port,
         http_config,
         request => access.sign_in(admin, request),
-        http.coded_errors,
+        refusals.respond,
         add_routes,
         store: database.upkeep(),
       )

@@ -15,6 +15,7 @@ pub fn add_routes(edit router: http.Router<Text>) {
   router.read("GET /pieces/:id/history", show_history)
   router.read("GET /waybills/:number/pieces", list_on_waybill)
   router.read("GET /warehouses/:airport/pieces", list_in_warehouse)
+  router.read("GET /flights/:id/pieces", list_on_flight)
 }
 
 pub data PieceView is Json {
@@ -25,14 +26,16 @@ pub data PieceView is Json {
   place: PlaceView,
 }
 
-pub type PlaceView = warehouse(AtAirport)
+pub type PlaceView = warehouse(AtAirport) | assigned(OnFlight)
 pub PlaceView is Json { tag = :member("type") }
 
 pub data AtAirport { airport: Airport }
+pub data OnFlight { flight: Text }
 
 pub fn view(id: PieceId, piece: Piece) -> PieceView {
   place: PlaceView = match piece.place {
     :warehouse(airport) => :warehouse(AtAirport { airport })
+    :assigned(flight) => :assigned(OnFlight { flight })
   }
 
   PieceView {
@@ -45,7 +48,7 @@ pub fn view(id: PieceId, piece: Piece) -> PieceView {
 }
 
 fn show(_: AnyStaff, request: Request, id: PieceId) -> PieceView {
-  database.read(request, state => view(id, error.found(state.pieces.get(id.key()))))
+  database.read(request, state => view(id, state.piece(id.key())))
 }
 
 fn show_history(_: AnyStaff, request: Request, id: PieceId, query: PageQuery) -> Page<Entry> {
@@ -76,6 +79,14 @@ fn list_in_warehouse(
 ) -> Page<PieceView> {
   database.read(request, state => {
     rows = state.pieces.all_with_key(it => it.warehouse, airport)
+    Page.of(rows.page(query.from, query.limit, (key, piece) => view(PieceId.of(key), piece)))
+  })
+}
+
+fn list_on_flight(_: AnyStaff, request: Request, id: Str, query: PageQuery) -> Page<PieceView> {
+  database.read(request, state => {
+    if not state.flights.has(id) { fail error.not_found() }
+    rows = state.pieces.all_with_key(it => it.flight, id)
     Page.of(rows.page(query.from, query.limit, (key, piece) => view(PieceId.of(key), piece)))
   })
 }

@@ -1,5 +1,4 @@
 // Recording a piece's security check.
-import error
 import server/http { Request, Response }
 import server/saved_state { Tx }
 import server/verbs { Verbs }
@@ -16,12 +15,12 @@ pub fn add_routes(edit router: http.Router<Text>) {
 fn add_check(screener: Screener, request: Request, id: PieceId, check: Check) -> Response {
   database.write(request, screener.caller, (state, tx) => {
     screen(edit state, tx, id, check)
-    http.json_of(201, pieces.view(id, error.found(state.pieces.get(id.key()))))
+    http.json_of(201, pieces.view(id, state.piece(id.key())))
   })
 }
 
 pub fn screen(edit state: State, tx: Tx, id: PieceId, check: Check) {
-  var piece = error.found(state.pieces.get(id.key()))
+  var piece = state.piece(id.key())
   piece.screening = match check.result {
     :passed => :passed
     :failed => :failed

@@ -3,7 +3,7 @@ import error
 import time
 import server/saved_state { Tx }
 import server/store
-import ./cargo { Airport, Piece, PieceKey, PieceNumber, Waybill, WaybillNumber }
+import ./cargo { Airport, Kilograms, Piece, PieceKey, PieceNumber, Place, Waybill, WaybillNumber }
 import ./flight { Flight }
 import ./goods { Category, Incompatibilities }
 import ./history { Entry, Event }
@@ -19,12 +19,18 @@ pub EmployeeIndexes is store.Indexes<Text, Employee> {
   }
 }
 
-pub data PieceIndexes { warehouse: store.Index<Airport> }
+pub data PieceIndexes {
+  warehouse: store.Index<Airport>,
+  flight: store.Index<Text>,
+  grams: store.Index<Text>,  // The store keeps each flight's total, so it can't fall out of step.
+}
 
 pub PieceIndexes is store.Indexes<PieceKey, Piece> {
   fn add_keys(edit self, _key: PieceKey, piece: Piece) {
-    match piece.place {
-      :warehouse(airport) => @warehouse.add(airport)
+    if piece.place is :warehouse(airport) { @warehouse.add(airport) }
+    if piece.place.flight() is some(flight) {
+      @flight.add(flight)
+      @grams.add_amount(flight, piece.weight.units)
     }
   }
 }
@@ -56,6 +62,20 @@ pub State is store.Tables
 pub const database = saved_state.Database<State>.new()
 
 pub fn State.flight(self, id: Str) -> Flight { error.found(@flights.get(id)) }
+
+pub fn State.piece(self, key: PieceKey) -> Piece { error.found(@pieces.get(key)) }
+
+pub fn State.load(self, flight_id: Str) -> Kilograms {
+  Kilograms.units(@pieces.sum_by(it => it.grams, flight_id))
+}
+
+pub fn State.count_aboard(self, flight_id: Str) -> Int {
+  @pieces.count_by(it => it.flight, flight_id)
+}
+
+pub fn State.move_piece(edit self, tx: Tx, key: PieceKey, take place: Place, take event: Event) {
+  @save_piece(tx, key, Piece { ..@piece(key), place }, event)
+}
 
 // Saves a piece as it now is, and adds what happened to its history.
 pub fn State.save_piece(edit self, tx: Tx, key: PieceKey, take piece: Piece, take event: Event) {
@@ -113,6 +133,22 @@ pub State is saved_state.Stored {
     })
 
     tx.guard_rule("a flight's schedule and weight limit are fixed", same_schedule)
+
+    same_piece = pieces.all_changes(before.pieces, (_, was, now) => {
+      was is none or (was?.weight == now?.weight and was?.category == now?.category)
+    })
+
+    tx.guard_rule("a piece's weight and category are fixed", same_piece)
+
+    within_limit = pieces.all_new_values(
+      before.pieces,
+      piece => piece.place.flight(),
+      flight_id => {
+        id = flight_id else return true
+        flights.get(id) is some(flight) and after.load(id) <= flight.schedule.capacity_kg
+      },
+    )
+    tx.guard_rule("no flight is loaded past its weight limit", within_limit)
   }
 }
 

@@ -6,7 +6,7 @@ import server/http { Request, Response }
 import server/saved_state { Tx }
 import server/verbs { Verbs }
 import ./access { Agent, AnyStaff }
-import ./cargo { Airport, Kilograms, Piece, PieceNumber, Waybill, WaybillNumber, Weight }
+import ./cargo { Airport, Counts, Kilograms, Piece, PieceNumber, Waybill, WaybillNumber, Weight }
 import ./goods { Category }
 import ./history { Acceptance }
 import ./paging { Page, PageQuery }
@@ -38,6 +38,7 @@ data WaybillView is Json {
   number: WaybillNumber,
   waybill: format.Flat<Waybill>,
   weight_kg: Kilograms,
+  counts: Counts,
 }
 
 fn view(state: State, number: WaybillNumber) -> WaybillView {
@@ -47,6 +48,7 @@ fn view(state: State, number: WaybillNumber) -> WaybillView {
     number,
     waybill: format.Flat(waybill),
     weight_kg: pieces.sum(piece => piece.weight),
+    counts: cargo.count_places(pieces),
   }
 }
 

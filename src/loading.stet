@@ -1,0 +1,62 @@
+// Assigning pieces to a flight. A shipment is split by assigning just some of its pieces.
+import error
+import json { Json }
+import server/http { Request, Response }
+import server/saved_state { Tx }
+import server/verbs { Verbs }
+import ./access { Agent }
+import ./cargo { PieceId, max_pieces }
+import ./flights
+import ./history { Assignment }
+import ./selection { Selection }
+import ./state { database, State }
+
+pub fn add_routes(edit router: http.Router<Text>) {
+  router.write("POST /flights/:id/assign", post_assign)
+}
+
+data AssignRequest is Json { pieces: Selection }
+
+fn post_assign(agent: Agent, request: Request, id: Str, body: AssignRequest) -> Response {
+  database.write(request, agent.caller, (state, tx) => {
+    assign(edit state, tx, id, body.pieces)
+    http.json_of(200, flights.view(state, id))
+  })
+}
+
+// Unscreened and incompatible goods may be assigned, since it's closing that refuses them.
+pub fn assign(edit state: State, tx: Tx, flight_id: Str, ids: [PieceId]) {
+  flight = state.flight(flight_id)
+  flight.expect_status(:open)
+  selection.check(
+    state,
+    ids,
+    error.conflict(
+      "these pieces aren't in the warehouse at the flight's origin",
+      code: "not_available",
+    ),
+    (_, piece) => piece.place == :warehouse(flight.schedule.origin),
+  )
+
+  for id in ids {
+    state.move_piece(
+      tx,
+      id.key(),
+      :assigned(flight_id),
+      :assigned(Assignment { flight: flight_id }),
+    )
+  }
+
+  // Failing undoes the moves.
+  (load, capacity) = (state.load(flight_id), flight.schedule.capacity_kg)
+  if load > capacity {
+    fail error.conflict(
+      "the load would be {load} kg, and the limit is {capacity} kg",
+      code: "overweight",
+    )
+  }
+
+  if state.count_aboard(flight_id) > max_pieces {
+    fail error.conflict("a flight takes at most {max_pieces} pieces", code: "too_many_pieces")
+  }
+}

@@ -1,0 +1,33 @@
+// The pieces that a request names. They move together, or not at all.
+import error
+import json { Json }
+import ./cargo { Piece, PieceId, max_pieces }
+import ./refusals
+import ./state { State }
+
+pub type Selection = List<PieceId>
+  where 1 <= it.size <= max_pieces and Set.of(it).size == it.size,
+    "must name 1 to 5,000 pieces, each of them once"
+
+data AtFault is Json { pieces: List<PieceId> }
+
+// Fails with `refusal` unless each piece passes `is_fit`, and names those that don't.
+pub fn check(
+  state: State,
+  ids: [PieceId],
+  take refusal: error.Error,
+  is_fit: fn(PieceId, Piece) -> Bool,
+) {
+  unknown = ids.filter(id => not state.pieces.has(id.key()))
+  if not unknown.is_empty() {
+    fail refusals.with_details(
+      error.conflict("there are no such pieces", code: "unknown_pieces"),
+      AtFault { pieces: unknown },
+    )
+  }
+
+  unfit = ids.filter(id => not is_fit(id, state.piece(id.key())))
+  if not unfit.is_empty() {
+    fail refusals.with_details(refusal, AtFault { pieces: unfit })
+  }
+}
