@@ -86,3 +86,8 @@ pub fn add_flight(team: Team, number: Str, capacity: Str) -> Text {
 pub fn assign(client: TestClient, flight: Str, ids: [Text]) -> Reply {
   client.post("/flights/{flight}/assign", json.object().put("pieces", ids).finish())
 }
+
+pub fn offload(client: TestClient, flight: Str, ids: [Text]) -> Reply {
+  body = json.object().put("pieces", ids).put("reason", "no room").finish()
+  client.post("/flights/{flight}/offload", body)
+}

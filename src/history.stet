@@ -5,12 +5,13 @@ import ./words { Words }
 
 pub data Entry is Json { at: Moment, by: Text, event: Event }
 
-pub type Event = accepted(Acceptance) | screened(Check) | assigned(Assignment)
+pub type Event = accepted(Acceptance) | screened(Check) | assigned(Assignment) | offloaded(Offload)
 pub Event is Json { tag = :member("type") }
 
 pub data Acceptance { airport: Airport }
 
 pub data Assignment { flight: Text }
+pub data Offload { flight: Text, reason: Words }
 
 pub type Verdict = passed | failed
 

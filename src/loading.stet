@@ -1,4 +1,5 @@
-// Assigning pieces to a flight. A shipment is split by assigning just some of its pieces.
+// Assigning pieces to a flight, and offloading them to travel later. A shipment is split by moving
+// just some of its pieces.
 import error
 import json { Json }
 import server/http { Request, Response }
@@ -7,12 +8,14 @@ import server/verbs { Verbs }
 import ./access { Agent }
 import ./cargo { PieceId, max_pieces }
 import ./flights
-import ./history { Assignment }
+import ./history { Assignment, Event, Offload }
 import ./selection { Selection }
 import ./state { database, State }
+import ./words { Words }
 
 pub fn add_routes(edit router: http.Router<Text>) {
   router.write("POST /flights/:id/assign", post_assign)
+  router.write("POST /flights/:id/offload", post_offload)
 }
 
 data AssignRequest is Json { pieces: Selection }
@@ -58,5 +61,32 @@ pub fn assign(edit state: State, tx: Tx, flight_id: Str, ids: [PieceId]) {
 
   if state.count_aboard(flight_id) > max_pieces {
     fail error.conflict("a flight takes at most {max_pieces} pieces", code: "too_many_pieces")
+  }
+}
+
+data OffloadRequest is Json { pieces: Selection, reason: Words }
+
+fn post_offload(agent: Agent, request: Request, id: Str, body: OffloadRequest) -> Response {
+  database.write(request, agent.caller, (state, tx) => {
+    offload(edit state, tx, id, body.pieces, body.reason)
+    http.json_of(200, flights.view(state, id))
+  })
+}
+
+// The request names the flight, so that an agent who is out of date can't take a piece off the one
+// that it has since been moved to.
+pub fn offload(edit state: State, tx: Tx, flight_id: Str, ids: [PieceId], reason: Words) {
+  flight = state.flight(flight_id)
+  flight.expect_status(:open)
+  selection.check(
+    state,
+    ids,
+    error.conflict("these pieces aren't on the flight", code: "not_aboard"),
+    (_, piece) => piece.place == :assigned(flight_id),
+  )
+
+  for id in ids {
+    event: Event = :offloaded(Offload { flight: flight_id, reason })
+    state.move_piece(tx, id.key(), :warehouse(flight.schedule.origin), event)
   }
 }

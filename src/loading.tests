@@ -83,3 +83,40 @@ test "when two agents want a flight's last room at once, just one gets it" {
     expect team.agent.get("/flights/{flight}").json_at("load_kg") == "6.000"
   })
 }
+
+test "an offloaded piece frees its weight, and can travel later" {
+  with_desk(team => {
+    ids = accept(team, "074-00000001", [("6", "FOOD"), ("4", "FOOD")])
+    (first, later) = (add_flight(team, "KL641", "10"), add_flight(team, "KL643", "10"))
+    _ = desk.assign(team.agent, first, ids)
+    expect desk.offload(team.supervisor, first, ids[..1]).status() == 403
+    expect desk.offload(team.agent, first, ids[..1]).json_at("load_kg") == "4.000"
+    expect desk.assign(team.agent, later, ids[..1]).status() == 200
+
+    stale = desk.offload(team.agent, first, ids)
+    expect stale.text_at("error") == "not_aboard"
+      and stale.json_at("details.pieces") == `["074-00000001-1"]`
+    expect team.agent.get("/pieces/{ids[0]}/history").json_at("items.2.event")
+      == `{"type":"offloaded","flight":"KL641-2027-03-02-AMS","reason":"no room"}`
+  })
+}
+
+test "when two agents each move a piece to another flight at once, it ends up on one" {
+  with_desk(team => {
+    ids = accept(team, "074-00000001", [("1", "FOOD")])
+    agents = [team.agent, desk.hire("bo", "agent")]
+    legs = ["KL641", "KL643", "KL645"].map(number => add_flight(team, number, "10"))
+    _ = desk.assign(team.agent, legs[2], ids)
+    statuses = simulate(only: [], () => tasks.map_index(2, i => {
+      (
+        desk.offload(agents[i], legs[2], ids).status(),
+        desk.assign(agents[i], legs[i], ids).status(),
+      )
+    }))
+
+    expect statuses.map(both => both.0).sorted() == [200, 409]
+    expect statuses.map(both => both.1).sorted() == [200, 409]
+    expect legs.sum(leg => team.agent.get("/flights/{leg}").int_at("piece_count")) == 1
+    expect team.agent.get("/pieces/{ids[0]}/history").int_at("items.size") == 4
+  })
+}
