@@ -91,3 +91,19 @@ pub fn offload(client: TestClient, flight: Str, ids: [Text]) -> Reply {
   body = json.object().put("pieces", ids).put("reason", "no room").finish()
   client.post("/flights/{flight}/offload", body)
 }
+
+pub fn close(client: TestClient, flight: Str) -> Reply {
+  client.post("/flights/{flight}/close", "")
+}
+
+// Returns an open flight and its pieces, of FOOD, MAIL and ACID, which have all passed screening.
+pub fn ready_flight(team: Team) -> (Text, List<Text>) {
+  ids = accept(team, "074-00000001", [("1", "FOOD"), ("2", "MAIL"), ("4", "ACID")])
+  flight = add_flight(team, "KL641", "100")
+  for id in ids {
+    expect check_piece(team.screener, id, "passed").status() == 201
+  }
+
+  expect assign(team.agent, flight, ids).status() == 200
+  (flight, ids)
+}

@@ -21,7 +21,11 @@ pub fn Schedule.id(self) -> Text { "{@number}-{@date}-{@origin}" }
 
 pub type Status = open | closed | departed | arrived
 
-pub data Flight { schedule: Schedule, status: Status = :open }
+pub data Flight {
+  schedule: Schedule,
+  status: Status = :open,
+  manifest_version: Int = 0,  // the latest, or 0 if it has never been closed
+}
 
 pub fn Flight.expect_status(self, wanted: Status) {
   if @status != wanted {

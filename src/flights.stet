@@ -22,6 +22,7 @@ pub data FlightView is Json {
   status: Status,
   load_kg: Kilograms,
   piece_count: Int,
+  manifest_version: Int,
 }
 
 pub fn view(state: State, id: Str) -> FlightView {
@@ -32,6 +33,7 @@ pub fn view(state: State, id: Str) -> FlightView {
     status: flight.status,
     load_kg: state.load(id),
     piece_count: state.count_aboard(id),
+    manifest_version: flight.manifest_version,
   }
 }
 

@@ -8,8 +8,10 @@ import server/http
 import server/saved_state
 import ./access
 import ./categories
+import ./closing
 import ./flights
 import ./loading
+import ./manifests
 import ./pieces
 import ./refusals
 import ./screening
@@ -25,6 +27,8 @@ fn add_routes(edit router: http.Router<Text>) {
   screening.add_routes(edit router)
   flights.add_routes(edit router)
   loading.add_routes(edit router)
+  closing.add_routes(edit router)
+  manifests.add_routes(edit router)
   router.health("/healthz", () => true)
 }
 

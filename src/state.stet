@@ -3,10 +3,14 @@ import error
 import time
 import server/saved_state { Tx }
 import server/store
-import ./cargo { Airport, Kilograms, Piece, PieceKey, PieceNumber, Place, Waybill, WaybillNumber }
+import ./cargo {
+  Airport, Kilograms, Piece, PieceId, PieceKey, PieceNumber, Place, Waybill, WaybillNumber,
+}
+import ./clearance { Aboard, Blockers }
 import ./flight { Flight }
 import ./goods { Category, Incompatibilities }
 import ./history { Entry, Event }
+import ./manifest { Manifest }
 import ./roles { Role }
 import ./words { Words }
 
@@ -55,6 +59,7 @@ pub data State {
   pieces: store.Table<PieceKey, Piece, store.InMemory, PieceIndexes> = store.Table(),
   history: store.Table<(WaybillNumber, PieceNumber, Int), Entry> = store.Table(),  // counted from 0
   flights: store.Table<Text, Flight, store.InMemory, FlightIndexes> = store.Table(),
+  manifests: store.Table<(Text, Int), Manifest> = store.Table(),  // by flight and version
 }
 
 pub State is store.Tables
@@ -71,6 +76,15 @@ pub fn State.load(self, flight_id: Str) -> Kilograms {
 
 pub fn State.count_aboard(self, flight_id: Str) -> Int {
   @pieces.count_by(it => it.flight, flight_id)
+}
+
+pub fn State.aboard(self, flight_id: Str) -> List<Aboard> {
+  rows = @pieces.all_with_key(it => it.flight, flight_id).to_list()
+  rows.map(((key, piece)) => Aboard { id: PieceId.of(key), piece })
+}
+
+pub fn State.blockers(self, flight_id: Str) -> Blockers {
+  clearance.find_blockers(@aboard(flight_id), @incompatibilities)
 }
 
 pub fn State.move_piece(edit self, tx: Tx, key: PieceKey, take place: Place, take event: Event) {
@@ -93,7 +107,8 @@ pub State is saved_state.Stored {
 
   fn rules(before: State, after: State, edit tx: Tx) {
     // A new table won't compile until it's listed here.
-    State { staff, categories, incompatibilities, waybills, pieces, history, flights } = after
+    State { staff, categories, incompatibilities, waybills, pieces, history, flights, manifests } =
+      after
 
     by_admin = staff.all_changes(before.staff, (_, _, _) => tx.role == roles.admin_code)
     tx.guard_rule("only the administrator changes the staff", by_admin)
@@ -149,9 +164,31 @@ pub State is saved_state.Stored {
       },
     )
     tx.guard_rule("no flight is loaded past its weight limit", within_limit)
+
+    closes_safely = flights.all_changes(before.flights, (id, _, now) => {
+      now?.status != some(:closed) or after.blockers(id).is_empty()
+    })
+
+    tx.guard_rule("only screened and compatible goods are on a manifest", closes_safely)
+
+    lists_the_load = flights.all_changes(before.flights, (id, _, now) => {
+      now?.status != some(:closed) or after.manifest_matches(id)
+    })
+
+    tx.guard_rule("a manifest lists exactly what is aboard", lists_the_load)
+    tx.guard_rule(
+      "a manifest stays on record",
+      manifests.all_old_rows(before.manifests, _ => false),
+    )
   }
 }
 
 fn State.has_every_piece(self, number: WaybillNumber) -> Bool {
   @waybills.get(number) is some(waybill) and @pieces.count_under(number) == waybill.piece_count
+}
+
+fn State.manifest_matches(self, flight_id: Str) -> Bool {
+  @flights.get(flight_id) is some(flight)
+    and @manifests.get((flight_id, flight.manifest_version)) is some(latest)
+    and latest.lines == manifest.lines_for(@aboard(flight_id))
 }

@@ -1,0 +1,58 @@
+// Closing a flight's manifest.
+import error
+import server/http { Request, Response }
+import server/saved_state { Tx }
+import server/verbs { Verbs }
+import ./access { AnyStaff, Supervisor }
+import ./clearance { Blockers }
+import ./flight { Flight }
+import ./flights
+import ./manifest { Manifest }
+import ./refusals
+import ./state { database, State }
+
+pub fn add_routes(edit router: http.Router<Text>) {
+  router.read("GET /flights/:id/blockers", show_blockers)
+  router.write("POST /flights/:id/close", post_close)
+}
+
+fn show_blockers(_: AnyStaff, request: Request, id: Str) -> Blockers {
+  database.read(request, state => {
+    if not state.flights.has(id) { fail error.not_found() }
+    state.blockers(id)
+  })
+}
+
+fn post_close(supervisor: Supervisor, request: Request, id: Str) -> Response {
+  database.write(request, supervisor.caller, (state, tx) => {
+    close(edit state, tx, id)
+    http.json_of(200, flights.view(state, id))
+  })
+}
+
+pub fn close(edit state: State, tx: Tx, flight_id: Str) {
+  state.flight(flight_id).expect_status(:open)
+  issue_manifest(edit state, tx, flight_id)
+}
+
+// Fails unless all that's aboard may fly, and names the pieces that may not.
+pub fn check_clear(state: State, flight_id: Str) {
+  blockers = state.blockers(flight_id)
+  if not blockers.is_empty() {
+    refusal = error.conflict(
+      "the flight holds incompatible goods, or pieces that haven't passed screening",
+      code: "manifest_blocked",
+    )
+    fail refusals.with_details(refusal, blockers)
+  }
+}
+
+// Closes the flight under its manifest's next version.
+pub fn issue_manifest(edit state: State, tx: Tx, flight_id: Str) {
+  check_clear(state, flight_id)
+  flight = state.flight(flight_id)
+  version = flight.manifest_version + 1
+  lines = manifest.lines_for(state.aboard(flight_id))
+  state.manifests.insert((flight_id, version), Manifest { at: tx.now, by: tx.user_id, lines })
+  state.flights.put(flight_id, Flight { ..flight, status: :closed, manifest_version: version })
+}

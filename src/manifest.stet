@@ -1,0 +1,14 @@
+// A manifest is the list of what was aboard a flight when it was issued. It never changes: a flight
+// gets a new version instead.
+import json { Json }
+import ./cargo { PieceId, Weight }
+import ./clearance { Aboard }
+import ./goods { Category }
+
+pub data Line is Json { id: PieceId, weight_kg: Weight, category: Category }
+
+pub data Manifest { at: Moment, by: Text, lines: List<Line> }
+
+pub fn lines_for(load: [Aboard]) -> List<Line> {
+  load.map(one => Line { id: one.id, weight_kg: one.piece.weight, category: one.piece.category })
+}

@@ -1,0 +1,46 @@
+// Looking up a flight's manifests, past and present.
+import error
+import format
+import json { Json }
+import server/http { Request }
+import server/verbs { Verbs }
+import ./access { AnyStaff }
+import ./cargo { Kilograms }
+import ./manifest { Line, Manifest }
+import ./paging { Page, PageQuery }
+import ./state { database }
+
+pub fn add_routes(edit router: http.Router<Text>) {
+  router.read("GET /flights/:id/manifests", list)
+  router.read("GET /flights/:id/manifests/:version", show)
+}
+
+data Summary is Json { version: Int, at: Moment, by: Text, piece_count: Int, weight_kg: Kilograms }
+data ManifestView is Json { summary: format.Flat<Summary>, pieces: List<Line> }
+
+fn summarize(version: Int, issued: Manifest) -> Summary {
+  Summary {
+    version,
+    at: issued.at,
+    by: issued.by,
+    piece_count: issued.lines.size,
+    weight_kg: issued.lines.sum(line => line.weight_kg),
+  }
+}
+
+fn list(_: AnyStaff, request: Request, id: Str, query: PageQuery) -> Page<Summary> {
+  database.read(request, state => {
+    if not state.flights.has(id) { fail error.not_found() }
+    rows = state.manifests.all().under(id)
+    Page.of(
+      rows.page(query.from, query.limit, ((_, version), issued) => summarize(version, issued))
+    )
+  })
+}
+
+fn show(_: AnyStaff, request: Request, id: Str, version: Int) -> ManifestView {
+  database.read(request, state => {
+    issued = error.found(state.manifests.get((id, version)))
+    ManifestView { summary: format.Flat(summarize(version, issued)), pieces: issued.lines }
+  })
+}
