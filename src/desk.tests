@@ -107,3 +107,7 @@ pub fn ready_flight(team: Team) -> (Text, List<Text>) {
   expect assign(team.agent, flight, ids).status() == 200
   (flight, ids)
 }
+
+pub fn reopen(client: TestClient, flight: Str) -> Reply {
+  client.post("/flights/{flight}/reopen", `{"reason":"late cargo"}`)
+}

@@ -7,8 +7,11 @@ import server/saved_state { Tx }
 import server/verbs { Verbs }
 import ./access { Agent }
 import ./cargo { PieceId, max_pieces }
+import ./closing
 import ./flights
 import ./history { Assignment, Event, Offload }
+import ./manifest { Reason }
+import ./reopening
 import ./selection { Selection }
 import ./state { database, State }
 import ./words { Words }
@@ -77,7 +80,6 @@ fn post_offload(agent: Agent, request: Request, id: Str, body: OffloadRequest) -
 // that it has since been moved to.
 pub fn offload(edit state: State, tx: Tx, flight_id: Str, ids: [PieceId], reason: Words) {
   flight = state.flight(flight_id)
-  flight.expect_status(:open)
   selection.check(
     state,
     ids,
@@ -85,8 +87,16 @@ pub fn offload(edit state: State, tx: Tx, flight_id: Str, ids: [PieceId], reason
     (_, piece) => piece.place == :assigned(flight_id),
   )
 
+  // A closed flight stays closed, under a new manifest.
+  was_closed = flight.status is :closed
+  if was_closed {
+    reopening.reopen(edit state, tx, flight_id, :offload(Reason { reason }))
+  }
+
   for id in ids {
     event: Event = :offloaded(Offload { flight: flight_id, reason })
     state.move_piece(tx, id.key(), :warehouse(flight.schedule.origin), event)
   }
+
+  if was_closed { closing.issue_manifest(edit state, tx, flight_id) }
 }

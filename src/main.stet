@@ -14,6 +14,7 @@ import ./loading
 import ./manifests
 import ./pieces
 import ./refusals
+import ./reopening
 import ./screening
 import ./staff
 import ./state { database }
@@ -28,6 +29,7 @@ fn add_routes(edit router: http.Router<Text>) {
   flights.add_routes(edit router)
   loading.add_routes(edit router)
   closing.add_routes(edit router)
+  reopening.add_routes(edit router)
   manifests.add_routes(edit router)
   router.health("/healthz", () => true)
 }

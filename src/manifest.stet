@@ -4,6 +4,7 @@ import json { Json }
 import ./cargo { PieceId, Weight }
 import ./clearance { Aboard }
 import ./goods { Category }
+import ./words { Words }
 
 pub data Line is Json { id: PieceId, weight_kg: Weight, category: Category }
 
@@ -12,3 +13,11 @@ pub data Manifest { at: Moment, by: Text, lines: List<Line> }
 pub fn lines_for(load: [Aboard]) -> List<Line> {
   load.map(one => Line { id: one.id, weight_kg: one.piece.weight, category: one.piece.category })
 }
+
+// Why a manifest is no longer the list of what is aboard.
+pub data Withdrawal is Json { at: Moment, by: Text, cause: Cause }
+
+pub type Cause = reopened(Reason) | offload(Reason)
+pub Cause is Json { tag = :member("type") }
+
+pub data Reason is Json { reason: Words }

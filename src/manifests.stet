@@ -6,25 +6,36 @@ import server/http { Request }
 import server/verbs { Verbs }
 import ./access { AnyStaff }
 import ./cargo { Kilograms }
-import ./manifest { Line, Manifest }
+import ./manifest { Line, Manifest, Withdrawal }
 import ./paging { Page, PageQuery }
-import ./state { database }
+import ./state { database, State }
 
 pub fn add_routes(edit router: http.Router<Text>) {
   router.read("GET /flights/:id/manifests", list)
   router.read("GET /flights/:id/manifests/:version", show)
 }
 
-data Summary is Json { version: Int, at: Moment, by: Text, piece_count: Int, weight_kg: Kilograms }
+data Summary {
+  version: Int,
+  at: Moment,
+  by: Text,
+  piece_count: Int,
+  weight_kg: Kilograms,
+  withdrawn: Withdrawal?,
+}
+
+Summary is Json { writes_null = true }
+
 data ManifestView is Json { summary: format.Flat<Summary>, pieces: List<Line> }
 
-fn summarize(version: Int, issued: Manifest) -> Summary {
+fn summarize(state: State, flight_id: Str, version: Int, issued: Manifest) -> Summary {
   Summary {
     version,
     at: issued.at,
     by: issued.by,
     piece_count: issued.lines.size,
     weight_kg: issued.lines.sum(line => line.weight_kg),
+    withdrawn: state.withdrawals.get((flight_id, version)),
   }
 }
 
@@ -33,7 +44,11 @@ fn list(_: AnyStaff, request: Request, id: Str, query: PageQuery) -> Page<Summar
     if not state.flights.has(id) { fail error.not_found() }
     rows = state.manifests.all().under(id)
     Page.of(
-      rows.page(query.from, query.limit, ((_, version), issued) => summarize(version, issued))
+      rows.page(
+        query.from,
+        query.limit,
+        ((_, version), issued) => summarize(state, id, version, issued),
+      )
     )
   })
 }
@@ -41,6 +56,9 @@ fn list(_: AnyStaff, request: Request, id: Str, query: PageQuery) -> Page<Summar
 fn show(_: AnyStaff, request: Request, id: Str, version: Int) -> ManifestView {
   database.read(request, state => {
     issued = error.found(state.manifests.get((id, version)))
-    ManifestView { summary: format.Flat(summarize(version, issued)), pieces: issued.lines }
+    ManifestView {
+      summary: format.Flat(summarize(state, id, version, issued)),
+      pieces: issued.lines,
+    }
   })
 }

@@ -10,7 +10,7 @@ import ./clearance { Aboard, Blockers }
 import ./flight { Flight }
 import ./goods { Category, Incompatibilities }
 import ./history { Entry, Event }
-import ./manifest { Manifest }
+import ./manifest { Manifest, Withdrawal }
 import ./roles { Role }
 import ./words { Words }
 
@@ -59,7 +59,8 @@ pub data State {
   pieces: store.Table<PieceKey, Piece, store.InMemory, PieceIndexes> = store.Table(),
   history: store.Table<(WaybillNumber, PieceNumber, Int), Entry> = store.Table(),  // counted from 0
   flights: store.Table<Text, Flight, store.InMemory, FlightIndexes> = store.Table(),
-  manifests: store.Table<(Text, Int), Manifest> = store.Table(),  // by flight and version
+  manifests: store.Table<(Text, Int), Manifest> = store.Table(),      // by flight and version
+  withdrawals: store.Table<(Text, Int), Withdrawal> = store.Table(),  // by their manifest's key
 }
 
 pub State is store.Tables
@@ -107,8 +108,17 @@ pub State is saved_state.Stored {
 
   fn rules(before: State, after: State, edit tx: Tx) {
     // A new table won't compile until it's listed here.
-    State { staff, categories, incompatibilities, waybills, pieces, history, flights, manifests } =
-      after
+    State {
+      staff,
+      categories,
+      incompatibilities,
+      waybills,
+      pieces,
+      history,
+      flights,
+      manifests,
+      withdrawals,
+    } = after
 
     by_admin = staff.all_changes(before.staff, (_, _, _) => tx.role == roles.admin_code)
     tx.guard_rule("only the administrator changes the staff", by_admin)
@@ -176,10 +186,10 @@ pub State is saved_state.Stored {
     })
 
     tx.guard_rule("a manifest lists exactly what is aboard", lists_the_load)
-    tx.guard_rule(
-      "a manifest stays on record",
-      manifests.all_old_rows(before.manifests, _ => false),
-    )
+
+    stays_on_record = manifests.all_old_rows(before.manifests, _ => false)
+      and withdrawals.all_old_rows(before.withdrawals, _ => false)
+    tx.guard_rule("a manifest stays on record", stays_on_record)
   }
 }
 

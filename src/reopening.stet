@@ -1,0 +1,28 @@
+// Withdrawing a flight's manifest, which stays on record with the reason.
+import server/http { Request, Response }
+import server/saved_state { Tx }
+import server/verbs { Verbs }
+import ./access { Supervisor }
+import ./flight { Flight }
+import ./flights
+import ./manifest { Cause, Reason, Withdrawal }
+import ./state { database, State }
+
+pub fn add_routes(edit router: http.Router<Text>) {
+  router.write("POST /flights/:id/reopen", post_reopen)
+}
+
+fn post_reopen(supervisor: Supervisor, request: Request, id: Str, reason: Reason) -> Response {
+  database.write(request, supervisor.caller, (state, tx) => {
+    reopen(edit state, tx, id, :reopened(reason))
+    http.json_of(200, flights.view(state, id))
+  })
+}
+
+pub fn reopen(edit state: State, tx: Tx, flight_id: Str, take cause: Cause) {
+  flight = state.flight(flight_id)
+  flight.expect_status(:closed)
+  withdrawal = Withdrawal { at: tx.now, by: tx.user_id, cause }
+  state.withdrawals.insert((flight_id, flight.manifest_version), withdrawal)
+  state.flights.put(flight_id, Flight { ..flight, status: :open })
+}
