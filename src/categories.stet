@@ -1,12 +1,14 @@
 // The routes by which supervisors keep the categories of goods, and the pairs that can't fly
 // together.
 import error
+import format
 import json { Json }
 import server/http { Request, Response }
 import server/verbs { Verbs }
 import ./access { AnyStaff, Supervisor }
 import ./goods { Category, Incompatibility }
 import ./paging { Page, PageQuery }
+import ./reopening
 import ./state { database }
 import ./words { Words }
 
@@ -20,6 +22,7 @@ pub fn add_routes(edit router: http.Router<Text>) {
 
 data Entry is Json { code: Category, description: Words }
 data Pair is Json { first: Category, second: Category, reason: Words }
+data AddedPair is Json { pair: format.Flat<Pair>, reopened_flights: List<Text> }
 
 fn list(_: AnyStaff, request: Request, query: PageQuery) -> Page<Entry> {
   database.read(request, state => {
@@ -56,7 +59,7 @@ fn list_pairs(_: AnyStaff, request: Request, query: PageQuery) -> Page<Pair> {
 
 fn add_pair(supervisor: Supervisor, request: Request, pair: Pair) -> Response {
   error.check(pair.first != pair.second, "name two different categories", code: "same_category")
-  database.write(request, supervisor.caller, (state, _) => {
+  database.write(request, supervisor.caller, (state, tx) => {
     if not (state.categories.has(pair.first) and state.categories.has(pair.second)) {
       fail error.conflict("add both categories first", code: "unknown_category")
     }
@@ -67,7 +70,8 @@ fn add_pair(supervisor: Supervisor, request: Request, pair: Pair) -> Response {
     }
 
     state.incompatibilities.insert(key, Incompatibility { reason: pair.reason })
-    http.json_of(201, pair)
+    reopened = reopening.reopen_all_with(edit state, tx, key.0, key.1)
+    http.json_of(201, AddedPair { pair: format.Flat(pair), reopened_flights: reopened })
   })
 }
 

@@ -17,7 +17,14 @@ pub fn lines_for(load: [Aboard]) -> List<Line> {
 // Why a manifest is no longer the list of what is aboard.
 pub data Withdrawal is Json { at: Moment, by: Text, cause: Cause }
 
-pub type Cause = reopened(Reason) | offload(Reason)
+pub type Cause =
+  | reopened(Reason)
+  | offload(Reason)
+  | failed_screening(FailedPiece)
+  | new_incompatibility(NewPair)
+
 pub Cause is Json { tag = :member("type") }
 
 pub data Reason is Json { reason: Words }
+pub data FailedPiece { piece: PieceId }
+pub data NewPair { first: Category, second: Category }

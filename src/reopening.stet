@@ -5,7 +5,8 @@ import server/verbs { Verbs }
 import ./access { Supervisor }
 import ./flight { Flight }
 import ./flights
-import ./manifest { Cause, Reason, Withdrawal }
+import ./goods { Category }
+import ./manifest { Cause, NewPair, Reason, Withdrawal }
 import ./state { database, State }
 
 pub fn add_routes(edit router: http.Router<Text>) {
@@ -25,4 +26,14 @@ pub fn reopen(edit state: State, tx: Tx, flight_id: Str, take cause: Cause) {
   withdrawal = Withdrawal { at: tx.now, by: tx.user_id, cause }
   state.withdrawals.insert((flight_id, flight.manifest_version), withdrawal)
   state.flights.put(flight_id, Flight { ..flight, status: :open })
+}
+
+// Reopens the closed flights that hold both of these categories, and returns their ids.
+pub fn reopen_all_with(edit state: State, tx: Tx, first: Category, second: Category) -> List<Text> {
+  ids = state.closed_flights_with(first, second)
+  for id in ids {
+    reopen(edit state, tx, id, :new_incompatibility(NewPair { first, second }))
+  }
+
+  ids
 }

@@ -44,3 +44,38 @@ test "offloading after closure issues a new manifest, and leaves the earlier one
     expect team.agent.get("/flights/{flight}/manifests").int_at("items.size") == 2
   })
 }
+
+test "a failed check reopens the piece's flight, and a pass doesn't" {
+  with_desk(team => {
+    (flight, ids) = ready_flight(team)
+    _ = desk.close(team.supervisor, flight)
+    expect check_piece(team.screener, ids[1], "passed").status() == 201
+    expect team.agent.get("/flights/{flight}").text_at("status") == "closed"
+
+    expect check_piece(team.screener, ids[1], "failed").status() == 201
+    expect team.agent.get("/flights/{flight}").text_at("status") == "open"
+    expect team.agent.get("/flights/{flight}/manifests/1").json_at("withdrawn.cause")
+      == `{"type":"failed_screening","piece":"074-00000001-2"}`
+    expect desk.close(team.supervisor, flight).json_at("details.failed_screening")
+      == `["074-00000001-2"]`
+  })
+}
+
+test "a new incompatibility reopens just the closed flights that hold both goods" {
+  with_desk(team => {
+    (mixed, _) = ready_flight(team)
+    food_only = desk.add_flight(team, "KL643", "100")
+    ids = accept(team, "074-00000002", [("1", "FOOD")])
+    _ = check_piece(team.screener, ids[0], "passed")
+    _ = desk.assign(team.agent, food_only, ids)
+    for flight in [mixed, food_only] { expect desk.close(team.supervisor, flight).status() == 200 }
+
+    expect desk.forbid(team.supervisor, "FOOD", "ACID").json_at("reopened_flights")
+      == `["KL641-2027-03-02-AMS"]`
+    expect team.agent.get("/flights/{food_only}").text_at("status") == "closed"
+    expect desk.close(team.supervisor, mixed).int_at("details.incompatible.size") == 2
+
+    _ = team.supervisor.delete("/incompatibilities/ACID/FOOD")
+    expect desk.close(team.supervisor, mixed).status() == 200
+  })
+}

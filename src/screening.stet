@@ -5,7 +5,9 @@ import server/verbs { Verbs }
 import ./access { Screener }
 import ./cargo { PieceId }
 import ./history { Check }
+import ./manifest { FailedPiece }
 import ./pieces
+import ./reopening
 import ./state { database, State }
 
 pub fn add_routes(edit router: http.Router<Text>) {
@@ -24,6 +26,13 @@ pub fn screen(edit state: State, tx: Tx, id: PieceId, check: Check) {
   piece.screening = match check.result {
     :passed => :passed
     :failed => :failed
+  }
+
+  // A failure is always recorded, so it's the manifest that has to give way.
+  if check.result is :failed
+      and piece.place is :assigned(flight_id)
+      and state.flight(flight_id).status is :closed {
+    reopening.reopen(edit state, tx, flight_id, :failed_screening(FailedPiece { piece: id }))
   }
 
   state.save_piece(tx, id.key(), piece, :screened(check))

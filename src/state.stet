@@ -7,7 +7,7 @@ import ./cargo {
   Airport, Kilograms, Piece, PieceId, PieceKey, PieceNumber, Place, Waybill, WaybillNumber,
 }
 import ./clearance { Aboard, Blockers }
-import ./flight { Flight }
+import ./flight { Flight, Status }
 import ./goods { Category, Incompatibilities }
 import ./history { Entry, Event }
 import ./manifest { Manifest, Withdrawal }
@@ -26,6 +26,7 @@ pub EmployeeIndexes is store.Indexes<Text, Employee> {
 pub data PieceIndexes {
   warehouse: store.Index<Airport>,
   flight: store.Index<Text>,
+  goods: store.Index<(Text, Category)>,  // by flight and category
   grams: store.Index<Text>,  // The store keeps each flight's total, so it can't fall out of step.
 }
 
@@ -34,6 +35,7 @@ pub PieceIndexes is store.Indexes<PieceKey, Piece> {
     if piece.place is :warehouse(airport) { @warehouse.add(airport) }
     if piece.place.flight() is some(flight) {
       @flight.add(flight)
+      @goods.add((flight, piece.category))
       @grams.add_amount(flight, piece.weight.units)
     }
   }
@@ -86,6 +88,14 @@ pub fn State.aboard(self, flight_id: Str) -> List<Aboard> {
 
 pub fn State.blockers(self, flight_id: Str) -> Blockers {
   clearance.find_blockers(@aboard(flight_id), @incompatibilities)
+}
+
+pub fn State.closed_flights_with(self, first: Category, second: Category) -> List<Text> {
+  closed = @flights.all_by(it => it.status_and_date).under(Status.closed.name).keys()
+  closed.filter(id => {
+    @pieces.count_by(it => it.goods, (id, first)) > 0
+      and @pieces.count_by(it => it.goods, (id, second)) > 0
+  })
 }
 
 pub fn State.move_piece(edit self, tx: Tx, key: PieceKey, take place: Place, take event: Event) {
@@ -190,6 +200,23 @@ pub State is saved_state.Stored {
     stays_on_record = manifests.all_old_rows(before.manifests, _ => false)
       and withdrawals.all_old_rows(before.withdrawals, _ => false)
     tx.guard_rule("a manifest stays on record", stays_on_record)
+
+    // The rules about closing only look at a flight whose own row has changed. These two cover the
+    // other ways to spoil its manifest.
+    load_is_sealed = pieces.all_changes(before.pieces, (_, was, now) => {
+      is_harmless = was?.place == now?.place and now?.screening == some(:passed)
+      is_harmless or not (is_sealed(before, after, was) or is_sealed(before, after, now))
+    })
+
+    tx.guard_rule("what a manifest lists doesn't change under it", load_is_sealed)
+
+    pairs_apply = incompatibilities.all_changes(
+      before.incompatibilities,
+      ((first, second), _, now) => {
+        now is none or after.closed_flights_with(first, second).is_empty()
+      },
+    )
+    tx.guard_rule("a new incompatibility applies to closed flights", pairs_apply)
   }
 }
 
@@ -201,4 +228,10 @@ fn State.manifest_matches(self, flight_id: Str) -> Bool {
   @flights.get(flight_id) is some(flight)
     and @manifests.get((flight_id, flight.manifest_version)) is some(latest)
     and latest.lines == manifest.lines_for(@aboard(flight_id))
+}
+
+// Whether the piece is on a flight that isn't open, and that the change leaves as it was.
+fn is_sealed(before: State, after: State, piece: Piece?) -> Bool {
+  id = piece?.place.flight() else return false
+  after.flights.get(id)?.status != some(:open) and after.flights.get(id) == before.flights.get(id)
 }
