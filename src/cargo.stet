@@ -56,11 +56,11 @@ pub PieceId is FromText {
   }
 }
 
-pub type Place = warehouse(Airport) | assigned(flight: Text)
+pub type Place = warehouse(Airport) | assigned(flight: Text) | in_air(flight: Text)
 
 pub fn Place.flight(self) -> Text? {
   match self {
-    :assigned(flight) => flight
+    :assigned(flight) | :in_air(flight) => flight
     :warehouse(_) => none
   }
 }
@@ -72,11 +72,12 @@ pub type Screening = unscreened | passed | failed
 pub data Piece { weight: Weight, category: Category, screening: Screening, place: Place }
 
 // How many pieces are in each kind of place.
-pub data Counts is Json { warehouse: Int, assigned: Int }
+pub data Counts is Json { warehouse: Int, assigned: Int, in_air: Int }
 
 pub fn count_places(pieces: [Piece]) -> Counts {
   Counts {
     warehouse: pieces.count(piece => piece.place is :warehouse(_)),
     assigned: pieces.count(piece => piece.place is :assigned(_)),
+    in_air: pieces.count(piece => piece.place is :in_air(_)),
   }
 }

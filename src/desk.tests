@@ -111,3 +111,18 @@ pub fn ready_flight(team: Team) -> (Text, List<Text>) {
 pub fn reopen(client: TestClient, flight: Str) -> Reply {
   client.post("/flights/{flight}/reopen", `{"reason":"late cargo"}`)
 }
+
+pub fn depart(client: TestClient, flight: Str) -> Reply {
+  client.post("/flights/{flight}/depart", "")
+}
+
+pub fn arrive(client: TestClient, flight: Str) -> Reply {
+  client.post("/flights/{flight}/arrive", "")
+}
+
+// Takes an open flight to its destination.
+pub fn fly(team: Team, flight: Str) {
+  expect close(team.supervisor, flight).status() == 200
+  expect depart(team.supervisor, flight).status() == 200
+  expect arrive(team.supervisor, flight).status() == 200
+}

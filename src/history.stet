@@ -5,13 +5,22 @@ import ./words { Words }
 
 pub data Entry is Json { at: Moment, by: Text, event: Event }
 
-pub type Event = accepted(Acceptance) | screened(Check) | assigned(Assignment) | offloaded(Offload)
+pub type Event =
+  | accepted(Acceptance)
+  | screened(Check)
+  | assigned(Assignment)
+  | offloaded(Offload)
+  | departed(Departure)
+  | arrived(Arrival)
+
 pub Event is Json { tag = :member("type") }
 
 pub data Acceptance { airport: Airport }
 
 pub data Assignment { flight: Text }
 pub data Offload { flight: Text, reason: Words }
+pub data Departure { flight: Text, manifest_version: Int }
+pub data Arrival { flight: Text, airport: Airport }
 
 pub type Verdict = passed | failed
 

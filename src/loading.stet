@@ -80,6 +80,10 @@ fn post_offload(agent: Agent, request: Request, id: Str, body: OffloadRequest) -
 // that it has since been moved to.
 pub fn offload(edit state: State, tx: Tx, flight_id: Str, ids: [PieceId], reason: Words) {
   flight = state.flight(flight_id)
+  if flight.status is :departed | :arrived {
+    fail error.conflict("the flight has left", code: "wrong_status")
+  }
+
   selection.check(
     state,
     ids,

@@ -10,6 +10,7 @@ import ./access
 import ./categories
 import ./closing
 import ./flights
+import ./flying
 import ./loading
 import ./manifests
 import ./pieces
@@ -31,6 +32,7 @@ fn add_routes(edit router: http.Router<Text>) {
   closing.add_routes(edit router)
   reopening.add_routes(edit router)
   manifests.add_routes(edit router)
+  flying.add_routes(edit router)
   router.health("/healthz", () => true)
 }
 

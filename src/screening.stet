@@ -1,4 +1,5 @@
 // Recording a piece's security check.
+import error
 import server/http { Request, Response }
 import server/saved_state { Tx }
 import server/verbs { Verbs }
@@ -23,6 +24,13 @@ fn add_check(screener: Screener, request: Request, id: PieceId, check: Check) ->
 
 pub fn screen(edit state: State, tx: Tx, id: PieceId, check: Check) {
   var piece = state.piece(id.key())
+  if piece.place is not :warehouse(_) | :assigned(_) {
+    fail error.conflict(
+      "only a piece that we hold on the ground can be checked",
+      code: "out_of_reach",
+    )
+  }
+
   piece.screening = match check.result {
     :passed => :passed
     :failed => :failed

@@ -81,6 +81,10 @@ pub fn State.count_aboard(self, flight_id: Str) -> Int {
   @pieces.count_by(it => it.flight, flight_id)
 }
 
+pub fn State.keys_aboard(self, flight_id: Str) -> List<PieceKey> {
+  @pieces.all_with_key(it => it.flight, flight_id).keys()
+}
+
 pub fn State.aboard(self, flight_id: Str) -> List<Aboard> {
   rows = @pieces.all_with_key(it => it.flight, flight_id).to_list()
   rows.map(((key, piece)) => Aboard { id: PieceId.of(key), piece })
@@ -186,13 +190,13 @@ pub State is saved_state.Stored {
     tx.guard_rule("no flight is loaded past its weight limit", within_limit)
 
     closes_safely = flights.all_changes(before.flights, (id, _, now) => {
-      now?.status != some(:closed) or after.blockers(id).is_empty()
+      now?.status is not some(:closed | :departed) or after.blockers(id).is_empty()
     })
 
-    tx.guard_rule("only screened and compatible goods are on a manifest", closes_safely)
+    tx.guard_rule("only screened and compatible goods are closed or flown", closes_safely)
 
     lists_the_load = flights.all_changes(before.flights, (id, _, now) => {
-      now?.status != some(:closed) or after.manifest_matches(id)
+      now?.status is not some(:closed | :departed) or after.manifest_matches(id)
     })
 
     tx.guard_rule("a manifest lists exactly what is aboard", lists_the_load)

@@ -1,0 +1,54 @@
+// A flight's departure and arrival, which move all of its pieces.
+import server/http { Request, Response }
+import server/saved_state { Tx }
+import server/verbs { Verbs }
+import ./access { Supervisor }
+import ./closing
+import ./flight { Flight }
+import ./flights
+import ./history { Arrival, Departure }
+import ./state { database, State }
+
+pub fn add_routes(edit router: http.Router<Text>) {
+  router.write("POST /flights/:id/depart", post_depart)
+  router.write("POST /flights/:id/arrive", post_arrive)
+}
+
+fn post_depart(supervisor: Supervisor, request: Request, id: Str) -> Response {
+  database.write(request, supervisor.caller, (state, tx) => {
+    depart(edit state, tx, id)
+    http.json_of(200, flights.view(state, id))
+  })
+}
+
+pub fn depart(edit state: State, tx: Tx, flight_id: Str) {
+  flight = state.flight(flight_id)
+  flight.expect_status(:closed)
+
+  // A closed flight should always be clear, but this is the last chance to be sure.
+  closing.check_clear(state, flight_id)
+  departure = Departure { flight: flight_id, manifest_version: flight.manifest_version }
+  for key in state.keys_aboard(flight_id) {
+    state.move_piece(tx, key, :in_air(flight_id), :departed(departure))
+  }
+
+  state.flights.put(flight_id, Flight { ..flight, status: :departed })
+}
+
+fn post_arrive(supervisor: Supervisor, request: Request, id: Str) -> Response {
+  database.write(request, supervisor.caller, (state, tx) => {
+    arrive(edit state, tx, id)
+    http.json_of(200, flights.view(state, id))
+  })
+}
+
+pub fn arrive(edit state: State, tx: Tx, flight_id: Str) {
+  flight = state.flight(flight_id)
+  flight.expect_status(:departed)
+  airport = flight.schedule.destination
+  for key in state.keys_aboard(flight_id) {
+    state.move_piece(tx, key, :warehouse(airport), :arrived(Arrival { flight: flight_id, airport }))
+  }
+
+  state.flights.put(flight_id, Flight { ..flight, status: :arrived })
+}

@@ -1,0 +1,58 @@
+import tasks
+import server/scenarios
+import ./desk { check_piece, ready_flight, with_desk }
+
+with scenarios
+
+test "a flight departs only when it's closed, and its pieces are then out of reach" {
+  with_desk(team => {
+    (flight, ids) = ready_flight(team)
+    expect desk.depart(team.supervisor, flight).text_at("error") == "wrong_status"
+    _ = desk.close(team.supervisor, flight)
+    expect desk.arrive(team.supervisor, flight).text_at("error") == "wrong_status"
+    expect desk.depart(team.agent, flight).status() == 403
+    expect desk.depart(team.supervisor, flight).text_at("status") == "departed"
+
+    expect team.agent.get("/waybills/074-00000001").int_at("counts.in_air") == 3
+    expect desk.offload(team.agent, flight, ids).text_at("error") == "wrong_status"
+    expect desk.reopen(team.supervisor, flight).text_at("error") == "wrong_status"
+    expect check_piece(team.screener, ids[0], "failed").text_at("error") == "out_of_reach"
+    expect desk.forbid(team.supervisor, "FOOD", "ACID").json_at("reopened_flights") == "[]"
+    expect desk.arrive(team.supervisor, flight).text_at("status") == "arrived"
+  })
+}
+
+test "pieces arrive in the next warehouse, and can take a connecting flight" {
+  with_desk(team => {
+    (flight, ids) = ready_flight(team)
+    desk.fly(team, flight)
+    expect team.agent.get("/warehouses/JFK/pieces").int_at("items.size") == 3
+    expect team.agent.get("/flights/{flight}/manifests/1").int_at("piece_count") == 3
+
+    history = team.agent.get("/pieces/{ids[0]}/history")
+    expect history.json_at("items.3.event")
+      == `{"type":"departed","flight":"KL641-2027-03-02-AMS","manifest_version":1}`
+    expect history.json_at("items.4.event")
+      == `{"type":"arrived","flight":"KL641-2027-03-02-AMS","airport":"JFK"}`
+
+    onward = desk.schedule("DL100", "9").replace("JFK", "LAX").replace("AMS", "JFK")
+    expect desk.assign(team.agent, team.supervisor.post("/flights", onward).text_at("id"), ids)
+        .status()
+      == 200
+  })
+}
+
+test "a failed check that races a departure either stops it or is refused" {
+  with_desk(team => {
+    (flight, ids) = ready_flight(team)
+    _ = desk.close(team.supervisor, flight)
+    statuses = simulate(only: [], () => {
+      tasks.all(
+        () => desk.depart(team.supervisor, flight).status(),
+        () => check_piece(team.screener, ids[0], "failed").status(),
+      )
+    })
+
+    expect statuses == (200, 409) or statuses == (409, 201)
+  })
+}
