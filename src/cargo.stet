@@ -56,12 +56,12 @@ pub PieceId is FromText {
   }
 }
 
-pub type Place = warehouse(Airport) | assigned(flight: Text) | in_air(flight: Text)
+pub type Place = warehouse(Airport) | assigned(flight: Text) | in_air(flight: Text) | delivered
 
 pub fn Place.flight(self) -> Text? {
   match self {
     :assigned(flight) | :in_air(flight) => flight
-    :warehouse(_) => none
+    :warehouse(_) | :delivered => none
   }
 }
 
@@ -72,12 +72,25 @@ pub type Screening = unscreened | passed | failed
 pub data Piece { weight: Weight, category: Category, screening: Screening, place: Place }
 
 // How many pieces are in each kind of place.
-pub data Counts is Json { warehouse: Int, assigned: Int, in_air: Int }
+pub data Counts is Json { warehouse: Int, assigned: Int, in_air: Int, delivered: Int }
 
 pub fn count_places(pieces: [Piece]) -> Counts {
   Counts {
     warehouse: pieces.count(piece => piece.place is :warehouse(_)),
     assigned: pieces.count(piece => piece.place is :assigned(_)),
     in_air: pieces.count(piece => piece.place is :in_air(_)),
+    delivered: pieces.count(piece => piece.place is :delivered),
+  }
+}
+
+pub type Delivery = not_started | partial | complete
+
+pub fn Waybill.delivery(self, counts: Counts) -> Delivery {
+  if counts.delivered == 0 {
+    :not_started
+  } else if counts.delivered < @piece_count {
+    :partial
+  } else {
+    :complete
   }
 }

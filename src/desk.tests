@@ -126,3 +126,8 @@ pub fn fly(team: Team, flight: Str) {
   expect depart(team.supervisor, flight).status() == 200
   expect arrive(team.supervisor, flight).status() == 200
 }
+
+pub fn deliver(client: TestClient, waybill: Str, ids: [Text]) -> Reply {
+  body = json.object().put("pieces", ids).put("received_by", "Bolt's driver").finish()
+  client.post("/waybills/{waybill}/deliver", body)
+}

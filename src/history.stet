@@ -12,6 +12,7 @@ pub type Event =
   | offloaded(Offload)
   | departed(Departure)
   | arrived(Arrival)
+  | delivered(Receipt)
 
 pub Event is Json { tag = :member("type") }
 
@@ -21,6 +22,7 @@ pub data Assignment { flight: Text }
 pub data Offload { flight: Text, reason: Words }
 pub data Departure { flight: Text, manifest_version: Int }
 pub data Arrival { flight: Text, airport: Airport }
+pub data Receipt { airport: Airport, received_by: Words }
 
 pub type Verdict = passed | failed
 

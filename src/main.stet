@@ -9,6 +9,7 @@ import server/saved_state
 import ./access
 import ./categories
 import ./closing
+import ./deliveries
 import ./flights
 import ./flying
 import ./loading
@@ -33,6 +34,7 @@ fn add_routes(edit router: http.Router<Text>) {
   reopening.add_routes(edit router)
   manifests.add_routes(edit router)
   flying.add_routes(edit router)
+  deliveries.add_routes(edit router)
   router.health("/healthz", () => true)
 }
 

@@ -26,7 +26,7 @@ pub data PieceView is Json {
   place: PlaceView,
 }
 
-pub type PlaceView = warehouse(AtAirport) | assigned(OnFlight) | in_air(OnFlight)
+pub type PlaceView = warehouse(AtAirport) | assigned(OnFlight) | in_air(OnFlight) | delivered
 pub PlaceView is Json { tag = :member("type") }
 
 pub data AtAirport { airport: Airport }
@@ -37,6 +37,7 @@ pub fn view(id: PieceId, piece: Piece) -> PieceView {
     :warehouse(airport) => :warehouse(AtAirport { airport })
     :assigned(flight) => :assigned(OnFlight { flight })
     :in_air(flight) => :in_air(OnFlight { flight })
+    :delivered => :delivered
   }
 
   PieceView {

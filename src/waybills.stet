@@ -6,7 +6,9 @@ import server/http { Request, Response }
 import server/saved_state { Tx }
 import server/verbs { Verbs }
 import ./access { Agent, AnyStaff }
-import ./cargo { Airport, Counts, Kilograms, Piece, PieceNumber, Waybill, WaybillNumber, Weight }
+import ./cargo {
+  Airport, Counts, Delivery, Kilograms, Piece, PieceNumber, Waybill, WaybillNumber, Weight,
+}
 import ./goods { Category }
 import ./history { Acceptance }
 import ./paging { Page, PageQuery }
@@ -34,21 +36,24 @@ data Shipment is Json {
 
 data Summary is Json { number: WaybillNumber, waybill: format.Flat<Waybill> }
 
-data WaybillView is Json {
+pub data WaybillView is Json {
   number: WaybillNumber,
   waybill: format.Flat<Waybill>,
   weight_kg: Kilograms,
   counts: Counts,
+  delivery: Delivery,
 }
 
-fn view(state: State, number: WaybillNumber) -> WaybillView {
+pub fn view(state: State, number: WaybillNumber) -> WaybillView {
   waybill = error.found(state.waybills.get(number))
   pieces = state.pieces.all().under(number).values()
+  counts = cargo.count_places(pieces)
   WaybillView {
     number,
     waybill: format.Flat(waybill),
     weight_kg: pieces.sum(piece => piece.weight),
-    counts: cargo.count_places(pieces),
+    counts,
+    delivery: waybill.delivery(counts),
   }
 }
 

@@ -1,0 +1,56 @@
+// Handing pieces over to the consignee, all together or as they arrive.
+import error
+import json { Json }
+import server/http { Request, Response }
+import server/saved_state { Tx }
+import server/verbs { Verbs }
+import ./access { Agent }
+import ./cargo { PieceId, WaybillNumber }
+import ./history { Receipt }
+import ./selection { Selection }
+import ./state { database, State }
+import ./waybills
+import ./words { Words }
+
+pub fn add_routes(edit router: http.Router<Text>) {
+  router.write("POST /waybills/:number/deliver", post_deliver)
+}
+
+data Handover is Json { pieces: Selection, received_by: Words }
+
+fn post_deliver(agent: Agent, request: Request, number: WaybillNumber, body: Handover) -> Response {
+  database.write(request, agent.caller, (state, tx) => {
+    deliver(edit state, tx, number, body.pieces, body.received_by)
+    http.json_of(200, waybills.view(state, number))
+  })
+}
+
+pub fn deliver(
+  edit state: State,
+  tx: Tx,
+  number: WaybillNumber,
+  ids: [PieceId],
+  received_by: Words,
+) {
+  airport = error.found(state.waybills.get(number)).destination
+  selection.check(
+    state,
+    ids,
+    error.conflict("these pieces belong to another waybill", code: "wrong_waybill"),
+    (id, _) => id.waybill == number,
+  )
+
+  selection.check(
+    state,
+    ids,
+    error.conflict(
+      "these pieces aren't in the warehouse at the destination",
+      code: "not_available",
+    ),
+    (_, piece) => piece.place == :warehouse(airport),
+  )
+
+  for id in ids {
+    state.move_piece(tx, id.key(), :delivered, :delivered(Receipt { airport, received_by }))
+  }
+}
