@@ -1,4 +1,6 @@
-// The stored data, and the rules that every change to it has to pass.
+// The stored data. rules.stet has the rules that every change to it has to pass.
+part rules
+
 import error
 import time
 import server/saved_state { Tx }
@@ -121,121 +123,23 @@ pub State is saved_state.Stored {
   }
 
   fn rules(before: State, after: State, edit tx: Tx) {
-    // A new table won't compile until it's listed here.
+    // A new table won't compile until it's listed here. Give it rules too.
     State {
-      staff,
-      categories,
-      incompatibilities,
-      waybills,
-      pieces,
-      history,
-      flights,
-      manifests,
-      withdrawals,
+      staff: _,
+      categories: _,
+      incompatibilities: _,
+      waybills: _,
+      pieces: _,
+      history: _,
+      flights: _,
+      manifests: _,
+      withdrawals: _,
     } = after
 
-    by_admin = staff.all_changes(before.staff, (_, _, _) => tx.role == roles.admin_code)
-    tx.guard_rule("only the administrator changes the staff", by_admin)
-
-    same_goods = categories.all_changes(before.categories, (_, _, _) => false)
-      and incompatibilities.all_changes(before.incompatibilities, (_, _, _) => false)
-    tx.guard_rule(
-      "only a supervisor changes the table of goods",
-      same_goods or tx.role == roles.supervisor_code,
-    )
-
-    waybills_add_up = waybills.all_changes(before.waybills, (number, was, _) => {
-      was is none and after.has_every_piece(number)
-    })
-
-    pieces_add_up = pieces.all_changes(before.pieces, ((number, _), was, now) => {
-      now is not none and (was is not none or after.has_every_piece(number))
-    })
-
-    tx.guard_rule("a waybill keeps all of its pieces", waybills_add_up and pieces_add_up)
-
-    is_recorded = pieces.all_changes(before.pieces, (key, _, _) => {
-      history.count_under(key) > before.history.count_under(key)
-    })
-
-    tx.guard_rule("each change to a piece is in its history", is_recorded)
-    tx.guard_rule("history is never rewritten", history.all_old_rows(before.history, _ => false))
-
-    by_screener = pieces.all_changes(before.pieces, (_, was, now) => {
-      now?.screening == some(was?.screening else :unscreened) or tx.role == roles.screener_code
-    })
-
-    tx.guard_rule("only a screener changes a piece's screening", by_screener)
-
-    same_schedule = flights.all_changes(before.flights, (_, was, now) => {
-      was is none or was?.schedule == now?.schedule
-    })
-
-    tx.guard_rule("a flight's schedule and weight limit are fixed", same_schedule)
-
-    same_piece = pieces.all_changes(before.pieces, (_, was, now) => {
-      was is none or (was?.weight == now?.weight and was?.category == now?.category)
-    })
-
-    tx.guard_rule("a piece's weight and category are fixed", same_piece)
-
-    within_limit = pieces.all_new_values(
-      before.pieces,
-      piece => piece.place.flight(),
-      flight_id => {
-        id = flight_id else return true
-        flights.get(id) is some(flight) and after.load(id) <= flight.schedule.capacity_kg
-      },
-    )
-    tx.guard_rule("no flight is loaded past its weight limit", within_limit)
-
-    closes_safely = flights.all_changes(before.flights, (id, _, now) => {
-      now?.status is not some(:closed | :departed) or after.blockers(id).is_empty()
-    })
-
-    tx.guard_rule("only screened and compatible goods are closed or flown", closes_safely)
-
-    lists_the_load = flights.all_changes(before.flights, (id, _, now) => {
-      now?.status is not some(:closed | :departed) or after.manifest_matches(id)
-    })
-
-    tx.guard_rule("a manifest lists exactly what is aboard", lists_the_load)
-
-    stays_on_record = manifests.all_old_rows(before.manifests, _ => false)
-      and withdrawals.all_old_rows(before.withdrawals, _ => false)
-    tx.guard_rule("a manifest stays on record", stays_on_record)
-
-    // The rules about closing only look at a flight whose own row has changed. These two cover the
-    // other ways to spoil its manifest.
-    load_is_sealed = pieces.all_changes(before.pieces, (_, was, now) => {
-      is_harmless = was?.place == now?.place and now?.screening == some(:passed)
-      is_harmless or not (is_sealed(before, after, was) or is_sealed(before, after, now))
-    })
-
-    tx.guard_rule("what a manifest lists doesn't change under it", load_is_sealed)
-
-    pairs_apply = incompatibilities.all_changes(
-      before.incompatibilities,
-      ((first, second), _, now) => {
-        now is none or after.closed_flights_with(first, second).is_empty()
-      },
-    )
-    tx.guard_rule("a new incompatibility applies to closed flights", pairs_apply)
+    keep_counts(before, after, edit tx)
+    keep_weight_limits(before, after, edit tx)
+    keep_manifests_true(before, after, edit tx)
+    keep_records(before, after, edit tx)
+    keep_roles(before, after, edit tx)
   }
-}
-
-fn State.has_every_piece(self, number: WaybillNumber) -> Bool {
-  @waybills.get(number) is some(waybill) and @pieces.count_under(number) == waybill.piece_count
-}
-
-fn State.manifest_matches(self, flight_id: Str) -> Bool {
-  @flights.get(flight_id) is some(flight)
-    and @manifests.get((flight_id, flight.manifest_version)) is some(latest)
-    and latest.lines == manifest.lines_for(@aboard(flight_id))
-}
-
-// Whether the piece is on a flight that isn't open, and that the change leaves as it was.
-fn is_sealed(before: State, after: State, piece: Piece?) -> Bool {
-  id = piece?.place.flight() else return false
-  after.flights.get(id)?.status != some(:open) and after.flights.get(id) == before.flights.get(id)
 }
