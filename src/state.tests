@@ -1,0 +1,143 @@
+// These tests break each rule on purpose. The routes never do, so nothing else would notice if a
+// rule were weakened.
+import ./flight { Schedule }
+import ./goods { Incompatibility }
+import ./history { Acceptance }
+
+const waybill_number = "074-00000001"
+
+fn edit_piece(edit state: State, number: PieceNumber, change: fn(edit Piece)) {
+  key: PieceKey = (waybill_number, number)
+  var piece = state.pieces.get(key)
+    else Piece { weight: 4, category: "FOOD", screening: :unscreened, place: :warehouse("AMS") }
+  change(edit piece)
+  tx = saved_state.fake_tx("ann", Moment.epoch())
+  state.save_piece(tx, key, piece, :accepted(Acceptance { airport: "AMS" }))
+}
+
+fn place(edit state: State, number: PieceNumber, to: Place) {
+  edit_piece(edit state, number, piece => piece.place = to)
+}
+
+fn close(edit state: State, id: Str) {
+  lines = manifest.lines_for(state.aboard(id))
+  state.manifests.put((id, 1), Manifest { at: Moment.epoch(), by: "sue", lines })
+  _ = state.flights.update(id, flight => {
+    flight.status = :closed
+    flight.manifest_version = 1
+  })
+}
+
+// Pieces 1 and 2 are FOOD and ACID on the flight "closed". Piece 3 is unscreened on "open", which
+// has no room for piece 4. The flight "empty" is open too.
+fn desk_state() -> State {
+  var state = State {}
+  waybill = Waybill {
+    shipper: "a",
+    consignee: "b",
+    description: "c",
+    origin: "AMS",
+    destination: "JFK",
+    piece_count: 4,
+  }
+
+  state.waybills.put(waybill_number, waybill)
+  date = time.date(Moment.epoch())
+  for id in ["closed", "open", "empty"] {
+    capacity_kg: cargo.Weight = if id == "open" { 7.999 } else { 99 }
+    state.flights.put(id, Flight {
+      schedule: Schedule { number: "KL641", date, origin: "AMS", destination: "JFK", capacity_kg },
+    })
+  }
+
+  for number in 1..=2 {
+    edit_piece(edit state, number, piece => {
+      piece = Piece {
+        weight: 4,
+        category: ["FOOD", "ACID"][number - 1],
+        screening: :passed,
+        place: :assigned("closed"),
+      }
+    })
+  }
+
+  place(edit state, 3, :assigned("open"))
+  place(edit state, 4, :warehouse("AMS"))
+  close(edit state, "closed")
+  state
+}
+
+// Returns whether the first rule that the edit breaks has these words in its name.
+fn breaks(words: Str, role: Role, make_edit: fn(edit State)) -> Bool {
+  before = desk_state()
+  var after = copy before, tx = saved_state.fake_tx("ann", Moment.epoch(), role.code)
+  make_edit(edit after)
+  saved_state.run_rules(before, after, edit tx)
+  tx.broken_rule is some(rule) and "{rule.text()}".contains(words)
+}
+
+test "a piece can't be lost, added or swapped" {
+  expect breaks("all of its pieces", :agent, state => state.pieces.remove((waybill_number, 4)))
+  expect breaks("all of its pieces", :agent, state => edit_piece(edit state, 5, _ => {}))
+  expect breaks("all of its pieces", :agent, state => state.waybills.remove(waybill_number))
+  expect breaks(
+    "weight and category",
+    :agent,
+    state => edit_piece(edit state, 4, piece => piece.weight = 1),
+  )
+  expect breaks(
+    "weight and category",
+    :agent,
+    state => edit_piece(edit state, 4, piece => piece.category = "MAIL"),
+  )
+}
+
+test "a flight can't be overloaded" {
+  expect not breaks("", :agent, state => place(edit state, 4, :assigned("empty")))
+  expect breaks("past its weight", :agent, state => place(edit state, 4, :assigned("open")))
+  expect breaks("limit are fixed", :supervisor, state => {
+    _ = state.flights.update("open", flight => flight.schedule.capacity_kg = 1)
+  })
+}
+
+test "a manifest can't be unsafe or out of date" {
+  expect breaks("screened and compatible", :supervisor, state => close(edit state, "open"))
+  expect breaks("exactly what is aboard", :supervisor, state => {
+    _ = state.flights.update("empty", flight => flight.status = :closed)
+  })
+
+  expect breaks("under it", :agent, state => place(edit state, 4, :assigned("closed")))
+  expect breaks("under it", :agent, state => place(edit state, 1, :warehouse("AMS")))
+  expect breaks(
+    "under it",
+    :screener,
+    state => edit_piece(edit state, 1, piece => piece.screening = :failed),
+  )
+  expect breaks("applies to closed", :supervisor, state => {
+    state.incompatibilities.put(("ACID", "FOOD"), Incompatibility { reason: "leaks" })
+  })
+}
+
+test "the record can't be rewritten or skipped" {
+  expect breaks("stays on record", :supervisor, state => state.manifests.remove(("closed", 1)))
+  expect breaks("never rewritten", :agent, state => state.history.remove((waybill_number, 1, 0)))
+  expect breaks("in its history", :agent, state => {
+    _ = state.pieces.update((waybill_number, 4), piece => piece.place = :delivered)
+  })
+}
+
+test "nobody can do another role's work" {
+  expect breaks("only the administrator", :supervisor, state => {
+    state.staff.put("bo", Employee { role: :agent, token_hash: "" })
+  })
+
+  expect breaks("table of goods", :agent, state => state.categories.put("MAIL", "letters"))
+  expect breaks(
+    "only a screener",
+    :agent,
+    state => edit_piece(edit state, 4, piece => piece.screening = :passed),
+  )
+  expect breaks("only an agent", :screener, state => place(edit state, 4, :delivered))
+  expect breaks("closes a flight", :agent, state => close(edit state, "empty"))
+  expect not breaks("", :supervisor, state => close(edit state, "empty"))
+}
