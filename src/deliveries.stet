@@ -50,7 +50,8 @@ pub fn deliver(
     (_, piece) => piece.place == :warehouse(airport),
   )
 
-  for id in ids {
-    state.move_piece(tx, id.key(), :delivered, :delivered(Receipt { airport, received_by }))
-  }
+  state.move_pieces(tx, ids.map(id => id.key()), :delivered, :delivered(Receipt {
+    airport,
+    received_by,
+  }))
 }

@@ -24,14 +24,11 @@ fn post_depart(supervisor: Supervisor, request: Request, id: Str) -> Response {
 pub fn depart(edit state: State, tx: Tx, flight_id: Str) {
   flight = state.flight(flight_id)
   flight.expect_status(:closed)
+  departure = Departure { flight: flight_id, manifest_version: flight.manifest_version }
+  state.move_pieces(tx, state.keys_aboard(flight_id), :in_air(flight_id), :departed(departure))
 
   // A closed flight should always be clear, but this is the last chance to be sure.
   closing.check_clear(state, flight_id)
-  departure = Departure { flight: flight_id, manifest_version: flight.manifest_version }
-  for key in state.keys_aboard(flight_id) {
-    state.move_piece(tx, key, :in_air(flight_id), :departed(departure))
-  }
-
   state.flights.put(flight_id, Flight { ..flight, status: :departed })
 }
 
@@ -46,9 +43,7 @@ pub fn arrive(edit state: State, tx: Tx, flight_id: Str) {
   flight = state.flight(flight_id)
   flight.expect_status(:departed)
   airport = flight.schedule.destination
-  for key in state.keys_aboard(flight_id) {
-    state.move_piece(tx, key, :warehouse(airport), :arrived(Arrival { flight: flight_id, airport }))
-  }
-
+  arrival = Arrival { flight: flight_id, airport }
+  state.move_pieces(tx, state.keys_aboard(flight_id), :warehouse(airport), :arrived(arrival))
   state.flights.put(flight_id, Flight { ..flight, status: :arrived })
 }

@@ -1,6 +1,8 @@
 // What can happen to a piece. Its history has an entry for each time that something did.
 import json { Json }
-import ./cargo { Airport }
+import server/saved_state { Tx }
+import server/store
+import ./cargo { Airport, PieceKey, PieceNumber, WaybillNumber }
 import ./words { Words }
 
 pub data Entry is Json { at: Moment, by: Text, event: Event }
@@ -27,3 +29,23 @@ pub data Receipt { airport: Airport, received_by: Words }
 pub type Verdict = passed | failed
 
 pub data Check is Json { result: Verdict, method: Words, note: Words? }
+
+// Each piece's entries are numbered from 0.
+pub type History = store.Table<(WaybillNumber, PieceNumber, Int), Entry>
+
+pub fn add_entry(edit entries: History, tx: Tx, key: PieceKey, take event: Event) {
+  claim only_grew(old entries, entries)
+  claim every other: PieceKey {
+    entries.count_in(:under(other)) == (old entries).count_in(:under(other)) + Int(other == key)
+  }
+
+  position = entries.count_under(key)
+  entries.insert((key.0, key.1, position), Entry { at: tx.now, by: tx.user_id, event })
+}
+
+// Every entry that was there still is, unchanged.
+pub spec fn only_grew(before: History, after: History) -> Bool {
+  every key: (WaybillNumber, PieceNumber, Int) {
+    before.row(key) is none or identical(after.row(key), before.row(key))
+  }
+}

@@ -44,14 +44,12 @@ pub fn assign(edit state: State, tx: Tx, flight_id: Str, ids: [PieceId]) {
     (_, piece) => piece.place == :warehouse(flight.schedule.origin),
   )
 
-  for id in ids {
-    state.move_piece(
-      tx,
-      id.key(),
-      :assigned(flight_id),
-      :assigned(Assignment { flight: flight_id }),
-    )
-  }
+  state.move_pieces(
+    tx,
+    ids.map(id => id.key()),
+    :assigned(flight_id),
+    :assigned(Assignment { flight: flight_id }),
+  )
 
   // Failing undoes the moves.
   (load, capacity) = (state.load(flight_id), flight.schedule.capacity_kg)
@@ -97,10 +95,8 @@ pub fn offload(edit state: State, tx: Tx, flight_id: Str, ids: [PieceId], reason
     reopening.reopen(edit state, tx, flight_id, :offload(Reason { reason }))
   }
 
-  for id in ids {
-    event: Event = :offloaded(Offload { flight: flight_id, reason })
-    state.move_piece(tx, id.key(), :warehouse(flight.schedule.origin), event)
-  }
+  event: Event = :offloaded(Offload { flight: flight_id, reason })
+  state.move_pieces(tx, ids.map(id => id.key()), :warehouse(flight.schedule.origin), event)
 
   if was_closed { closing.issue_manifest(edit state, tx, flight_id) }
 }

@@ -5,7 +5,7 @@ import server/saved_state { Tx }
 import server/verbs { Verbs }
 import ./access { Screener }
 import ./cargo { PieceId }
-import ./history { Check }
+import ./history { Check, add_entry }
 import ./manifest { FailedPiece }
 import ./pieces
 import ./reopening
@@ -43,5 +43,6 @@ pub fn screen(edit state: State, tx: Tx, id: PieceId, check: Check) {
     reopening.reopen(edit state, tx, flight_id, :failed_screening(FailedPiece { piece: id }))
   }
 
-  state.save_piece(tx, id.key(), piece, :screened(check))
+  state.pieces.put(id.key(), piece)
+  add_entry(edit state.history, tx, id.key(), :screened(check))
 }

@@ -5,13 +5,11 @@ import error
 import time
 import server/saved_state { Tx }
 import server/store
-import ./cargo {
-  Airport, Kilograms, Piece, PieceId, PieceKey, PieceNumber, Place, Waybill, WaybillNumber,
-}
+import ./cargo { Airport, Kilograms, Piece, PieceId, PieceKey, Place, Waybill, WaybillNumber }
 import ./clearance { Aboard, Blockers }
 import ./flight { Flight, Status }
 import ./goods { Category, Incompatibilities }
-import ./history { Entry, Event }
+import ./history { Event, History, add_entry, only_grew }
 import ./manifest { Manifest, Withdrawal }
 import ./roles { Role }
 import ./words { Words }
@@ -61,7 +59,7 @@ pub data State {
   incompatibilities: Incompatibilities = store.Table(),
   waybills: store.Table<WaybillNumber, Waybill> = store.Table(),
   pieces: store.Table<PieceKey, Piece, store.InMemory, PieceIndexes> = store.Table(),
-  history: store.Table<(WaybillNumber, PieceNumber, Int), Entry> = store.Table(),  // counted from 0
+  history: History = store.Table(),
   flights: store.Table<Text, Flight, store.InMemory, FlightIndexes> = store.Table(),
   manifests: store.Table<(Text, Int), Manifest> = store.Table(),      // by flight and version
   withdrawals: store.Table<(Text, Int), Withdrawal> = store.Table(),  // by their manifest's key
@@ -104,15 +102,41 @@ pub fn State.closed_flights_with(self, first: Category, second: Category) -> Lis
   })
 }
 
-pub fn State.move_piece(edit self, tx: Tx, key: PieceKey, take place: Place, take event: Event) {
-  @save_piece(tx, key, Piece { ..@piece(key), place }, event)
-}
+// Puts these pieces in a new place, and adds the event to each one's history.
+pub fn State.move_pieces(edit self, tx: Tx, keys: [PieceKey], place: Place, event: Event) {
+  claim identical(self, State { ..old self, pieces: @pieces, history: @history })
+  claim if succeeds {
+    every key: PieceKey {
+      if keys.has(key) {
+        (old @pieces).row(key) is some(was)
+          and @pieces.row(key) == some(Piece { ..was, place })
+          and @history.count_in(:under(key)) > (old @history).count_in(:under(key))
+      } else {
+        @pieces.row(key) == (old @pieces).row(key)
+      }
+    }
+  }
 
-// Saves a piece as it now is, and adds what happened to its history.
-pub fn State.save_piece(edit self, tx: Tx, key: PieceKey, take piece: Piece, take event: Event) {
-  @pieces.put(key, piece)
-  position = @history.count_under(key)
-  @history.insert((key.0, key.1, position), Entry { at: tx.now, by: tx.user_id, event })
+  claim only_grew(old @history, @history)
+
+  for done, key in keys {
+    invariant only_grew(old @history, @history)
+    invariant every other: PieceKey {
+      @history.count_in(:under(other))
+        >= (old @history).count_in(:under(other)) + Int(keys[..done].has(other))
+    }
+
+    invariant every other: PieceKey {
+      if keys[..done].has(other) {
+        (old @pieces).row(other) is some(was) and @pieces.row(other) == some(Piece { ..was, place })
+      } else {
+        @pieces.row(other) == (old @pieces).row(other)
+      }
+    }
+
+    @pieces.put(key, Piece { ..@piece(key), place })
+    add_entry(edit @history, tx, key, event)
+  }
 }
 
 pub State is saved_state.Stored {
@@ -122,6 +146,8 @@ pub State is saved_state.Stored {
     if @staff.get(user.id)?.token_hash != some(hash) { fail error.new(401, code: "token_revoked") }
   }
 
+  // These run after every change, whichever route made it, and nothing is saved if one fails.
+  // Routes make their own refusals, so that only happens if one has a bug.
   fn rules(before: State, after: State, edit tx: Tx) {
     // A new table won't compile until it's listed here. Give it rules too.
     State {
@@ -136,10 +162,50 @@ pub State is saved_state.Stored {
       withdrawals: _,
     } = after
 
-    keep_counts(before, after, edit tx)
-    keep_weight_limits(before, after, edit tx)
-    keep_manifests_true(before, after, edit tx)
-    keep_records(before, after, edit tx)
-    keep_roles(before, after, edit tx)
+    kept_counts = tx.keeps_rule("a waybill keeps all of its pieces", counts_add_up(before, after))
+    proved require kept_counts
+
+    kept_goods =
+      tx.keeps_rule("a piece's weight and category are fixed", goods_are_fixed(before, after))
+    proved require kept_goods
+
+    kept_schedules = tx.keeps_rule(
+      "a flight's schedule and weight limit are fixed",
+      schedules_are_fixed(before, after),
+    )
+    proved require kept_schedules
+
+    kept_limits = tx.keeps_rule(
+      "no flight is loaded past its weight limit",
+      loads_are_within_limits(before, after),
+    )
+    proved require kept_limits
+
+    kept_safe = tx.keeps_rule(
+      "only screened and compatible goods are closed or flown",
+      closes_safely(before, after),
+    )
+    proved require kept_safe
+
+    tx.guard_rule("a manifest lists exactly what is aboard", manifests_list_the_load(before, after))
+
+    tx.guard_rule(
+      "what a manifest lists doesn't change under it",
+      closed_loads_are_sealed(before, after),
+    )
+
+    tx.guard_rule("a new incompatibility applies to closed flights", new_pairs_apply(before, after))
+
+    kept_manifests = tx.keeps_rule("a manifest stays on record", manifests_are_fixed(before, after))
+    proved require kept_manifests
+
+    kept_history = tx.keeps_rule("history is never rewritten", history_is_fixed(before, after))
+    proved require kept_history
+
+    kept_recorded =
+      tx.keeps_rule("each change to a piece is in its history", changes_are_recorded(before, after))
+    proved require kept_recorded
+
+    guard_roles(before, after, edit tx)
   }
 }

@@ -1,5 +1,6 @@
 // These tests break each rule on purpose. The routes never do, so nothing else would notice if a
 // rule were weakened.
+import ./cargo { PieceNumber }
 import ./flight { Schedule }
 import ./goods { Incompatibility }
 import ./history { Acceptance }
@@ -12,7 +13,8 @@ fn edit_piece(edit state: State, number: PieceNumber, change: fn(edit Piece)) {
     else Piece { weight: 4, category: "FOOD", screening: :unscreened, place: :warehouse("AMS") }
   change(edit piece)
   tx = saved_state.fake_tx("ann", Moment.epoch())
-  state.save_piece(tx, key, piece, :accepted(Acceptance { airport: "AMS" }))
+  state.pieces.put(key, piece)
+  add_entry(edit state.history, tx, key, :accepted(Acceptance { airport: "AMS" }))
 }
 
 fn place(edit state: State, number: PieceNumber, to: Place) {

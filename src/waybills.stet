@@ -7,10 +7,11 @@ import server/saved_state { Tx }
 import server/verbs { Verbs }
 import ./access { Agent, AnyStaff }
 import ./cargo {
-  Airport, Counts, Delivery, Kilograms, Piece, PieceNumber, Waybill, WaybillNumber, Weight,
+  Airport, Counts, Delivery, Kilograms, Piece, PieceKey, PieceNumber, Waybill, WaybillNumber,
+  Weight,
 }
 import ./goods { Category }
-import ./history { Acceptance }
+import ./history { Acceptance, add_entry, only_grew }
 import ./paging { Page, PageQuery }
 import ./state { database, State }
 import ./words { Words }
@@ -111,14 +112,48 @@ fn add_shipment(edit state: State, tx: Tx, shipment: Shipment) {
     piece_count,
   })
 
+  if state.pieces.count_under(number) > 0 { panic("pieces are only added with their waybill") }
+  add_pieces(edit state, tx, number, origin, pieces)
+}
+
+fn add_pieces(
+  edit state: State,
+  tx: Tx,
+  number: WaybillNumber,
+  airport: Airport,
+  pieces: [NewPiece],
+) {
+  claim identical(state, State { ..old state, pieces: state.pieces, history: state.history })
+  claim state.pieces.count_in(:under(number))
+    == (old state).pieces.count_in(:under(number)) + pieces.size
+  claim only_added(old state, state, number)
+
   for at, new in pieces {
-    piece = Piece {
+    invariant state.pieces.count_in(:under(number))
+      == (old state).pieces.count_in(:under(number)) + at
+    invariant only_added(old state, state, number)
+
+    key: PieceKey = (number, at + 1)
+    state.pieces.insert(key, Piece {
       weight: new.weight_kg,
       category: new.category,
       screening: :unscreened,
-      place: :warehouse(origin),
-    }
+      place: :warehouse(airport),
+    })
 
-    state.save_piece(tx, (number, at + 1), piece, :accepted(Acceptance { airport: origin }))
+    add_entry(edit state.history, tx, key, :accepted(Acceptance { airport }))
+  }
+}
+
+// The only differences are new pieces of this waybill, which are in a warehouse and have a history.
+spec fn only_added(before: State, after: State, number: WaybillNumber) -> Bool {
+  only_grew(before.history, after.history) and every key: PieceKey {
+    added = after.history.count_in(:under(key)) - before.history.count_in(:under(key))
+    added >= 0
+      and (after.pieces.row(key) == before.pieces.row(key)
+        or (before.pieces.row(key) is none
+          and key.0 == number
+          and added > 0
+          and after.pieces.row(key)?.place is some(:warehouse(_))))
   }
 }
