@@ -71,10 +71,16 @@ pub type Screening = unscreened | passed | failed
 // `place` is the only record of where a piece is, so it can't be in two places, or in none.
 pub data Piece { weight: Weight, category: Category, screening: Screening, place: Place }
 
+pub spec fn Piece.is_on(self, flight_id: Str) -> Bool {
+  @place is :assigned(id) | :in_air(id) and id == flight_id
+}
+
 // How many pieces are in each kind of place.
 pub data Counts is Json { warehouse: Int, assigned: Int, in_air: Int, delivered: Int }
 
 pub fn count_places(pieces: [Piece]) -> Counts {
+  claim result.warehouse + result.assigned + result.in_air + result.delivered == pieces.size
+
   Counts {
     warehouse: pieces.count(piece => piece.place is :warehouse(_)),
     assigned: pieces.count(piece => piece.place is :assigned(_)),

@@ -31,6 +31,10 @@ fn post_close(supervisor: Supervisor, request: Request, id: Str) -> Response {
 }
 
 pub fn close(edit state: State, tx: Tx, flight_id: Str) {
+  claim succeeds
+    == ((old state).flights.row(flight_id)?.status == some(:open)
+      and (old state).may_fly(flight_id))
+
   state.flight(flight_id).expect_status(:open)
   issue_manifest(edit state, tx, flight_id)
 }

@@ -32,6 +32,16 @@ pub fn deliver(
   ids: [PieceId],
   received_by: Words,
 ) {
+  // Each piece is the waybill's own, and was waiting at its destination, so none is delivered
+  // twice.
+  claim if succeeds {
+    (old state).waybills.row(number) is some(waybill) and every id in ids {
+      id.waybill == number
+        and (old state).pieces.row(id.key())?.place == some(:warehouse(waybill.destination))
+        and state.pieces.row(id.key())?.place == some(:delivered)
+    }
+  }
+
   airport = error.found(state.waybills.get(number)).destination
   selection.check(
     state,

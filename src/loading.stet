@@ -32,6 +32,14 @@ fn post_assign(agent: Agent, request: Request, id: Str, body: AssignRequest) -> 
 
 // Unscreened and incompatible goods may be assigned, since it's closing that refuses them.
 pub fn assign(edit state: State, tx: Tx, flight_id: Str, ids: [PieceId]) {
+  // It never takes a piece that another flight has, or that has been delivered.
+  claim if succeeds {
+    every id in ids {
+      (old state).pieces.row(id.key())?.place is some(:warehouse(_))
+        and state.pieces.row(id.key())?.place == some(:assigned(flight_id))
+    }
+  }
+
   flight = state.flight(flight_id)
   flight.expect_status(:open)
   selection.check(

@@ -86,11 +86,37 @@ pub fn State.keys_aboard(self, flight_id: Str) -> List<PieceKey> {
 }
 
 pub fn State.aboard(self, flight_id: Str) -> List<Aboard> {
+  // It has the flight's pieces as they're stored, and no others.
+  claim every one in result {
+    @pieces.row(one.id.key()) == some(one.piece) and one.piece.is_on(flight_id)
+  }
+
+  claim every key: PieceKey {
+    if @pieces.row(key) is some(piece) and piece.is_on(flight_id) {
+      any one in result { one.id.key() == key and one.piece == piece }
+    }
+  }
+
   rows = @pieces.all_with_key(it => it.flight, flight_id).to_list()
   rows.map(((key, piece)) => Aboard { id: PieceId.of(key), piece })
 }
 
+// Every piece on the flight has passed screening, and no two of them are in the table.
+pub spec fn State.may_fly(self, flight_id: Str) -> Bool {
+  every key: PieceKey {
+    if @pieces.row(key) is some(piece) and piece.is_on(flight_id) {
+      piece.screening is :passed and every other_key: PieceKey {
+        if @pieces.row(other_key) is some(other) and other.is_on(flight_id) {
+          @incompatibilities.row((piece.category, other.category)) is none
+        }
+      }
+    }
+  }
+}
+
 pub fn State.blockers(self, flight_id: Str) -> Blockers {
+  claim result.is_empty() == @may_fly(flight_id)
+
   clearance.find_blockers(@aboard(flight_id), @incompatibilities)
 }
 
