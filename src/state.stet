@@ -146,7 +146,6 @@ pub fn State.move_pieces(edit self, tx: Tx, keys: [PieceKey], place: Place, even
   claim only_grew(old @history, @history)
 
   for done, key in keys {
-    invariant only_grew(old @history, @history)
     invariant every other: PieceKey {
       @history.count_in(:under(other))
         >= (old @history).count_in(:under(other)) + Int(keys[..done].has(other))

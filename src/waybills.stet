@@ -131,7 +131,6 @@ fn add_pieces(
   for at, new in pieces {
     invariant state.pieces.count_in(:under(number))
       == (old state).pieces.count_in(:under(number)) + at
-    invariant only_added(old state, state, number)
 
     key: PieceKey = (number, at + 1)
     state.pieces.insert(key, Piece {
