@@ -1,4 +1,5 @@
-import server/scenarios { anonymous, count_writes_containing, kill, start }
+import tasks
+import server/scenarios { anonymous, count_writes_containing, kill, start, wait }
 import ./desk { admin, hire, with_server }
 
 with scenarios
@@ -51,5 +52,23 @@ test "the staff are listed in pages" {
     expect first.json_at("items") == `[{"name":"ann","role":"agent"},{"name":"bo","role":"agent"}]`
     expect admin().get("/staff?from={first.text_at("next")}").body
       == `{"items":[{"name":"cy","role":"agent"}],"next":null}`
+  })
+}
+
+test "a write saves nothing if its token is revoked while it's being sent" {
+  with_server(() => {
+    slow = hire("sue", "supervisor").with_slow_body(4s)
+    (added, _) = tasks.all(
+      () => desk.add_category(slow, "ACID"),
+      () => {
+        wait(1s)
+        admin().delete("/staff/sue")
+      },
+    )
+
+    // The server library turns this away before the handler starts, and asks for a retry.
+    expect added.status() == 503
+    expect desk.add_category(slow.with_slow_body(0s), "ACID").status() == 401
+    expect hire("ann", "agent").get("/categories").int_at("items.size") == 0
   })
 }
