@@ -33,6 +33,10 @@ spec fn clashes(one: Aboard, load: [Aboard], forbidden: Incompatibilities) -> Bo
   }
 }
 
+spec fn carries(load: [Aboard], category: Category) -> Bool {
+  any one in load { one.piece.category == category }
+}
+
 pub fn find_blockers(load: [Aboard], forbidden: Incompatibilities) -> Blockers {
   claim result.is_empty() == is_safe(load, forbidden)
 
@@ -42,6 +46,12 @@ pub fn find_blockers(load: [Aboard], forbidden: Incompatibilities) -> Blockers {
   claim result.failed_screening
     == load.filter(one => one.piece.screening is :failed).map(one => one.id)
   claim result.incompatible == load.filter(one => clashes(one, load, forbidden)).map(one => one.id)
+
+  // The pairs are the table's rows that have both of their categories aboard.
+  claim every a: Category, b: Category {
+    result.pairs.has((a, b))
+      == (forbidden.row((a, b)) is not none and carries(load, a) and carries(load, b))
+  }
 
   clashing = clashing_categories(load, forbidden)
   Blockers {
@@ -57,6 +67,8 @@ fn clashing_categories(load: [Aboard], forbidden: Incompatibilities) -> List<Cat
   claim every one in load {
     result.has(one.piece.category) == clashes(one, load, forbidden)
   }
+
+  claim every category in result { carries(load, category) }
 
   present = categories_in(load)
   present.filter(a => present.any(b => forbidden.has((a, b)) or forbidden.has((b, a))))
@@ -74,12 +86,10 @@ fn categories_in(load: [Aboard]) -> List<Category> {
 }
 
 fn pairs_among(categories: [Category], forbidden: Incompatibilities) -> List<(Category, Category)> {
-  var pairs = List<(Category, Category)>()
-  for a in categories {
-    for b in categories {
-      if forbidden.has((a, b)) { pairs.push((a, b)) }
-    }
+  claim every a: Category, b: Category {
+    result.has((a, b))
+      == (categories.has(a) and categories.has(b) and forbidden.row((a, b)) is not none)
   }
 
-  pairs
+  categories.flat_map(a => categories.filter(b => forbidden.has((a, b))).map(b => (a, b)))
 }

@@ -1,5 +1,6 @@
-// The stored data. rules.stet has the rules that every change to it has to pass.
-part rules
+// The stored data. rules.stet has the rules that every change to it has to pass, and valid.stet
+// says what's then always true of it.
+part rules, valid
 
 import error
 import time
@@ -72,6 +73,25 @@ pub const database = saved_state.Database<State>.new()
 pub fn State.flight(self, id: Str) -> Flight { error.found(@flights.get(id)) }
 
 pub fn State.piece(self, key: PieceKey) -> Piece { error.found(@pieces.get(key)) }
+
+// The stored pieces whose labels have this waybill's number.
+pub spec fn State.own_pieces(self, number: WaybillNumber) -> [Piece] {
+  @pieces.entries().filter(row => row.0.0 == number).map(row => row.1)
+}
+
+pub fn State.pieces_of(self, number: WaybillNumber) -> List<Piece> {
+  claim result == @own_pieces(number)
+  claim result.size == @pieces.count_in(:under(number))
+
+  rows = @pieces.all().under(number).to_list()
+  spec own = @pieces.entries().filter(row => row.0.0 == number)
+  prove rows.strictly_sorted((a, b) => a.0 < b.0)
+  prove own.strictly_sorted((a, b) => a.0 < b.0)
+  prove every row in rows { own.has(row) }
+  prove every row in own { rows.has(row) }
+  proof same_members_sorted(rows, own, (a, b) => a.0 < b.0)
+  rows.map(row => row.1)
+}
 
 pub fn State.load(self, flight_id: Str) -> Kilograms {
   Kilograms.units(@pieces.sum_by(it => it.grams, flight_id))
@@ -232,5 +252,10 @@ pub State is saved_state.Stored {
     proved require kept_recorded
 
     guard_roles(before, after, edit tx)
+
+    // Only the tests that break a rule on purpose skip this.
+    if not tx.skips_proof {
+      proved require if before.is_valid() { after.waybills_are_whole() }
+    }
   }
 }

@@ -46,8 +46,29 @@ pub data WaybillView is Json {
 }
 
 pub fn view(state: State, number: WaybillNumber) -> WaybillView {
+  spec own = state.own_pieces(number)
+  claim succeeds == (state.waybills.row(number) is not none)
+  claim if succeeds {
+    result.counts.warehouse == own.count(piece => piece.place is :warehouse(_))
+      and result.counts.assigned == own.count(piece => piece.place is :assigned(_))
+      and result.counts.in_air == own.count(piece => piece.place is :in_air(_))
+      and result.counts.delivered == own.count(piece => piece.place is :delivered)
+  }
+
+  claim if succeeds {
+    (result.delivery is :not_started) == every piece in own { piece.place is not :delivered }
+  }
+
+  claim if succeeds and state.is_valid() {
+    counts = result.counts
+    state.waybills.row(number) is some(stored)
+      and counts.warehouse + counts.assigned + counts.in_air + counts.delivered
+        == stored.piece_count
+      and (result.delivery is :complete) == every piece in own { piece.place is :delivered }
+  }
+
   waybill = error.found(state.waybills.get(number))
-  pieces = state.pieces.all().under(number).values()
+  pieces = state.pieces_of(number)
   counts = cargo.count_places(pieces)
   WaybillView {
     number,
@@ -124,13 +145,18 @@ fn add_pieces(
   pieces: [NewPiece],
 ) {
   claim identical(state, State { ..old state, pieces: state.pieces, history: state.history })
-  claim state.pieces.count_in(:under(number))
-    == (old state).pieces.count_in(:under(number)) + pieces.size
+  claim every other: WaybillNumber {
+    state.pieces.count_in(:under(other))
+      == (old state).pieces.count_in(:under(other)) + if other == number { pieces.size } else { 0 }
+  }
+
   claim only_added(old state, state, number)
 
   for at, new in pieces {
-    invariant state.pieces.count_in(:under(number))
-      == (old state).pieces.count_in(:under(number)) + at
+    invariant every other: WaybillNumber {
+      state.pieces.count_in(:under(other))
+        == (old state).pieces.count_in(:under(other)) + if other == number { at } else { 0 }
+    }
 
     key: PieceKey = (number, at + 1)
     state.pieces.insert(key, Piece {
