@@ -30,8 +30,36 @@ pub fn reopen(edit state: State, tx: Tx, flight_id: Str, take cause: Cause) {
 
 // Reopens the closed flights that hold both of these categories, and returns their ids.
 pub fn reopen_all_with(edit state: State, tx: Tx, first: Category, second: Category) -> List<Text> {
+  claim identical(state, State {
+    ..old state,
+    flights: state.flights,
+    withdrawals: state.withdrawals,
+  })
+
+  claim if succeeds {
+    every id: Text {
+      if result.has(id) {
+        (old state).flights.row(id) is some(was)
+          and was.status is :closed
+          and state.flights.row(id) == some(Flight { ..was, status: :open })
+      } else {
+        state.flights.row(id) == (old state).flights.row(id)
+      }
+    }
+  }
+
   ids = state.closed_flights_with(first, second)
-  for id in ids {
+  for done, id in ids {
+    invariant every other: Text {
+      if ids[..done].has(other) {
+        (old state).flights.row(other) is some(was)
+          and was.status is :closed
+          and state.flights.row(other) == some(Flight { ..was, status: :open })
+      } else {
+        state.flights.row(other) == (old state).flights.row(other)
+      }
+    }
+
     reopen(edit state, tx, id, :new_incompatibility(NewPair { first, second }))
   }
 

@@ -42,6 +42,53 @@ fn loads_are_within_limits(before: State, after: State) -> Bool {
   )
 }
 
+// ## Stages and moves
+
+fn stages_are_in_order(before: State, after: State) -> Bool {
+  after.flights.all_changes(before.flights, (_, was, now) => match was?.status {
+    none => now?.status is some(:open)
+    some(:open) => now?.status is some(:open | :closed)
+    some(:closed) => now?.status is some(:open | :closed | :departed)
+    some(:departed) => now?.status is some(:arrived)
+    some(:arrived) => false
+  })
+}
+
+fn moves_are_possible(before: State, after: State) -> Bool {
+  after.pieces.all_changes(before.pieces, ((number, _), was, now) => {
+    now is some(piece) and after.allows_move(number, was?.place, piece.place)
+  })
+}
+
+// Whether a piece of this waybill may have made this move, in the change that has just ended.
+fn State.allows_move(self, number: WaybillNumber, from: Place?, to: Place) -> Bool {
+  match (from, to) {
+    (none, :warehouse(airport)) => @waybills.get(number)?.origin == some(airport)
+    (some(:warehouse(airport)), :assigned(id)) => @flights.get(id) is some(flight)
+      and flight.status is :open
+      and flight.schedule.origin == airport
+    (some(:assigned(id)), :warehouse(airport)) => @flights.get(id) is some(flight)
+      and flight.status is :open | :closed
+      and flight.schedule.origin == airport
+    (some(:assigned(id)), :in_air(flown)) =>
+      flown == id and @flights.get(id)?.status is some(:departed)
+    (some(:in_air(id)), :warehouse(airport)) => @flights.get(id) is some(flight)
+      and flight.status is :arrived
+      and flight.schedule.destination == airport
+    (some(:warehouse(airport)), :delivered) => @waybills.get(number)?.destination == some(airport)
+    // It has been checked, which can only happen on the ground.
+    else => from == some(to) and to is :warehouse(_) | :assigned(_)
+  }
+}
+
+fn flights_take_their_pieces(before: State, after: State) -> Bool {
+  after.flights.all_changes(before.flights, (id, _, now) => match now?.status {
+    some(:departed) => after.aboard(id).all(one => one.piece.place is :in_air(_))
+    some(:arrived) => after.aboard(id).is_empty()
+    else => true
+  })
+}
+
 // ## Manifests
 
 fn closes_safely(before: State, after: State) -> Bool {

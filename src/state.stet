@@ -102,6 +102,10 @@ pub fn State.count_aboard(self, flight_id: Str) -> Int {
 }
 
 pub fn State.keys_aboard(self, flight_id: Str) -> List<PieceKey> {
+  claim every key: PieceKey {
+    result.has(key) == (@pieces.row(key) is some(piece) and piece.is_on(flight_id))
+  }
+
   @pieces.all_with_key(it => it.flight, flight_id).keys()
 }
 
@@ -164,8 +168,15 @@ pub fn State.move_pieces(edit self, tx: Tx, keys: [PieceKey], place: Place, even
   }
 
   claim only_grew(old @history, @history)
+  claim every number: WaybillNumber {
+    @pieces.count_in(:under(number)) == (old @pieces).count_in(:under(number))
+  }
 
   for done, key in keys {
+    invariant every number: WaybillNumber {
+      @pieces.count_in(:under(number)) == (old @pieces).count_in(:under(number))
+    }
+
     invariant every other: PieceKey {
       @history.count_in(:under(other))
         >= (old @history).count_in(:under(other)) + Int(keys[..done].has(other))
@@ -253,9 +264,25 @@ pub State is saved_state.Stored {
 
     guard_roles(before, after, edit tx)
 
+    kept_stages =
+      tx.keeps_rule("a flight's stages come in order", stages_are_in_order(before, after))
+    proved require kept_stages
+
+    kept_together = tx.keeps_rule(
+      "a flight departs and arrives with all of its pieces",
+      flights_take_their_pieces(before, after),
+    )
+    proved require kept_together
+
+    are_moves_possible = moves_are_possible(before, after)
+    tx.guard_rule("a piece only makes a move that's possible", are_moves_possible)
+
     // Only the tests that break a rule on purpose skip this.
     if not tx.skips_proof {
       proved require if before.is_valid() { after.waybills_are_whole() }
+      proved require if before.is_valid() { after.pieces_are_with_their_flights() }
+      proved require if before.is_valid() { are_moves_possible }
+      proved require if before.is_valid() { journeys_are_real(before, after) }
     }
   }
 }

@@ -30,6 +30,10 @@ fn close(edit state: State, id: Str) {
   })
 }
 
+fn set_status(edit state: State, id: Str, status: Status) {
+  _ = state.flights.update(id, flight => flight.status = status)
+}
+
 // Pieces 1 and 2 are FOOD and ACID on the flight "closed". Piece 3 is unscreened on "open", which
 // has no room for piece 4. The flight "empty" is open too.
 fn desk_state() -> State {
@@ -100,6 +104,70 @@ test "a flight can't be overloaded" {
   expect breaks("limit are fixed", :supervisor, state => {
     _ = state.flights.update("open", flight => flight.schedule.capacity_kg = 1)
   })
+}
+
+test "a flight's status follows only the one before it, or is closed and then open" {
+  (from, to) = (each(Status.all), each(Status.all))
+  var before = desk_state()
+  set_status(edit before, "empty", from)
+  var after = copy before
+  set_status(edit after, "empty", to)
+  expect stages_are_in_order(before, after)
+    == (to == from or Int(to) == Int(from) + 1 or (from, to) == (:closed, :open))
+}
+
+test "a flight can't skip a stage, or leave a piece behind" {
+  expect breaks("in order", :supervisor, state => set_status(edit state, "empty", :arrived))
+  expect breaks("in order", :supervisor, state => {
+    state.flights.put("new", Flight { ..state.flight("empty"), status: :arrived })
+  })
+
+  expect breaks("with all of its pieces", :supervisor, state => {
+    set_status(edit state, "closed", :departed)
+    place(edit state, 1, :in_air("closed"))
+  })
+
+  var flying = desk_state()
+  set_status(edit flying, "closed", :departed)
+  for number in 1..=2 { place(edit flying, number, :in_air("closed")) }
+  var landed = copy flying
+  set_status(edit landed, "closed", :arrived)
+  place(edit landed, 1, :warehouse("JFK"))
+  expect not flights_take_their_pieces(flying, landed)
+  place(edit landed, 2, :warehouse("JFK"))
+  expect flights_take_their_pieces(flying, landed)
+}
+
+// Each flight is named for its status after the move, and goes from AMS to JFK, as the waybill
+// does.
+test "of all the moves between two places, just these are possible" {
+  var state = desk_state(), places: List<Place> = [:delivered]
+  for airport in ["AMS", "JFK", "LAX"] { places.push(:warehouse(airport)) }
+  for status in Status.all {
+    state.flights.put(status.name, Flight { ..state.flight("empty"), status })
+    places += [:assigned(status.name), :in_air(status.name)]
+  }
+
+  possible: List<(Place, Place)> = [
+    (:warehouse("AMS"), :assigned("open")),
+    (:assigned("open"), :warehouse("AMS")),
+    (:assigned("closed"), :warehouse("AMS")),
+    (:assigned("departed"), :in_air("departed")),
+    (:in_air("arrived"), :warehouse("JFK")),
+    (:warehouse("JFK"), :delivered),
+  ]
+  for to in places {
+    expect state.allows_move(waybill_number, none, to) == (to == :warehouse("AMS"))
+    for from in places {
+      is_check = from == to and to is not :in_air(_) | :delivered
+      expect state.allows_move(waybill_number, from, to) == (is_check or possible.has((from, to)))
+    }
+  }
+}
+
+test "a piece can't change airports without a flight" {
+  expect breaks("that's possible", :agent, state => place(edit state, 4, :warehouse("JFK")))
+  expect breaks("that's possible", :agent, state => place(edit state, 4, :delivered))
 }
 
 test "a manifest can't be unsafe or out of date" {

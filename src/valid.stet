@@ -2,7 +2,9 @@
 // `State.rules` has every route prove that it stays so. None of this runs.
 part of state
 
-pub spec fn State.is_valid(self) -> Bool { @waybills_are_whole() }
+pub spec fn State.is_valid(self) -> Bool {
+  @waybills_are_whole() and @pieces_are_with_their_flights()
+}
 
 pub proof fn new_state_is_valid() { claim State {}.is_valid() }
 
@@ -12,5 +14,40 @@ spec fn State.waybills_are_whole(self) -> Bool {
     if @waybills.row(number) is some(waybill) {
       @pieces.count_in(:under(number)) == waybill.piece_count
     }
+  }
+}
+
+// No piece is left behind by its flight, or is on one that has arrived or doesn't exist.
+spec fn State.pieces_are_with_their_flights(self) -> Bool {
+  every key: PieceKey {
+    match @pieces.row(key)?.place {
+      some(:assigned(id)) => @flights.row(id)?.status is some(:open | :closed)
+      some(:in_air(id)) => @flights.row(id)?.status is some(:departed)
+      else => true
+    }
+  }
+}
+
+// The harm that the rule on moves is there to stop, in other words: a delivered piece never comes
+// back, and a piece only gets to another airport by landing there.
+spec fn journeys_are_real(before: State, after: State) -> Bool {
+  every key: PieceKey {
+    if before.pieces.row(key) is some(was) {
+      (if was.place is :delivered { after.pieces.row(key) == some(was) })
+        and (after.last_airport(key) == before.last_airport(key)
+          or (was.place is :in_air(id)
+            and after.flights.row(id) is some(flight)
+            and flight.status is :arrived
+            and after.last_airport(key) == some(flight.schedule.destination)))
+    }
+  }
+}
+
+// Where the piece is, or where it took off from.
+spec fn State.last_airport(self, key: PieceKey) -> Airport? {
+  match try @pieces.row(key)?.place {
+    :warehouse(airport) => airport
+    :assigned(id) | :in_air(id) => @flights.row(id)?.schedule.origin
+    :delivered => @waybills.row(key.0)?.destination
   }
 }

@@ -70,6 +70,8 @@ pub fn view(state: State, number: WaybillNumber) -> WaybillView {
   waybill = error.found(state.waybills.get(number))
   pieces = state.pieces_of(number)
   counts = cargo.count_places(pieces)
+  prove (counts.delivered == own.size) == every piece in own { piece.place is :delivered }
+  prove if state.is_valid() { own.size == waybill.piece_count }
   WaybillView {
     number,
     waybill: format.Flat(waybill),
