@@ -8,7 +8,7 @@ import ./access { Agent }
 import ./cargo { PieceId, WaybillNumber }
 import ./history { Receipt }
 import ./selection { Selection }
-import ./state { database, State }
+import ./state { database, State, moved_just }
 import ./waybills
 import ./words { Words }
 
@@ -34,12 +34,12 @@ pub fn deliver(
 ) {
   // Each piece is the waybill's own, and was waiting at its destination, so none is delivered
   // twice.
+  claim succeeds
+    == ((old state).waybills.row(number) is some(waybill)
+      and (old state).has_all_in(ids, :warehouse(waybill.destination))
+      and every id in ids { id.waybill == number })
   claim if succeeds {
-    (old state).waybills.row(number) is some(waybill) and every id in ids {
-      id.waybill == number
-        and (old state).pieces.row(id.key())?.place == some(:warehouse(waybill.destination))
-        and state.pieces.row(id.key())?.place == some(:delivered)
-    }
+    moved_just(old state, state, :delivered, key => ids.has(PieceId.of(key)))
   }
 
   airport = error.found(state.waybills.get(number)).destination

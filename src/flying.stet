@@ -7,7 +7,7 @@ import ./closing
 import ./flight { Flight }
 import ./flights
 import ./history { Arrival, Departure }
-import ./state { database, State }
+import ./state { database, State, moved_just }
 
 pub fn add_routes(edit router: http.Router<Text>) {
   router.write("POST /flights/:id/depart", post_depart)
@@ -22,6 +22,21 @@ fn post_depart(supervisor: Supervisor, request: Request, id: Str) -> Response {
 }
 
 pub fn depart(edit state: State, tx: Tx, flight_id: Str) {
+  claim succeeds
+    == ((old state).flights.row(flight_id)?.status is some(:closed)
+      and (old state).may_fly(flight_id))
+  claim if succeeds {
+    (old state).flights.row(flight_id) is some(was)
+      and state.flights.row(flight_id) == some(Flight { ..was, status: :departed })
+      and state.flights.differs_only_at((old state).flights, flight_id)
+      and moved_just(
+        old state,
+        state,
+        :in_air(flight_id),
+        key => (old state).carries(flight_id, key),
+      )
+  }
+
   flight = state.flight(flight_id)
   flight.expect_status(:closed)
   departure = Departure { flight: flight_id, manifest_version: flight.manifest_version }
@@ -40,6 +55,19 @@ fn post_arrive(supervisor: Supervisor, request: Request, id: Str) -> Response {
 }
 
 pub fn arrive(edit state: State, tx: Tx, flight_id: Str) {
+  claim succeeds == ((old state).flights.row(flight_id)?.status is some(:departed))
+  claim if succeeds {
+    (old state).flights.row(flight_id) is some(was)
+      and state.flights.row(flight_id) == some(Flight { ..was, status: :arrived })
+      and state.flights.differs_only_at((old state).flights, flight_id)
+      and moved_just(
+        old state,
+        state,
+        :warehouse(was.schedule.destination),
+        key => (old state).carries(flight_id, key),
+      )
+  }
+
   flight = state.flight(flight_id)
   flight.expect_status(:departed)
   airport = flight.schedule.destination

@@ -13,7 +13,7 @@ import ./history { Assignment, Event, Offload }
 import ./manifest { Reason }
 import ./reopening
 import ./selection { Selection }
-import ./state { database, State }
+import ./state { database, State, moved_just }
 import ./words { Words }
 
 pub fn add_routes(edit router: http.Router<Text>) {
@@ -32,13 +32,19 @@ fn post_assign(agent: Agent, request: Request, id: Str, body: AssignRequest) -> 
 
 // Unscreened and incompatible goods may be assigned, since it's closing that refuses them.
 pub fn assign(edit state: State, tx: Tx, flight_id: Str, ids: [PieceId]) {
-  // It never takes a piece that another flight has, or that has been delivered.
+  // It takes pieces only from the warehouse at an open flight's origin, and then refuses them only
+  // if they don't fit.
+  claim succeeds
+    == ((old state).flights.row(flight_id) is some(was)
+      and was.status is :open
+      and (old state).has_all_in(ids, :warehouse(was.schedule.origin))
+      and state.load(flight_id) <= was.schedule.capacity_kg
+      and state.count_aboard(flight_id) <= 5_000)
   claim if succeeds {
-    every id in ids {
-      (old state).pieces.row(id.key())?.place is some(:warehouse(_))
-        and state.pieces.row(id.key())?.place == some(:assigned(flight_id))
-    }
+    moved_just(old state, state, :assigned(flight_id), key => ids.has(PieceId.of(key)))
   }
+
+  claim identical(state, State { ..old state, pieces: state.pieces, history: state.history })
 
   flight = state.flight(flight_id)
   flight.expect_status(:open)
@@ -85,6 +91,24 @@ fn post_offload(agent: Agent, request: Request, id: Str, body: OffloadRequest) -
 // The request names the flight, so that an agent who is out of date can't take a piece off the one
 // that it has since been moved to.
 pub fn offload(edit state: State, tx: Tx, flight_id: Str, ids: [PieceId], reason: Words) {
+  claim if succeeds {
+    (old state).flights.row(flight_id) is some(was)
+      and was.status is :open | :closed
+      and (old state).has_all_in(ids, :assigned(flight_id))
+      and moved_just(
+        old state,
+        state,
+        :warehouse(was.schedule.origin),
+        key => ids.has(PieceId.of(key)),
+      )
+      and state.flights.row(flight_id)?.status == some(was.status)
+  }
+
+  claim if (old state).flights.row(flight_id)?.status is some(:open)
+      and (old state).has_all_in(ids, :assigned(flight_id)) {
+    succeeds
+  }
+
   flight = state.flight(flight_id)
   if flight.status is :departed | :arrived {
     fail error.conflict("the flight has left", code: "wrong_status")

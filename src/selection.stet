@@ -18,10 +18,8 @@ pub fn check(
   take refusal: error.Error,
   is_fit: fn(PieceId, Piece) -> Bool,
 ) {
-  claim if succeeds {
-    every id in ids {
-      state.pieces.row(id.key()) is some(piece) and is_fit(id, piece)
-    }
+  claim succeeds == every id in ids {
+    state.pieces.row(id.key()) is some(piece) and is_fit(id, piece)
   }
 
   unknown = ids.filter(id => not state.pieces.has(id.key()))

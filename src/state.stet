@@ -102,9 +102,7 @@ pub fn State.count_aboard(self, flight_id: Str) -> Int {
 }
 
 pub fn State.keys_aboard(self, flight_id: Str) -> List<PieceKey> {
-  claim every key: PieceKey {
-    result.has(key) == (@pieces.row(key) is some(piece) and piece.is_on(flight_id))
-  }
+  claim every key: PieceKey { result.has(key) == @carries(flight_id, key) }
 
   @pieces.all_with_key(it => it.flight, flight_id).keys()
 }
@@ -152,18 +150,39 @@ pub fn State.closed_flights_with(self, first: Category, second: Category) -> Lis
   })
 }
 
+// Each of these pieces is stored, and is in this place.
+pub spec fn State.has_all_in(self, ids: [PieceId], place: Place) -> Bool {
+  every id in ids { @pieces.row(id.key())?.place == some(place) }
+}
+
+// The chosen pieces are now in `place`, and nothing else about any piece has changed.
+pub spec fn moved_just(
+  before: State,
+  after: State,
+  place: Place,
+  is_chosen: fn(PieceKey) -> Bool,
+) -> Bool {
+  every key: PieceKey {
+    if is_chosen(key) {
+      before.pieces.row(key) is some(was) and after.pieces.row(key) == some(Piece { ..was, place })
+    } else {
+      after.pieces.row(key) == before.pieces.row(key)
+    }
+  }
+}
+
+pub spec fn State.carries(self, flight_id: Str, key: PieceKey) -> Bool {
+  @pieces.row(key) is some(piece) and piece.is_on(flight_id)
+}
+
 // Puts these pieces in a new place, and adds the event to each one's history.
 pub fn State.move_pieces(edit self, tx: Tx, keys: [PieceKey], place: Place, event: Event) {
   claim identical(self, State { ..old self, pieces: @pieces, history: @history })
+  claim succeeds == every key in keys { (old @pieces).row(key) is not none }
+  claim if succeeds { moved_just(old self, self, place, key => keys.has(key)) }
   claim if succeeds {
-    every key: PieceKey {
-      if keys.has(key) {
-        (old @pieces).row(key) is some(was)
-          and @pieces.row(key) == some(Piece { ..was, place })
-          and @history.count_in(:under(key)) > (old @history).count_in(:under(key))
-      } else {
-        @pieces.row(key) == (old @pieces).row(key)
-      }
+    every key in keys {
+      @history.count_in(:under(key)) > (old @history).count_in(:under(key))
     }
   }
 
