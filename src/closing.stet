@@ -9,7 +9,7 @@ import ./flight { Flight }
 import ./flights
 import ./manifest { Manifest }
 import ./refusals
-import ./state { database, State }
+import ./state { database, State, has_issued }
 
 pub fn add_routes(edit router: http.Router<Text>) {
   router.read("GET /flights/:id/blockers", show_blockers)
@@ -34,6 +34,8 @@ pub fn close(edit state: State, tx: Tx, flight_id: Str) {
   claim succeeds
     == ((old state).flights.row(flight_id)?.status == some(:open)
       and (old state).may_fly(flight_id))
+  claim if succeeds { has_issued(old state, state, tx, flight_id) }
+  claim identical(state, State { ..old state, flights: state.flights, manifests: state.manifests })
 
   state.flight(flight_id).expect_status(:open)
   issue_manifest(edit state, tx, flight_id)

@@ -13,7 +13,7 @@ import ./history { Assignment, Event, Offload }
 import ./manifest { Reason }
 import ./reopening
 import ./selection { Selection }
-import ./state { database, State, moved_just }
+import ./state { database, State, has_issued, has_withdrawn, moved_just }
 import ./words { Words }
 
 pub fn add_routes(edit router: http.Router<Text>) {
@@ -102,6 +102,16 @@ pub fn offload(edit state: State, tx: Tx, flight_id: Str, ids: [PieceId], reason
         key => ids.has(PieceId.of(key)),
       )
       and state.flights.row(flight_id)?.status == some(was.status)
+  }
+
+  // After closure, it withdraws the manifest and issues the next. Before, it touches none.
+  claim if succeeds {
+    if (old state).flights.row(flight_id)?.status is some(:closed) {
+      has_withdrawn(old state, state, tx, flight_id, :offload(Reason { reason }))
+        and has_issued(old state, state, tx, flight_id)
+    } else {
+      identical(state, State { ..old state, pieces: state.pieces, history: state.history })
+    }
   }
 
   claim if (old state).flights.row(flight_id)?.status is some(:open)

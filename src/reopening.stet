@@ -7,7 +7,7 @@ import ./flight { Flight }
 import ./flights
 import ./goods { Category }
 import ./manifest { Cause, NewPair, Reason, Withdrawal }
-import ./state { database, State }
+import ./state { database, State, has_withdrawn }
 
 pub fn add_routes(edit router: http.Router<Text>) {
   router.write("POST /flights/:id/reopen", post_reopen)
@@ -21,6 +21,12 @@ fn post_reopen(supervisor: Supervisor, request: Request, id: Str, reason: Reason
 }
 
 pub fn reopen(edit state: State, tx: Tx, flight_id: Str, take cause: Cause) {
+  claim succeeds == ((old state).flights.row(flight_id)?.status is some(:closed))
+  claim if succeeds {
+    state.flights.row(flight_id)?.status is some(:open)
+      and has_withdrawn(old state, state, tx, flight_id, old cause)
+  }
+
   flight = state.flight(flight_id)
   flight.expect_status(:closed)
   withdrawal = Withdrawal { at: tx.now, by: tx.user_id, cause }
@@ -48,8 +54,11 @@ pub fn reopen_all_with(edit state: State, tx: Tx, first: Category, second: Categ
     }
   }
 
+  claim if succeeds and (old state).only_latest_is_in_force() { state.only_latest_is_in_force() }
+
   ids = state.closed_flights_with(first, second)
   for done, id in ids {
+    invariant if (old state).only_latest_is_in_force() { state.only_latest_is_in_force() }
     invariant every other: Text {
       if ids[..done].has(other) {
         (old state).flights.row(other) is some(was)

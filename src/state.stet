@@ -11,7 +11,7 @@ import ./clearance { Aboard, Blockers }
 import ./flight { Flight, Status }
 import ./goods { Category, Incompatibilities }
 import ./history { Event, History, add_entry, only_grew }
-import ./manifest { Manifest, Withdrawal }
+import ./manifest { Cause, Manifest, Withdrawal }
 import ./roles { Role }
 import ./words { Words }
 
@@ -175,6 +175,31 @@ pub spec fn State.carries(self, flight_id: Str, key: PieceKey) -> Bool {
   @pieces.row(key) is some(piece) and piece.is_on(flight_id)
 }
 
+// The flight is closed under its next version, which this change's user issued.
+pub spec fn has_issued(before: State, after: State, tx: Tx, flight_id: Str) -> Bool {
+  before.flights.row(flight_id) is some(was)
+    and after.flights.row(flight_id) is some(now)
+    and now.status is :closed
+    and now.manifest_version == was.manifest_version + 1
+    and after.flights.differs_only_at(before.flights, flight_id)
+    and after.manifests.row((flight_id, now.manifest_version)) is some(issued)
+    and issued.by == tx.user_id
+    and issued.at == tx.now
+}
+
+// The manifest that the flight had is marked as withdrawn by this change's user, for this cause.
+pub spec fn has_withdrawn(
+  before: State,
+  after: State,
+  tx: Tx,
+  flight_id: Str,
+  cause: Cause,
+) -> Bool {
+  before.flights.row(flight_id) is some(was)
+    and after.withdrawals.row((flight_id, was.manifest_version))
+      == some(Withdrawal { at: tx.now, by: tx.user_id, cause })
+}
+
 // Puts these pieces in a new place, and adds the event to each one's history.
 pub fn State.move_pieces(edit self, tx: Tx, keys: [PieceKey], place: Place, event: Event) {
   claim identical(self, State { ..old self, pieces: @pieces, history: @history })
@@ -300,6 +325,7 @@ pub State is saved_state.Stored {
     if not tx.skips_proof {
       proved require if before.is_valid() { after.waybills_are_whole() }
       proved require if before.is_valid() { after.pieces_are_with_their_flights() }
+      proved require if before.is_valid() { after.only_latest_is_in_force() }
       proved require if before.is_valid() { are_moves_possible }
       proved require if before.is_valid() { journeys_are_real(before, after) }
     }

@@ -3,7 +3,7 @@
 part of state
 
 pub spec fn State.is_valid(self) -> Bool {
-  @waybills_are_whole() and @pieces_are_with_their_flights()
+  @waybills_are_whole() and @pieces_are_with_their_flights() and @only_latest_is_in_force()
 }
 
 pub proof fn new_state_is_valid() { claim State {}.is_valid() }
@@ -26,6 +26,23 @@ spec fn State.pieces_are_with_their_flights(self) -> Bool {
       else => true
     }
   }
+}
+
+// A flight's manifests are numbered from 1 to its version. Each has been withdrawn, except for the
+// latest one of a flight that isn't open.
+pub spec fn State.only_latest_is_in_force(self) -> Bool {
+  every id: Text {
+    if @flights.row(id) is some(flight) {
+      flight.manifest_version >= if flight.status is :open { 0 } else { 1 }
+    }
+  }
+    and every id: Text, version: Int {
+      latest = @flights.row(id)?.manifest_version else 0
+      is_issued = 1 <= version <= latest
+      is_in_force = version == latest and @flights.row(id)?.status is not some(:open)
+      (@manifests.row((id, version)) is not none) == is_issued
+        and (@withdrawals.row((id, version)) is not none) == (is_issued and not is_in_force)
+    }
 }
 
 // The harm that the rule on moves is there to stop, in other words: a delivered piece never comes
