@@ -55,6 +55,8 @@ pub fn check_clear(state: State, flight_id: Str) {
 
 // Closes the flight under its manifest's next version.
 pub fn issue_manifest(edit state: State, tx: Tx, flight_id: Str) {
+  claim if succeeds { has_issued(old state, state, tx, flight_id) }
+
   check_clear(state, flight_id)
   flight = state.flight(flight_id)
   version = flight.manifest_version + 1

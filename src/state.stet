@@ -11,7 +11,7 @@ import ./clearance { Aboard, Blockers }
 import ./flight { Flight, Status }
 import ./goods { Category, Incompatibilities }
 import ./history { Event, History, add_entry, only_grew }
-import ./manifest { Cause, Manifest, Withdrawal }
+import ./manifest { Cause, Line, Manifest, Withdrawal }
 import ./roles { Role }
 import ./words { Words }
 
@@ -119,6 +119,8 @@ pub fn State.aboard(self, flight_id: Str) -> List<Aboard> {
     }
   }
 
+  claim result.all_distinct(one => one.id)
+
   rows = @pieces.all_with_key(it => it.flight, flight_id).to_list()
   rows.map(((key, piece)) => Aboard { id: PieceId.of(key), piece })
 }
@@ -175,7 +177,7 @@ pub spec fn State.carries(self, flight_id: Str, key: PieceKey) -> Bool {
   @pieces.row(key) is some(piece) and piece.is_on(flight_id)
 }
 
-// The flight is closed under its next version, which this change's user issued.
+// The flight is closed under its next version, which lists its load and names this change's user.
 pub spec fn has_issued(before: State, after: State, tx: Tx, flight_id: Str) -> Bool {
   before.flights.row(flight_id) is some(was)
     and after.flights.row(flight_id) is some(now)
@@ -183,6 +185,7 @@ pub spec fn has_issued(before: State, after: State, tx: Tx, flight_id: Str) -> B
     and now.manifest_version == was.manifest_version + 1
     and after.flights.differs_only_at(before.flights, flight_id)
     and after.manifests.row((flight_id, now.manifest_version)) is some(issued)
+    and after.is_load_of(flight_id, issued.lines)
     and issued.by == tx.user_id
     and issued.at == tx.now
 }
@@ -326,6 +329,7 @@ pub State is saved_state.Stored {
       proved require if before.is_valid() { after.waybills_are_whole() }
       proved require if before.is_valid() { after.pieces_are_with_their_flights() }
       proved require if before.is_valid() { after.only_latest_is_in_force() }
+      proved require if before.is_valid() { after.manifests_list_their_loads() }
       proved require if before.is_valid() { are_moves_possible }
       proved require if before.is_valid() { journeys_are_real(before, after) }
     }

@@ -3,7 +3,10 @@
 part of state
 
 pub spec fn State.is_valid(self) -> Bool {
-  @waybills_are_whole() and @pieces_are_with_their_flights() and @only_latest_is_in_force()
+  @waybills_are_whole()
+    and @pieces_are_with_their_flights()
+    and @only_latest_is_in_force()
+    and @manifests_list_their_loads()
 }
 
 pub proof fn new_state_is_valid() { claim State {}.is_valid() }
@@ -42,6 +45,33 @@ pub spec fn State.only_latest_is_in_force(self) -> Bool {
       is_in_force = version == latest and @flights.row(id)?.status is not some(:open)
       (@manifests.row((id, version)) is not none) == is_issued
         and (@withdrawals.row((id, version)) is not none) == (is_issued and not is_in_force)
+    }
+}
+
+// From closure until arrival, a flight's latest manifest lists exactly what is aboard.
+spec fn State.manifests_list_their_loads(self) -> Bool {
+  every id: Text {
+    if @flights.row(id) is some(flight) and flight.status is :closed | :departed {
+      @manifests.row((id, flight.manifest_version)) is some(latest)
+        and @is_load_of(id, latest.lines)
+    }
+  }
+}
+
+// The lines have each of the flight's pieces once, with its weight and category, and no others.
+// This doesn't use the code that writes them.
+pub spec fn State.is_load_of(self, flight_id: Str, lines: [Line]) -> Bool {
+  lines.all_distinct(line => line.id)
+    and every line in lines {
+      @pieces.row(line.id.key()) is some(piece)
+        and piece.is_on(flight_id)
+        and line.weight_kg == piece.weight
+        and line.category == piece.category
+    }
+    and every key: PieceKey {
+      if @carries(flight_id, key) {
+        any line in lines { line.id.key() == key }
+      }
     }
 }
 
