@@ -114,6 +114,13 @@ pub fn offload(edit state: State, tx: Tx, flight_id: Str, ids: [PieceId], reason
     }
   }
 
+  // Taking pieces off a closed flight never makes it unsafe, so that isn't refused either.
+  claim if (old state).is_valid()
+      and (old state).flights.row(flight_id)?.status is some(:closed)
+      and (old state).has_all_in(ids, :assigned(flight_id)) {
+    succeeds
+  }
+
   claim if (old state).flights.row(flight_id)?.status is some(:open)
       and (old state).has_all_in(ids, :assigned(flight_id)) {
     succeeds

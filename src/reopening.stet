@@ -54,6 +54,12 @@ pub fn reopen_all_with(edit state: State, tx: Tx, first: Category, second: Categ
     }
   }
 
+  claim if succeeds {
+    every id: Text {
+      result.has(id) == (old state).is_closed_with(id, first, second)
+    }
+  }
+
   claim if succeeds and (old state).only_latest_is_in_force() { state.only_latest_is_in_force() }
 
   ids = state.closed_flights_with(first, second)

@@ -4,7 +4,7 @@ import server/http { Request, Response }
 import server/saved_state { Tx }
 import server/verbs { Verbs }
 import ./access { Screener }
-import ./cargo { PieceId }
+import ./cargo { PieceId, Screening }
 import ./history { Check, add_entry }
 import ./manifest { FailedPiece }
 import ./pieces
@@ -23,6 +23,18 @@ fn add_check(screener: Screener, request: Request, id: PieceId, check: Check) ->
 }
 
 pub fn screen(edit state: State, tx: Tx, id: PieceId, check: Check) {
+  claim if (old state).is_valid() {
+    succeeds == ((old state).pieces.row(id.key())?.place is some(:warehouse(_) | :assigned(_)))
+  }
+
+  // This piece alone gets the result, and it has passed only if the screener said so.
+  claim if succeeds {
+    state.pieces.differs_only_at((old state).pieces, id.key())
+      and state.pieces.row(id.key()) is some(now)
+      and some(now.place) == (old state).pieces.row(id.key())?.place
+      and now.screening == if check.result is :passed { Screening.passed } else { Screening.failed }
+  }
+
   var piece = state.piece(id.key())
   if piece.place is not :warehouse(_) | :assigned(_) {
     fail error.conflict(

@@ -144,12 +144,33 @@ pub fn State.blockers(self, flight_id: Str) -> Blockers {
   clearance.find_blockers(@aboard(flight_id), @incompatibilities)
 }
 
+pub spec fn State.is_closed_with(self, flight_id: Str, first: Category, second: Category) -> Bool {
+  @flights.row(flight_id)?.status is some(:closed)
+    and @has_goods(flight_id, first)
+    and @has_goods(flight_id, second)
+}
+
+spec fn State.has_goods(self, flight_id: Str, category: Category) -> Bool {
+  any key: PieceKey {
+    @carries(flight_id, key) and @pieces.row(key)?.category == some(category)
+  }
+}
+
+fn State.finds_goods(self, flight_id: Text, category: Category) -> Bool {
+  claim result == @has_goods(flight_id, category)
+
+  @pieces.count_by(it => it.goods, (flight_id, category)) > 0
+}
+
 pub fn State.closed_flights_with(self, first: Category, second: Category) -> List<Text> {
+  claim every id: Text { result.has(id) == @is_closed_with(id, first, second) }
+
   closed = @flights.all_by(it => it.status_and_date).under(Status.closed.name).keys()
-  closed.filter(id => {
-    @pieces.count_by(it => it.goods, (id, first)) > 0
-      and @pieces.count_by(it => it.goods, (id, second)) > 0
-  })
+  prove every id: Text {
+    closed.has(id) == (@flights.row(id)?.status is some(:closed))
+  }
+
+  closed.filter(id => @finds_goods(id, first) and @finds_goods(id, second))
 }
 
 // Each of these pieces is stored, and is in this place.
@@ -330,6 +351,7 @@ pub State is saved_state.Stored {
       proved require if before.is_valid() { after.pieces_are_with_their_flights() }
       proved require if before.is_valid() { after.only_latest_is_in_force() }
       proved require if before.is_valid() { after.manifests_list_their_loads() }
+      proved require if before.is_valid() { after.closed_flights_may_fly() }
       proved require if before.is_valid() { are_moves_possible }
       proved require if before.is_valid() { journeys_are_real(before, after) }
     }

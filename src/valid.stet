@@ -7,6 +7,7 @@ pub spec fn State.is_valid(self) -> Bool {
     and @pieces_are_with_their_flights()
     and @only_latest_is_in_force()
     and @manifests_list_their_loads()
+    and @closed_flights_may_fly()
 }
 
 pub proof fn new_state_is_valid() { claim State {}.is_valid() }
@@ -73,6 +74,13 @@ pub spec fn State.is_load_of(self, flight_id: Str, lines: [Line]) -> Bool {
         any line in lines { line.id.key() == key }
       }
     }
+}
+
+// This holds whatever checks and incompatibilities have been recorded since the flight closed.
+spec fn State.closed_flights_may_fly(self) -> Bool {
+  every id: Text {
+    if @flights.row(id)?.status is some(:closed) { @may_fly(id) }
+  }
 }
 
 // The harm that the rule on moves is there to stop, in other words: a delivered piece never comes
