@@ -75,6 +75,10 @@ pub spec fn Piece.is_on(self, flight_id: Str) -> Bool {
   @place is :assigned(id) | :in_air(id) and id == flight_id
 }
 
+pub spec fn Piece.grams_on(self, flight_id: Str) -> Int {
+  if @is_on(flight_id) { @weight.units } else { 0 }
+}
+
 // How many pieces are in each kind of place.
 pub data Counts is Json { warehouse: Int, assigned: Int, in_air: Int, delivered: Int }
 

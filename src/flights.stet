@@ -26,6 +26,8 @@ pub data FlightView is Json {
 }
 
 pub fn view(state: State, id: Str) -> FlightView {
+  claim if succeeds and state.is_valid() { result.load_kg.units == state.grams_aboard(id) }
+
   flight = state.flight(id)
   FlightView {
     id,

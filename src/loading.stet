@@ -44,7 +44,12 @@ pub fn assign(edit state: State, tx: Tx, flight_id: Str, ids: [PieceId]) {
     moved_just(old state, state, :assigned(flight_id), key => ids.has(PieceId.of(key)))
   }
 
-  claim identical(state, State { ..old state, pieces: state.pieces, history: state.history })
+  claim identical(state, State {
+    ..old state,
+    pieces: state.pieces,
+    history: state.history,
+    loads: state.loads,
+  })
 
   flight = state.flight(flight_id)
   flight.expect_status(:open)
@@ -110,7 +115,12 @@ pub fn offload(edit state: State, tx: Tx, flight_id: Str, ids: [PieceId], reason
       has_withdrawn(old state, state, tx, flight_id, :offload(Reason { reason }))
         and has_issued(old state, state, tx, flight_id)
     } else {
-      identical(state, State { ..old state, pieces: state.pieces, history: state.history })
+      identical(state, State {
+        ..old state,
+        pieces: state.pieces,
+        history: state.history,
+        loads: state.loads,
+      })
     }
   }
 

@@ -35,6 +35,10 @@ pub fn screen(edit state: State, tx: Tx, id: PieceId, check: Check) {
       and now.screening == if check.result is :passed { Screening.passed } else { Screening.failed }
   }
 
+  claim every flight_id: Text {
+    state.grams_aboard(flight_id) == (old state).grams_aboard(flight_id)
+  }
+
   var piece = state.piece(id.key())
   if piece.place is not :warehouse(_) | :assigned(_) {
     fail error.conflict(

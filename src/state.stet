@@ -28,7 +28,6 @@ pub data PieceIndexes {
   warehouse: store.Index<Airport>,
   flight: store.Index<Text>,
   goods: store.Index<(Text, Category)>,  // by flight and category
-  grams: store.Index<Text>,  // The store keeps each flight's total, so it can't fall out of step.
 }
 
 pub PieceIndexes is store.Indexes<PieceKey, Piece> {
@@ -37,7 +36,6 @@ pub PieceIndexes is store.Indexes<PieceKey, Piece> {
     if piece.place.flight() is some(flight) {
       @flight.add(flight)
       @goods.add((flight, piece.category))
-      @grams.add_amount(flight, piece.weight.units)
     }
   }
 }
@@ -62,6 +60,7 @@ pub data State {
   pieces: store.Table<PieceKey, Piece, store.InMemory, PieceIndexes> = store.Table(),
   history: History = store.Table(),
   flights: store.Table<Text, Flight, store.InMemory, FlightIndexes> = store.Table(),
+  loads: store.Table<Text, Kilograms> = store.Table(),                // each flight's running total
   manifests: store.Table<(Text, Int), Manifest> = store.Table(),      // by flight and version
   withdrawals: store.Table<(Text, Int), Withdrawal> = store.Table(),  // by their manifest's key
 }
@@ -93,8 +92,25 @@ pub fn State.pieces_of(self, number: WaybillNumber) -> List<Piece> {
   rows.map(row => row.1)
 }
 
+// The sum of the weights of the pieces on this flight.
+pub spec fn State.grams_aboard(self, flight_id: Str) -> Int {
+  @pieces.entries().sum(row => row.1.grams_on(flight_id))
+}
+
+// A flight has no running total until a piece is moved on or off it. Nor do those that were loaded
+// before the totals were saved.
 pub fn State.load(self, flight_id: Str) -> Kilograms {
-  Kilograms.units(@pieces.sum_by(it => it.grams, flight_id))
+  claim result.units == (@loads.row(flight_id)?.units else @grams_aboard(flight_id))
+
+  if @loads.get(flight_id) is some(total) { return total }
+  rows = @pieces.all_with_key(it => it.flight, flight_id).to_list()
+  spec own = @pieces.entries().filter(row => row.1.is_on(flight_id))
+  prove rows.strictly_sorted((a, b) => a.0 < b.0)
+  prove own.strictly_sorted((a, b) => a.0 < b.0)
+  prove every row in rows { own.has(row) }
+  prove every row in own { rows.has(row) }
+  proof same_members_sorted(rows, own, (a, b) => a.0 < b.0)
+  Kilograms.units(rows.sum(row => row.1.weight.units))
 }
 
 pub fn State.count_aboard(self, flight_id: Str) -> Int {
@@ -226,7 +242,7 @@ pub spec fn has_withdrawn(
 
 // Puts these pieces in a new place, and adds the event to each one's history.
 pub fn State.move_pieces(edit self, tx: Tx, keys: [PieceKey], place: Place, event: Event) {
-  claim identical(self, State { ..old self, pieces: @pieces, history: @history })
+  claim identical(self, State { ..old self, pieces: @pieces, history: @history, loads: @loads })
   claim succeeds == every key in keys { (old @pieces).row(key) is not none }
   claim if succeeds { moved_just(old self, self, place, key => keys.has(key)) }
   claim if succeeds {
@@ -240,7 +256,27 @@ pub fn State.move_pieces(edit self, tx: Tx, keys: [PieceKey], place: Place, even
     @pieces.count_in(:under(number)) == (old @pieces).count_in(:under(number))
   }
 
+  // The totals stay right, and only a flight that the pieces join can get heavier.
+  claim if (old self).totals_are_right() { @totals_are_right() }
+  claim every id: Text {
+    place.flight() == some(id) or @grams_aboard(id) <= (old self).grams_aboard(id)
+  }
+
+  claim if place.flight() is some(id) and every key in keys { (old self).carries(id, key) } {
+    @grams_aboard(id) == (old self).grams_aboard(id)
+  }
+
   for done, key in keys {
+    invariant if (old self).totals_are_right() { @totals_are_right() }
+    invariant every id: Text {
+      place.flight() == some(id) or @grams_aboard(id) <= (old self).grams_aboard(id)
+    }
+
+    invariant if place.flight() is some(id)
+        and every other in keys { (old self).carries(id, other) } {
+      @grams_aboard(id) == (old self).grams_aboard(id)
+    }
+
     invariant every number: WaybillNumber {
       @pieces.count_in(:under(number)) == (old @pieces).count_in(:under(number))
     }
@@ -258,9 +294,28 @@ pub fn State.move_pieces(edit self, tx: Tx, keys: [PieceKey], place: Place, even
       }
     }
 
-    @pieces.put(key, Piece { ..@piece(key), place })
+    @move_piece(key, place)
     add_entry(edit @history, tx, key, event)
   }
+}
+
+fn State.move_piece(edit self, key: PieceKey, place: Place) {
+  claim if (old self).totals_are_right() { @totals_are_right() }
+  claim if succeeds {
+    (old @pieces).row(key) is some(was) and every id: Text {
+      @grams_aboard(id)
+        == (old self).grams_aboard(id) - was.grams_on(id) + Piece { ..was, place }.grams_on(id)
+    }
+  }
+
+  piece = @piece(key)
+  (from, to) = (piece.place.flight(), place.flight())
+  if from != to {
+    if from is some(id) { @loads.put(id, @load(id) - piece.weight) }
+    if to is some(id) { @loads.put(id, @load(id) + piece.weight) }
+  }
+
+  @pieces.put(key, Piece { ..piece, place })
 }
 
 pub State is saved_state.Stored {
@@ -282,6 +337,7 @@ pub State is saved_state.Stored {
       pieces: _,
       history: _,
       flights: _,
+      loads: _,
       manifests: _,
       withdrawals: _,
     } = after
@@ -348,6 +404,8 @@ pub State is saved_state.Stored {
     // Only the tests that break a rule on purpose skip this.
     if not tx.skips_proof {
       proved require if before.is_valid() { after.waybills_are_whole() }
+      proved require if before.is_valid() { after.totals_are_right() }
+      proved require if before.is_valid() { after.no_flight_is_overweight() }
       proved require if before.is_valid() { after.pieces_are_with_their_flights() }
       proved require if before.is_valid() { after.only_latest_is_in_force() }
       proved require if before.is_valid() { after.manifests_list_their_loads() }

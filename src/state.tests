@@ -106,6 +106,16 @@ test "a flight can't be overloaded" {
   })
 }
 
+test "a flight that was loaded before totals were saved has the right load, and keeps it" {
+  var state = desk_state()
+  expect state.loads.size() == 0 and state.load("closed") == 8 and state.load("empty") == 0
+
+  tx = saved_state.fake_tx("ann", Moment.epoch())
+  event: Event = :accepted(Acceptance { airport: "AMS" })
+  state.move_pieces(tx, [(waybill_number, 1), (waybill_number, 4)], :assigned("open"), event)
+  expect state.loads.all().to_list() == [("closed", 4), ("open", 12)]
+}
+
 test "a flight's status follows only the one before it, or is closed and then open" {
   (from, to) = (each(Status.all), each(Status.all))
   var before = desk_state()

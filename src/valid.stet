@@ -4,6 +4,8 @@ part of state
 
 pub spec fn State.is_valid(self) -> Bool {
   @waybills_are_whole()
+    and @totals_are_right()
+    and @no_flight_is_overweight()
     and @pieces_are_with_their_flights()
     and @only_latest_is_in_force()
     and @manifests_list_their_loads()
@@ -18,6 +20,19 @@ spec fn State.waybills_are_whole(self) -> Bool {
     if @waybills.row(number) is some(waybill) {
       @pieces.count_in(:under(number)) == waybill.piece_count
     }
+  }
+}
+
+pub spec fn State.totals_are_right(self) -> Bool {
+  every id: Text {
+    if @loads.row(id) is some(total) { total.units == @grams_aboard(id) }
+  }
+}
+
+// This goes by the pieces' own weights, and not by the running total.
+spec fn State.no_flight_is_overweight(self) -> Bool {
+  every id: Text {
+    @grams_aboard(id) <= (@flights.row(id)?.schedule.capacity_kg.units else 0)
   }
 }
 

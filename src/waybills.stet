@@ -153,8 +153,10 @@ fn add_pieces(
   }
 
   claim only_added(old state, state, number)
+  claim every id: Text { state.grams_aboard(id) == (old state).grams_aboard(id) }
 
   for at, new in pieces {
+    invariant every id: Text { state.grams_aboard(id) == (old state).grams_aboard(id) }
     invariant every other: WaybillNumber {
       state.pieces.count_in(:under(other))
         == (old state).pieces.count_in(:under(other)) + if other == number { at } else { 0 }
