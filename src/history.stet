@@ -32,9 +32,11 @@ pub data Check is Json { result: Verdict, method: Words, note: Words? }
 
 // Each piece's entries are numbered from 0.
 pub type History = store.Table<(WaybillNumber, PieceNumber, Int), Entry>
+pub type EntryKey = (WaybillNumber, PieceNumber, Int)
 
 pub fn add_entry(edit entries: History, tx: Tx, key: PieceKey, take event: Event) {
   claim only_grew(old entries, entries)
+  claim only_recorded(old entries, entries, tx, old event, other => other == key)
   claim every other: PieceKey {
     entries.count_in(:under(other)) == (old entries).count_in(:under(other)) + Int(other == key)
   }
@@ -45,7 +47,22 @@ pub fn add_entry(edit entries: History, tx: Tx, key: PieceKey, take event: Event
 
 // Every entry that was there still is, unchanged.
 pub spec fn only_grew(before: History, after: History) -> Bool {
-  every key: (WaybillNumber, PieceNumber, Int) {
+  every key: EntryKey {
     before.row(key) is none or identical(after.row(key), before.row(key))
+  }
+}
+
+// Each new entry is for one of the chosen pieces, and has this event, the user and the time.
+pub spec fn only_recorded(
+  before: History,
+  after: History,
+  tx: Tx,
+  event: Event,
+  is_chosen: fn(PieceKey) -> Bool,
+) -> Bool {
+  every key: EntryKey {
+    if before.row(key) is none and after.row(key) is some(entry) {
+      is_chosen((key.0, key.1)) and entry == Entry { at: tx.now, by: tx.user_id, event }
+    }
   }
 }

@@ -10,7 +10,7 @@ import ./cargo { Airport, Kilograms, Piece, PieceId, PieceKey, Place, Waybill, W
 import ./clearance { Aboard, Blockers }
 import ./flight { Flight, Status }
 import ./goods { Category, Incompatibilities }
-import ./history { Event, History, add_entry, only_grew }
+import ./history { EntryKey, Event, History, add_entry, only_grew, only_recorded }
 import ./manifest { Cause, Line, Manifest, Withdrawal }
 import ./roles { Role }
 import ./words { Words }
@@ -252,6 +252,7 @@ pub fn State.move_pieces(edit self, tx: Tx, keys: [PieceKey], place: Place, even
   }
 
   claim only_grew(old @history, @history)
+  claim only_recorded(old @history, @history, tx, event, key => keys.has(key))
   claim every number: WaybillNumber {
     @pieces.count_in(:under(number)) == (old @pieces).count_in(:under(number))
   }
@@ -267,6 +268,7 @@ pub fn State.move_pieces(edit self, tx: Tx, keys: [PieceKey], place: Place, even
   }
 
   for done, key in keys {
+    invariant only_recorded(old @history, @history, tx, event, other => keys.has(other))
     invariant if (old self).totals_are_right() { @totals_are_right() }
     invariant every id: Text {
       place.flight() == some(id) or @grams_aboard(id) <= (old self).grams_aboard(id)
@@ -412,6 +414,7 @@ pub State is saved_state.Stored {
       proved require if before.is_valid() { after.closed_flights_may_fly() }
       proved require if before.is_valid() { are_moves_possible }
       proved require if before.is_valid() { journeys_are_real(before, after) }
+      proved require if before.is_valid() { history_is_true(before, after, tx) }
     }
   }
 }

@@ -121,3 +121,35 @@ spec fn State.last_airport(self, key: PieceKey) -> Airport? {
     :delivered => @waybills.row(key.0)?.destination
   }
 }
+
+// Each entry that a change adds says who made that change and when, and what it did to the piece.
+spec fn history_is_true(before: State, after: State, tx: Tx) -> Bool {
+  every key: EntryKey {
+    if before.history.row(key) is none and after.history.row(key) is some(entry) {
+      entry.by == tx.user_id
+        and entry.at == tx.now
+        and has_happened(before, after, (key.0, key.1), entry.event)
+    }
+  }
+}
+
+spec fn has_happened(before: State, after: State, key: PieceKey, event: Event) -> Bool {
+  piece = after.pieces.row(key) else return false
+  (from, to) = (before.pieces.row(key)?.place, piece.place)
+  is_move = event is not :accepted(_) | :screened(_)
+  if is_move and before.pieces.row(key)?.screening != some(piece.screening) { return false }
+
+  match event {
+    :accepted(it) =>
+      from is none and to == :warehouse(it.airport) and piece.screening is :unscreened
+    :screened(it) =>
+      from == some(to) and (it.result, piece.screening) is (:passed, :passed) | (:failed, :failed)
+    :assigned(it) => from is some(:warehouse(_)) and to == :assigned(it.flight)
+    :offloaded(it) => from == some(:assigned(it.flight)) and to is :warehouse(_)
+    :departed(it) => from == some(:assigned(it.flight))
+      and to == :in_air(it.flight)
+      and after.flights.row(it.flight)?.manifest_version == some(it.manifest_version)
+    :arrived(it) => from == some(:in_air(it.flight)) and to == :warehouse(it.airport)
+    :delivered(it) => from == some(:warehouse(it.airport)) and to is :delivered
+  }
+}

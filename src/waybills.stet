@@ -11,7 +11,7 @@ import ./cargo {
   Weight,
 }
 import ./goods { Category }
-import ./history { Acceptance, add_entry, only_grew }
+import ./history { Acceptance, add_entry, only_grew, only_recorded }
 import ./paging { Page, PageQuery }
 import ./state { database, State }
 import ./words { Words }
@@ -153,9 +153,29 @@ fn add_pieces(
   }
 
   claim only_added(old state, state, number)
+  claim only_recorded(
+    (old state).history,
+    state.history,
+    tx,
+    :accepted(Acceptance { airport }),
+    key => {
+      (old state).pieces.row(key) is none
+        and state.pieces.row(key)?.place == some(:warehouse(airport))
+    },
+  )
   claim every id: Text { state.grams_aboard(id) == (old state).grams_aboard(id) }
 
   for at, new in pieces {
+    invariant only_recorded(
+      (old state).history,
+      state.history,
+      tx,
+      :accepted(Acceptance { airport }),
+      key => {
+        (old state).pieces.row(key) is none
+          and state.pieces.row(key)?.place == some(:warehouse(airport))
+      },
+    )
     invariant every id: Text { state.grams_aboard(id) == (old state).grams_aboard(id) }
     invariant every other: WaybillNumber {
       state.pieces.count_in(:under(other))
@@ -183,6 +203,7 @@ spec fn only_added(before: State, after: State, number: WaybillNumber) -> Bool {
         or (before.pieces.row(key) is none
           and key.0 == number
           and added > 0
+          and after.pieces.row(key)?.screening is some(:unscreened)
           and after.pieces.row(key)?.place is some(:warehouse(_))))
   }
 }
