@@ -5,26 +5,84 @@ import random
 import server/scenarios { Reply, kill, start }
 import ./desk { Team, with_desk }
 
-const waybill = "074-00000001"
-const goods: [Str] = ["FOOD", "ACID", "MAIL", "FOOD"]
-const weights = [1, 2, 4, 5]
+// ## The model
+// Bookings, legs and parcels are known by their positions in these lists.
+
+data Route { number: Text, from: Text, to: Text }
+
+const bookings: List<Route> = [
+  Route { number: "074-00000001", from: "AMS", to: "JFK" },
+  Route { number: "074-00000002", from: "AMS", to: "LAX" },  // It has to connect at JFK.
+  Route { number: "074-00000003", from: "JFK", to: "LAX" },
+]
+
+const routes: List<Route> = [
+  Route { number: "KL641", from: "AMS", to: "JFK" },
+  Route { number: "KL643", from: "AMS", to: "JFK" },
+  Route { number: "DL100", from: "JFK", to: "LAX" },
+  Route { number: "KL642", from: "JFK", to: "AMS" },
+]
+
 const capacity = 8
+const pairs: List<(Text, Text)> = [("ACID", "FOOD"), ("ACID", "MAIL"), ("FOOD", "FUEL")]
 
-type Spot = origin | aboard(leg: Int) | destination | delivered
-data Parcel { spot: Spot = :origin, screening: Text = "unscreened", events: Int = 1 }
+type Spot = warehouse(Text) | aboard(leg: Int) | delivered
+
+data Parcel {
+  id: Text,
+  booking: Int,
+  weight: Int,
+  goods: Text,
+  spot: Spot,
+  screening: Text = "unscreened",
+  events: Int = 1,
+}
+
 data Leg { status: Text = "open", manifests: List<List<Int>> = [] }
+data Model { parcels: List<Parcel> = [], legs: List<Leg>, bans: Set<Int> = Set() }
 
-// Pieces and flights are known by their positions here.
-data Model { parcels: List<Parcel>, legs: List<Leg>, bans_acid_with_food: Bool = false }
+fn Model.new() -> Model {
+  var model = Model { legs: List.filled(routes.size, Leg {}) }
+  model.accept(0, [(1, "FOOD"), (2, "ACID"), (4, "MAIL"), (5, "FOOD")])
+  model.accept(1, [(1, "FUEL"), (3, "ACID")])
+  model.accept(2, [(2, "FOOD"), (3, "MAIL")])
+  model
+}
 
-fn Model.aboard(self, leg: Int) -> List<Int> {
-  [0, 1, 2, 3].filter(at => @parcels[at].spot == :aboard(leg))
+fn Model.accept(edit self, booking: Int, pieces: [(Int, Str)]) {
+  Route { number, from, .. } = bookings[booking]
+  for at, (weight, goods) in pieces {
+    @parcels.push(Parcel {
+      id: "{number}-{at + 1}",
+      booking,
+      weight,
+      goods,
+      spot: :warehouse(from),
+    })
+  }
+}
+
+fn Model.those(self, is_wanted: fn(Parcel) -> Bool) -> List<Int> {
+  List.filled_by(@parcels.size, at => at).filter(at => is_wanted(@parcels[at]))
+}
+
+fn Model.ids(self, chosen: [Int]) -> List<Text> { chosen.map(at => @parcels[at].id) }
+fn Model.weight(self, chosen: [Int]) -> Int { chosen.sum(at => @parcels[at].weight) }
+fn Model.aboard(self, leg: Int) -> List<Int> { @those(parcel => parcel.spot == :aboard(leg)) }
+
+fn Model.are_all_at(self, chosen: [Int], spot: Spot) -> Bool {
+  chosen.all(at => @parcels[at].spot == spot)
+}
+
+fn Model.broken_bans(self, leg: Int) -> List<(Text, Text)> {
+  goods = @aboard(leg).map(at => @parcels[at].goods)
+  @bans.keys().sorted().map(at => pairs[at]).filter(((a, b)) => goods.has(a) and goods.has(b))
 }
 
 fn Model.clashing(self, leg: Int) -> List<Int> {
-  loaded = @aboard(leg)
-  if not @bans_acid_with_food { return [] }
-  loaded.filter(a => loaded.any(b => [goods[a], goods[b]].sorted() == ["ACID", "FOOD"]))
+  banned = @broken_bans(leg)
+  @aboard(leg)
+    .filter(at => banned.any(((a, b)) => @parcels[at].goods == a or @parcels[at].goods == b))
 }
 
 fn Model.screened_as(self, leg: Int, screening: Str) -> List<Int> {
@@ -61,35 +119,33 @@ type Action =
   | arrive
   | deliver
 
-// Returns whether the action is allowed.
-fn Model.act(edit self, action: Action, leg: Int, chosen: [Int]) -> Bool {
+// A check is of the first chosen parcel, and a delivery is under that one's booking.
+data Step { action: Action, leg: Int = 0, pair: Int = 0, chosen: List<Int> = [] }
+
+// Returns whether the step is allowed.
+fn Model.act(edit self, step: Step) -> Bool {
+  Step { action, leg, pair, chosen } = step
   status = copy @legs[leg].status
+  Route { from, to, .. } = routes[leg]
   match action {
     :assign => {
-      if status != "open" or chosen.any(at => @parcels[at].spot != :origin) { return false }
-      if (@aboard(leg) + chosen).sum(at => weights[at]) > capacity { return false }
+      if status != "open" or not @are_all_at(chosen, :warehouse(from)) { return false }
+      if @weight(@aboard(leg) + chosen) > capacity { return false }
       @move(chosen, :aboard(leg))
     }
     :offload => {
-      if status == "departed" or chosen.any(at => @parcels[at].spot != :aboard(leg)) {
-        return false
-      }
-
-      @move(chosen, :origin)
+      if status == "departed" or not @are_all_at(chosen, :aboard(leg)) { return false }
+      @move(chosen, :warehouse(from))
       if status == "closed" { @issue(leg) }
     }
     :pass | :reject => {
-      spot = @parcels[chosen[0]].spot
-      if spot is :delivered or (spot is :aboard(on) and @legs[on].status == "departed") {
-        return false
-      }
-
+      if @kind(chosen[0]) is "in_air" | "delivered" { return false }
       @parcels[chosen[0]].screening = if action is :pass { "passed" } else { "failed" }
       @parcels[chosen[0]].events += 1
     }
     :forbid | :allow => {
-      if @bans_acid_with_food == (action is :forbid) { return false }
-      @bans_acid_with_food = action is :forbid
+      if @bans.has(pair) == (action is :forbid) { return false }
+      if action is :forbid { @bans.add(pair) } else { @bans.retain(other => other != pair) }
     }
     :close => {
       if status != "open" or not @is_safe(leg) { return false }
@@ -106,11 +162,13 @@ fn Model.act(edit self, action: Action, leg: Int, chosen: [Int]) -> Bool {
     }
     :arrive => {
       if status != "departed" { return false }
-      @move(@aboard(leg), :destination)
+      @move(@aboard(leg), :warehouse(to))
       @legs[leg].status = "arrived"
     }
     :deliver => {
-      if chosen.any(at => @parcels[at].spot != :destination) { return false }
+      booking = @parcels[chosen[0]].booking
+      if chosen.any(at => @parcels[at].booking != booking) { return false }
+      if not @are_all_at(chosen, :warehouse(bookings[booking].to)) { return false }
       @move(chosen, :delivered)
     }
   }
@@ -124,114 +182,254 @@ fn Model.act(edit self, action: Action, leg: Int, chosen: [Int]) -> Bool {
   true
 }
 
-fn ids_of(chosen: [Int]) -> List<Text> { chosen.map(at => "{waybill}-{at + 1}") }
+fn Model.kind(self, at: Int) -> Text {
+  match @parcels[at].spot {
+    :warehouse(_) => "warehouse"
+    :aboard(leg) => if @legs[leg].status == "departed" { "in_air" } else { "assigned" }
+    :delivered => "delivered"
+  }
+}
 
-fn send(team: Team, action: Action, flight: Str, ids: [Text]) -> Reply {
+// ## The requests
+
+// Cargo gets further if it's passed and assigned more often than it's failed and offloaded.
+const actions: List<Action> = Action.all
+  + [:pass, :pass, :assign, :assign, :assign, :close, :close, :allow, :depart, :arrive, :deliver]
+
+fn draw_step(edit rng: random.Rng, model: Model, action: Action) -> Step {
+  first = rng.below(model.parcels.size)
+  var chosen: List<Int> = [first]
+  for at, parcel in model.parcels {
+    odds = if parcel.spot == model.parcels[first].spot { 3 } else { 12 }
+    if at != first and rng.below(odds) == 0 { chosen.push(at) }
+  }
+
+  Step { action, leg: rng.below(routes.size), pair: rng.below(pairs.size), chosen }
+}
+
+// Names a step that's refused for a reason that's easy to get wrong.
+fn near_miss(model: Model, step: Step) -> Str? {
+  Step { action, leg, chosen, .. } = step
+  (loaded, is_open) = (model.aboard(leg), model.legs[leg].status == "open")
   match action {
+    :assign
+      if is_open
+        and model.are_all_at(chosen, :warehouse(routes[leg].from))
+        and model.weight(loaded + chosen) > capacity => "overweight"
+    :close if is_open and model.broken_bans(leg).size > 1 => "two broken bans"
+    :close if is_open and 0 < model.clashing(leg).size < loaded.size => "a bystander"
+    :deliver
+      if model.are_all_at(chosen, :warehouse("JFK"))
+        and chosen.all(at => model.parcels[at].booking == 1) => "delivery on the way"
+    else => none
+  }
+}
+
+// Most steps would be refused, so this usually draws again until the model allows one that's of
+// some use. It also holds each flight back for a while, since little can happen to one that has
+// left.
+fn draw(edit rng: random.Rng, model: Model, steps_so_far: Int) -> Step {
+  (takes_any, takes_near_miss) = (rng.below(4) == 0, rng.below(2) == 0)
+  loop {
+    action = actions[rng.below(actions.size)]
+    for _ in 0..20 {
+      step = draw_step(edit rng, model, action)
+      if action is :depart and steps_so_far < 20 + 15 * step.leg { continue }
+      if takes_any or (takes_near_miss and near_miss(model, step) is not none) { return step }
+      if action is :close and model.aboard(step.leg).is_empty() { continue }
+      if action is :pass and model.parcels[step.chosen[0]].screening == "passed" { continue }
+      var trial = copy model
+      if trial.act(step) { return step }
+    }
+  }
+}
+
+const walks = 30
+
+// It starts with a flight that's ready to close, which chance would seldom arrange.
+fn walk(seed: Int) -> List<Step> {
+  var rng = random.new(seed), model = Model.new()
+  var steps = [0, 1, 4, 5, 6, 7].map(at => Step { action: :pass, chosen: [at] })
+  steps.push(Step { action: :assign, chosen: [0, 1, 4] })
+  for step in steps { _ = model.act(step) }
+  while steps.size < 100 {
+    step = draw(edit rng, model, steps.size)
+    _ = model.act(step)
+    steps.push(step)
+  }
+
+  steps
+}
+
+fn flight_id(leg: Int) -> Text { "{routes[leg].number}-2027-03-02-{routes[leg].from}" }
+
+// The desk's helpers write AMS to JFK.
+fn rerouted(body: Str, route: Route) -> Text {
+  body.replace(
+    `"origin":"AMS","destination":"JFK"`,
+    "\"origin\":\"{route.from}\",\"destination\":\"{route.to}\"",
+  )
+}
+
+fn set_up(team: Team, model: Model) {
+  expect desk.add_category(team.supervisor, "FUEL").status() == 201
+  for at, booking in bookings {
+    own = model.parcels.filter(parcel => parcel.booking == at)
+    weights = own.map(parcel => "{parcel.weight}")
+    body = desk.shipment(
+      booking.number,
+      List.filled_by(own.size, i => (weights[i][..], own[i].goods[..])),
+    )
+    expect team.agent.post("/waybills", rerouted(body, booking)).status() == 201
+  }
+
+  for route in routes {
+    body = desk.schedule(route.number, "{capacity}")
+    expect team.supervisor.post("/flights", rerouted(body, route)).status() == 201
+  }
+}
+
+fn send(team: Team, model: Model, step: Step) -> Reply {
+  (flight, ids, (first, second)) = (flight_id(step.leg), model.ids(step.chosen), pairs[step.pair])
+  match step.action {
     :assign => desk.assign(team.agent, flight, ids)
     :offload => desk.offload(team.agent, flight, ids)
     :pass => desk.check_piece(team.screener, ids[0], "passed")
     :reject => desk.check_piece(team.screener, ids[0], "failed")
-    :forbid => desk.forbid(team.supervisor, "FOOD", "ACID")
-    :allow => team.supervisor.delete("/incompatibilities/ACID/FOOD")
+    :forbid => desk.forbid(team.supervisor, second, first)
+    :allow => team.supervisor.delete("/incompatibilities/{first}/{second}")
     :close => desk.close(team.supervisor, flight)
     :reopen => desk.reopen(team.supervisor, flight)
     :depart => desk.depart(team.supervisor, flight)
     :arrive => desk.arrive(team.supervisor, flight)
-    :deliver => desk.deliver(team.agent, waybill, ids)
+    :deliver =>
+      desk.deliver(team.agent, bookings[model.parcels[step.chosen[0]].booking].number, ids)
   }
 }
 
-fn compare_pieces(team: Team, flights: [Text], model: Model) {
-  listed = team.agent.get("/waybills/{waybill}/pieces")
-  var kinds = List<Text>()
-  for at, parcel in model.parcels {
-    (kind, detail) = match parcel.spot {
-      :origin => ("warehouse", "AMS")
-      :destination => ("warehouse", "JFK")
-      :aboard(leg) =>
-        (if model.legs[leg].status == "departed" { "in_air" } else { "assigned" }, flights[leg][..])
-      :delivered => ("delivered", "")
-    }
+// ## The comparison
 
-    kinds.push(kind)
-    expect listed.text_at("items.{at}.place.type") == kind
-      and listed.json_at("items.{at}.place").contains(detail)
-    expect listed.text_at("items.{at}.screening") == parcel.screening
-    expect team.agent.get("/pieces/{waybill}-{at + 1}/history").int_at("items.size")
-      == parcel.events
+fn ids_in(reply: Reply, list: Str) -> List<Text> {
+  List.filled_by(reply.int_at("{list}.size"), at => reply.text_at("{list}.{at}.id"))
+}
+
+fn Model.blockers_json(self, leg: Int) -> Text {
+  json.object()
+    .put("unscreened", @ids(@screened_as(leg, "unscreened")))
+    .put("failed_screening", @ids(@screened_as(leg, "failed")))
+    .put("incompatible", @ids(@clashing(leg)))
+    .put("pairs", @broken_bans(leg))
+    .finish()
+}
+
+fn Model.place_json(self, at: Int) -> Text {
+  place = json.object().put("type", @kind(at))
+  match @parcels[at].spot {
+    :warehouse(airport) => place.put("airport", airport).finish()
+    :aboard(leg) => place.put("flight", flight_id(leg)).finish()
+    :delivered => place.finish()
+  }
+}
+
+fn compare_waybill(team: Team, model: Model, booking: Int) {
+  own = model.those(parcel => parcel.booking == booking)
+  listed = team.agent.get("/waybills/{bookings[booking].number}/pieces")
+  expect ids_in(listed, "items") == model.ids(own)
+  for row, at in own {
+    parcel = model.parcels[at]
+    expect listed.json_at("items.{row}.place") == model.place_json(at)
+    expect listed.text_at("items.{row}.screening") == parcel.screening
+    expect team.agent.get("/pieces/{parcel.id}/history").int_at("items.size") == parcel.events
   }
 
-  shown = team.agent.get("/waybills/{waybill}")
+  shown = team.agent.get("/waybills/{bookings[booking].number}")
+  expect shown.json_at("weight_kg") == "{model.weight(own)}.000"
   for kind in ["warehouse", "assigned", "in_air", "delivered"] {
-    expect shown.int_at("counts.{kind}") == kinds.count(other => other == kind)
+    expect shown.int_at("counts.{kind}") == own.count(at => model.kind(at) == kind)
   }
+
+  left = own.count(at => model.kind(at) != "delivered")
+  expect shown.text_at("delivery")
+    == if left == 0 { "complete" } else if left == own.size { "not_started" } else { "partial" }
 }
 
-fn compare_flight(team: Team, flight: Str, model: Model, leg: Int) {
-  shown = team.agent.get("/flights/{flight}")
-  expect shown.text_at("status") == model.legs[leg].status
-  expect shown.json_at("load_kg") == "{model.aboard(leg).sum(at => weights[at])}.000"
-  expect shown.int_at("manifest_version") == model.legs[leg].manifests.size
-  for at, listed in model.legs[leg].manifests {
-    issued = team.agent.get("/flights/{flight}/manifests/{at + 1}")
-    expect List.filled_by(issued.int_at("pieces.size"), i => issued.text_at("pieces.{i}.id"))
-      == ids_of(listed)
-    is_current = at + 1 == model.legs[leg].manifests.size and model.legs[leg].status != "open"
+fn compare_flight(team: Team, model: Model, leg: Int) {
+  (path, loaded) = ("/flights/{flight_id(leg)}", model.aboard(leg))
+  Leg { status, manifests } = model.legs[leg]
+  shown = team.agent.get(path)
+  expect shown.text_at("status") == status
+  expect shown.json_at("load_kg") == "{model.weight(loaded)}.000"
+  expect shown.int_at("piece_count") == loaded.size
+  expect shown.int_at("manifest_version") == manifests.size
+  expect ids_in(team.agent.get("{path}/pieces"), "items") == model.ids(loaded)
+  expect team.agent.get("{path}/blockers").body == model.blockers_json(leg)
+  for at, listed in manifests {
+    issued = team.agent.get("{path}/manifests/{at + 1}")
+    expect ids_in(issued, "pieces") == model.ids(listed)
+    is_current = at + 1 == manifests.size and status != "open"
     expect (issued.json_at("withdrawn") == "null") == is_current
   }
 }
 
-// Most actions would be refused, so this usually draws again until the model allows one. It also
-// holds flights back for a while, since little can happen to one that has left.
-fn draw(edit rng: random.Rng, model: Model, may_depart: Bool) -> (Action, Int, List<Int>) {
-  takes_any = rng.below(4) == 0
-  loop {
-    (action, leg, first) =
-      (Action.all[rng.below(Action.all.size)], rng.below(model.legs.size), rng.below(4))
-    chosen = [0, 1, 2, 3].filter(at => at == first or rng.below(4) == 0)
-    if action is :depart and not may_depart { continue }
-    var trial = copy model
-    if takes_any or trial.act(action, leg, chosen) { return (action, leg, chosen) }
+fn compare_all(team: Team, model: Model) {
+  for booking in 0..bookings.size { compare_waybill(team, model, booking) }
+  for leg in 0..routes.size { compare_flight(team, model, leg) }
+  for airport in ["AMS", "JFK", "LAX"] {
+    expect ids_in(team.agent.get("/warehouses/{airport}/pieces"), "items")
+      == model.ids(model.those(parcel => parcel.spot == :warehouse(airport)))
   }
 }
 
 test "the server agrees with a plain model" with scenarios {
   set_time_limit(5m)
-  var rng = random.new(each(0..30))
+  steps = walk(each(0..walks))
   with_desk(team => {
-    ids = desk.accept(team, waybill, [("1", "FOOD"), ("2", "ACID"), ("4", "MAIL"), ("5", "FOOD")])
-    flights = ["KL641", "KL643"].map(number => desk.add_flight(team, number, "{capacity}"))
-    var model = Model { parcels: List.filled(ids.size, Parcel {}), legs: List.filled(2, Leg {}) }
-
-    // It starts with a flight that's ready to close, which chance would seldom arrange.
-    opening: List<(Action, Int, List<Int>)> = [
-      (:pass, 0, [0]),
-      (:pass, 0, [1]),
-      (:assign, 0, [0, 1]),
-    ]
-    for step in 0..50 {
-      (action, leg, chosen) = opening.get(step) else draw(edit rng, model, step > 20)
-      reply = send(team, action, flights[leg], ids_of(chosen))
-      if model.act(action, leg, chosen) {
+    var model = Model.new()
+    set_up(team, model)
+    for done, step in steps {
+      reply = send(team, model, step)
+      if model.act(step) {
         expect reply.status() is 200 | 201 | 204
-      } else if action is :close and model.legs[leg].status == "open" {
-        expect reply.json_at("details.incompatible") == json.encode(ids_of(model.clashing(leg)))
-        expect reply.json_at("details.unscreened")
-          == json.encode(ids_of(model.screened_as(leg, "unscreened")))
-        expect reply.json_at("details.failed_screening")
-          == json.encode(ids_of(model.screened_as(leg, "failed")))
+      } else if step.action is :close and model.legs[step.leg].status == "open" {
+        expect reply.status() == 409 and reply.json_at("details") == model.blockers_json(step.leg)
       } else {
-        expect reply.status() == if action is :allow { 404 } else { 409 }
+        expect reply.status() == if step.action is :allow { 404 } else { 409 }
       }
 
-      if step % 25 == 24 {
+      if done % 25 == 24 {
         kill()
         start([])
       }
 
-      compare_pieces(team, flights, model)
-      for at, flight in flights { compare_flight(team, flight, model, at) }
+      compare_all(team, model)
     }
   })
+}
+
+// Names what's of interest in a step that was allowed.
+fn feat(before: Model, step: Step, after: Model) -> Str? {
+  loaded = before.aboard(step.leg).map(at => before.parcels[at])
+  reopens = after.legs.map(leg => leg.status) != before.legs.map(leg => leg.status)
+  match step.action {
+    :offload if before.legs[step.leg].status == "closed" => "late offload"
+    :reject if reopens => "late failure"
+    :forbid if reopens => "late ban"
+    :depart if loaded.any(parcel => parcel.booking != loaded[0].booking) => "mixed load"
+    :deliver if before.parcels[step.chosen[0]].booking == 1 => "connection"
+    else => none
+  }
+}
+
+test "the model's walks meet each of the harder cases several times" {
+  var met = Map<Text, Int>()
+  for seed in 0..walks {
+    var model = Model.new()
+    for step in walk(seed) {
+      before = copy model
+      found = if model.act(step) { feat(before, step, model) } else { near_miss(before, step) }
+      if found is some(name) { met.increment(name) }
+    }
+  }
+
+  expect met.size == 9 and met.values().all(times => times >= 3)
 }
