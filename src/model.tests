@@ -2,7 +2,8 @@
 // compares all that they hold after each one. The model calls none of the server's code.
 import json
 import random
-import server/scenarios { Reply, kill, start }
+import time
+import server/scenarios { Reply, kill, start, wait }
 import ./desk { Team, with_desk }
 
 // ## The model
@@ -23,10 +24,18 @@ const routes: List<Route> = [
   Route { number: "KL642", from: "JFK", to: "AMS" },
 ]
 
+fn flight_id(leg: Int) -> Text { "{routes[leg].number}-2027-03-02-{routes[leg].from}" }
+
 const capacity = 8
 const pairs: List<(Text, Text)> = [("ACID", "FOOD"), ("ACID", "MAIL"), ("FOOD", "FUEL")]
 
 type Spot = warehouse(Text) | aboard(leg: Int) | delivered
+
+// Who did something, and in which step. Step 0 is the setting up.
+data Stamp { by: Text, step: Int }
+
+// `what` is the JSON of a piece's event, or of the cause of a withdrawal.
+data Record { stamp: Stamp, what: Text }
 
 data Parcel {
   id: Text,
@@ -35,11 +44,18 @@ data Parcel {
   goods: Text,
   spot: Spot,
   screening: Text = "unscreened",
-  events: Int = 1,
+  history: List<Record> = [],
 }
 
-data Leg { status: Text = "open", manifests: List<List<Int>> = [] }
-data Model { parcels: List<Parcel> = [], legs: List<Leg>, bans: Set<Int> = Set() }
+data Issue { stamp: Stamp, listed: List<Int>, withdrawn: Record? = none }
+data Leg { status: Text = "open", manifests: List<Issue> = [] }
+
+data Model {
+  parcels: List<Parcel> = [],
+  legs: List<Leg>,
+  bans: Set<Int> = Set(),
+  stamp: Stamp = Stamp { by: "ann", step: 0 },
+}
 
 fn Model.new() -> Model {
   var model = Model { legs: List.filled(routes.size, Leg {}) }
@@ -59,7 +75,18 @@ fn Model.accept(edit self, booking: Int, pieces: [(Int, Str)]) {
       goods,
       spot: :warehouse(from),
     })
+
+    @record(@parcels.size - 1, tagged("accepted", [("airport", from)]))
   }
+}
+
+fn tagged(kind: Str, fields: [(Str, Str)]) -> Text {
+  written = fields.map(((name, value)) => ",\"{name}\":\"{value}\"")
+  "\{\"type\":\"{kind}\"{written.join("")}}"
+}
+
+fn Model.record(edit self, at: Int, what: Str) {
+  @parcels[at].history.push(Record { stamp: @stamp, what })
 }
 
 fn Model.those(self, is_wanted: fn(Parcel) -> Bool) -> List<Int> {
@@ -93,17 +120,23 @@ fn Model.is_safe(self, leg: Int) -> Bool {
   @clashing(leg).is_empty() and @screened_as(leg, "passed") == @aboard(leg)
 }
 
-fn Model.move(edit self, chosen: [Int], spot: Spot) {
+fn Model.move(edit self, chosen: [Int], spot: Spot, event: Str) {
   for at in chosen {
     @parcels[at].spot = spot
-    @parcels[at].events += 1
+    @record(at, event)
   }
 }
 
 fn Model.issue(edit self, leg: Int) {
   loaded = @aboard(leg)
-  @legs[leg].manifests.push(loaded)
+  @legs[leg].manifests.push(Issue { stamp: @stamp, listed: loaded })
   @legs[leg].status = "closed"
+}
+
+fn Model.withdraw(edit self, leg: Int, cause: Str) {
+  latest = @legs[leg].manifests.size - 1
+  @legs[leg].manifests[latest].withdrawn = Record { stamp: @stamp, what: cause }
+  @legs[leg].status = "open"
 }
 
 type Action =
@@ -120,28 +153,46 @@ type Action =
   | deliver
 
 // A check is of the first chosen parcel, and a delivery is under that one's booking.
-data Step { action: Action, leg: Int = 0, pair: Int = 0, chosen: List<Int> = [] }
+data Step { action: Action, shift: Int = 0, leg: Int = 0, pair: Int = 0, chosen: List<Int> = [] }
+
+// Each shift has its own agent, screener and supervisor.
+fn Step.person(self) -> Str {
+  match @action {
+    :assign | :offload | :deliver => ["ann", "al"][@shift]
+    :pass | :reject => ["sam", "sid"][@shift]
+    else => ["sue", "sol"][@shift]
+  }
+}
 
 // Returns whether the step is allowed.
 fn Model.act(edit self, step: Step) -> Bool {
-  Step { action, leg, pair, chosen } = step
-  status = copy @legs[leg].status
+  Step { action, leg, pair, chosen, .. } = step
+  @stamp = Stamp { by: step.person(), step: @stamp.step + 1 }
+  (status, flight) = (copy @legs[leg].status, flight_id(leg))
   Route { from, to, .. } = routes[leg]
   match action {
     :assign => {
       if status != "open" or not @are_all_at(chosen, :warehouse(from)) { return false }
       if @weight(@aboard(leg) + chosen) > capacity { return false }
-      @move(chosen, :aboard(leg))
+      @move(chosen, :aboard(leg), tagged("assigned", [("flight", flight)]))
     }
     :offload => {
       if status == "departed" or not @are_all_at(chosen, :aboard(leg)) { return false }
-      @move(chosen, :warehouse(from))
-      if status == "closed" { @issue(leg) }
+      @move(
+        chosen,
+        :warehouse(from),
+        tagged("offloaded", [("flight", flight), ("reason", "no room")]),
+      )
+      if status == "closed" {
+        @withdraw(leg, tagged("offload", [("reason", "no room")]))
+        @issue(leg)
+      }
     }
     :pass | :reject => {
       if @kind(chosen[0]) is "in_air" | "delivered" { return false }
-      @parcels[chosen[0]].screening = if action is :pass { "passed" } else { "failed" }
-      @parcels[chosen[0]].events += 1
+      verdict = if action is :pass { "passed" } else { "failed" }
+      @parcels[chosen[0]].screening = verdict
+      @record(chosen[0], tagged("screened", [("result", verdict), ("method", "x-ray")]))
     }
     :forbid | :allow => {
       if @bans.has(pair) == (action is :forbid) { return false }
@@ -153,29 +204,41 @@ fn Model.act(edit self, step: Step) -> Bool {
     }
     :reopen => {
       if status != "closed" { return false }
-      @legs[leg].status = "open"
+      @withdraw(leg, tagged("reopened", [("reason", "late cargo")]))
     }
     :depart => {
       if status != "closed" { return false }
-      @move(@aboard(leg), :aboard(leg))
+      event = json.object()
+        .put("type", "departed")
+        .put("flight", flight)
+        .put("manifest_version", @legs[leg].manifests.size)
+      @move(@aboard(leg), :aboard(leg), event.finish())
       @legs[leg].status = "departed"
     }
     :arrive => {
       if status != "departed" { return false }
-      @move(@aboard(leg), :warehouse(to))
+      @move(@aboard(leg), :warehouse(to), tagged("arrived", [("flight", flight), ("airport", to)]))
       @legs[leg].status = "arrived"
     }
     :deliver => {
       booking = @parcels[chosen[0]].booking
       if chosen.any(at => @parcels[at].booking != booking) { return false }
       if not @are_all_at(chosen, :warehouse(bookings[booking].to)) { return false }
-      @move(chosen, :delivered)
+      receipt =
+        tagged("delivered", [("airport", bookings[booking].to), ("received_by", "Bolt's driver")])
+      @move(chosen, :delivered, receipt)
     }
   }
 
   for each_leg in 0..@legs.size {
     if @legs[each_leg].status == "closed" and not @is_safe(each_leg) {
-      @legs[each_leg].status = "open"
+      cause = if action is :forbid {
+        tagged("new_incompatibility", [("first", pairs[pair].0), ("second", pairs[pair].1)])
+      } else {
+        tagged("failed_screening", [("piece", @parcels[chosen[0]].id)])
+      }
+
+      @withdraw(each_leg, cause)
     }
   }
 
@@ -204,7 +267,13 @@ fn draw_step(edit rng: random.Rng, model: Model, action: Action) -> Step {
     if at != first and rng.below(odds) == 0 { chosen.push(at) }
   }
 
-  Step { action, leg: rng.below(routes.size), pair: rng.below(pairs.size), chosen }
+  Step {
+    action,
+    leg: rng.below(routes.size),
+    pair: rng.below(pairs.size),
+    chosen,
+    shift: rng.below(2),
+  }
 }
 
 // Names a step that's refused for a reason that's easy to get wrong.
@@ -260,8 +329,6 @@ fn walk(seed: Int) -> List<Step> {
 
   steps
 }
-
-fn flight_id(leg: Int) -> Text { "{routes[leg].number}-2027-03-02-{routes[leg].from}" }
 
 // The desk's helpers write AMS to JFK.
 fn rerouted(body: Str, route: Route) -> Text {
@@ -331,6 +398,42 @@ fn Model.place_json(self, at: Int) -> Text {
   }
 }
 
+// A scene starts just after 09:00.
+fn start_of(step: Int) -> Moment {
+  (time.parse("2027-03-01T09:00:00Z") else panic("that's a time")) + 10s * step
+}
+
+fn compare_stamp(reply: Reply, prefix: Str, stamp: Stamp) {
+  expect reply.text_at("{prefix}by") == stamp.by
+  expect time.parse(reply.text_at("{prefix}at")) is some(at)
+    and start_of(stamp.step) <= at < start_of(stamp.step + 1)
+}
+
+fn compare_history(team: Team, parcel: Parcel) {
+  shown = team.agent.get("/pieces/{parcel.id}/history")
+  expect shown.int_at("items.size") == parcel.history.size
+  for at, record in parcel.history {
+    expect shown.json_at("items.{at}.event") == record.what
+    compare_stamp(shown, "items.{at}.", record.stamp)
+  }
+}
+
+fn compare_manifest(shown: Reply, model: Model, issue: Issue) {
+  lines = issue.listed.map(at => {
+    Parcel { id, weight, goods, .. } = model.parcels[at]
+    "\{\"id\":\"{id}\",\"weight_kg\":{weight}.000,\"category\":\"{goods}\"}"
+  })
+
+  expect shown.json_at("pieces") == "[{lines.join(",")}]"
+  expect shown.int_at("piece_count") == lines.size
+  expect shown.json_at("weight_kg") == "{model.weight(issue.listed)}.000"
+  compare_stamp(shown, "", issue.stamp)
+  if issue.withdrawn is some(record) {
+    expect shown.json_at("withdrawn.cause") == record.what
+    compare_stamp(shown, "withdrawn.", record.stamp)
+  }
+}
+
 fn compare_waybill(team: Team, model: Model, booking: Int) {
   own = model.those(parcel => parcel.booking == booking)
   listed = team.agent.get("/waybills/{bookings[booking].number}/pieces")
@@ -339,7 +442,7 @@ fn compare_waybill(team: Team, model: Model, booking: Int) {
     parcel = model.parcels[at]
     expect listed.json_at("items.{row}.place") == model.place_json(at)
     expect listed.text_at("items.{row}.screening") == parcel.screening
-    expect team.agent.get("/pieces/{parcel.id}/history").int_at("items.size") == parcel.events
+    compare_history(team, parcel)
   }
 
   shown = team.agent.get("/waybills/{bookings[booking].number}")
@@ -363,9 +466,9 @@ fn compare_flight(team: Team, model: Model, leg: Int) {
   expect shown.int_at("manifest_version") == manifests.size
   expect ids_in(team.agent.get("{path}/pieces"), "items") == model.ids(loaded)
   expect team.agent.get("{path}/blockers").body == model.blockers_json(leg)
-  for at, listed in manifests {
+  for at, issue in manifests {
     issued = team.agent.get("{path}/manifests/{at + 1}")
-    expect ids_in(issued, "pieces") == model.ids(listed)
+    compare_manifest(issued, model, issue)
     is_current = at + 1 == manifests.size and status != "open"
     expect (issued.json_at("withdrawn") == "null") == is_current
   }
@@ -386,8 +489,15 @@ test "the server agrees with a plain model" with scenarios {
   with_desk(team => {
     var model = Model.new()
     set_up(team, model)
+    relief = Team {
+      agent: desk.hire("al", "agent"),
+      screener: desk.hire("sid", "screener"),
+      supervisor: desk.hire("sol", "supervisor"),
+    }
+
     for done, step in steps {
-      reply = send(team, model, step)
+      wait(start_of(done + 1) + 1s - Clock.now())
+      reply = send(if step.shift == 0 { team } else { relief }, model, step)
       if model.act(step) {
         expect reply.status() is 200 | 201 | 204
       } else if step.action is :close and model.legs[step.leg].status == "open" {
