@@ -412,6 +412,11 @@ pub State is saved_state.Stored {
       proved require if before.is_valid() { after.only_latest_is_in_force() }
       proved require if before.is_valid() { after.manifests_list_their_loads() }
       proved require if before.is_valid() { after.closed_flights_may_fly() }
+
+      // The lines above split this up, which makes its proof quicker. It also covers a part that's
+      // added later.
+      proved require if before.is_valid() { after.is_valid() }
+
       proved require if before.is_valid() { are_moves_possible }
       proved require if before.is_valid() { journeys_are_real(before, after) }
       proved require if before.is_valid() { history_is_true(before, after, tx) }
