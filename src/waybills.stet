@@ -11,7 +11,7 @@ import ./cargo {
   Weight,
 }
 import ./goods { Category }
-import ./history { Acceptance, add_entry, only_grew, only_recorded }
+import ./history { Acceptance, Event, add_entry, only_grew, only_recorded }
 import ./paging { Page, PageQuery }
 import ./state { database, State }
 import ./words { Words }
@@ -152,30 +152,24 @@ fn add_pieces(
       == (old state).pieces.count_in(:under(other)) + if other == number { pieces.size } else { 0 }
   }
 
-  claim only_added(old state, state, number)
-  claim only_recorded(
-    (old state).history,
-    state.history,
-    tx,
-    :accepted(Acceptance { airport }),
-    key => {
-      (old state).pieces.row(key) is none
-        and state.pieces.row(key)?.place == some(:warehouse(airport))
-    },
-  )
+  // Each piece is stored as it was declared, and they're numbered from 1.
+  claim every at, new in pieces {
+    state.pieces.row((number, at + 1)) is some(piece)
+      and piece.weight == new.weight_kg
+      and piece.category == new.category
+  }
+
+  claim only_added(old state, state, tx, number, airport)
   claim every id: Text { state.grams_aboard(id) == (old state).grams_aboard(id) }
 
   for at, new in pieces {
-    invariant only_recorded(
-      (old state).history,
-      state.history,
-      tx,
-      :accepted(Acceptance { airport }),
-      key => {
-        (old state).pieces.row(key) is none
-          and state.pieces.row(key)?.place == some(:warehouse(airport))
-      },
-    )
+    invariant only_added(old state, state, tx, number, airport)
+    invariant every i, done in pieces[..at] {
+      state.pieces.row((number, i + 1)) is some(piece)
+        and piece.weight == done.weight_kg
+        and piece.category == done.category
+    }
+
     invariant every id: Text { state.grams_aboard(id) == (old state).grams_aboard(id) }
     invariant every other: WaybillNumber {
       state.pieces.count_in(:under(other))
@@ -194,16 +188,32 @@ fn add_pieces(
   }
 }
 
-// The only differences are new pieces of this waybill, which are in a warehouse and have a history.
-spec fn only_added(before: State, after: State, number: WaybillNumber) -> Bool {
-  only_grew(before.history, after.history) and every key: PieceKey {
-    added = after.history.count_in(:under(key)) - before.history.count_in(:under(key))
-    added >= 0
-      and (after.pieces.row(key) == before.pieces.row(key)
-        or (before.pieces.row(key) is none
-          and key.0 == number
-          and added > 0
-          and after.pieces.row(key)?.screening is some(:unscreened)
-          and after.pieces.row(key)?.place is some(:warehouse(_))))
-  }
+// The only differences are new pieces of this waybill, which are unscreened in this airport's
+// warehouse, and the entries that say so.
+spec fn only_added(
+  before: State,
+  after: State,
+  tx: Tx,
+  number: WaybillNumber,
+  airport: Airport,
+) -> Bool {
+  accepted: Event = :accepted(Acceptance { airport })
+  only_grew(before.history, after.history)
+    and only_recorded(
+      before.history,
+      after.history,
+      tx,
+      accepted,
+      key => after.pieces.row(key) != before.pieces.row(key),
+    )
+    and every key: PieceKey {
+      added = after.history.count_in(:under(key)) - before.history.count_in(:under(key))
+      added >= 0
+        and (after.pieces.row(key) == before.pieces.row(key)
+          or (before.pieces.row(key) is none
+            and key.0 == number
+            and added > 0
+            and after.pieces.row(key)?.screening is some(:unscreened)
+            and after.pieces.row(key)?.place == some(:warehouse(airport))))
+    }
 }
