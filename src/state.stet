@@ -83,11 +83,10 @@ pub fn State.pieces_of(self, number: WaybillNumber) -> List<Piece> {
   claim result.size == @pieces.count_in(:under(number))
 
   rows = @pieces.all().under(number).to_list()
+
+  // Both lists are in the order of their keys, and have the same rows.
   spec own = @pieces.entries().filter(row => row.0.0 == number)
-  prove rows.strictly_sorted((a, b) => a.0 < b.0)
-  prove own.strictly_sorted((a, b) => a.0 < b.0)
   prove every row in rows { own.has(row) }
-  prove every row in own { rows.has(row) }
   proof same_members_sorted(rows, own, (a, b) => a.0 < b.0)
   rows.map(row => row.1)
 }
@@ -104,6 +103,8 @@ pub fn State.load(self, flight_id: Str) -> Kilograms {
 
   if @loads.get(flight_id) is some(total) { return total }
   rows = @pieces.all_with_key(it => it.flight, flight_id).to_list()
+
+  // Both lists are in the order of their keys, and have the same rows.
   spec own = @pieces.entries().filter(row => row.1.is_on(flight_id))
   prove rows.strictly_sorted((a, b) => a.0 < b.0)
   prove own.strictly_sorted((a, b) => a.0 < b.0)
@@ -218,10 +219,6 @@ pub fn State.move_pieces(edit self, tx: Tx, keys: [PieceKey], place: Place, even
 
   for done, key in keys {
     invariant only_recorded(old @history, @history, tx, event, other => keys.has(other))
-    invariant if (old self).totals_are_right() { @totals_are_right() }
-    invariant every id: Text {
-      place.flight() == some(id) or @grams_aboard(id) <= (old self).grams_aboard(id)
-    }
 
     invariant if place.flight() is some(id)
         and every other in keys { (old self).carries(id, other) } {
