@@ -11,11 +11,12 @@ SPEC.md is silent on these. Each has the answer that the program gives today.
 
 ## Rules that must always hold
 1. No piece is lost or counted twice. Every accepted piece is in exactly one place, and the counts add up to its waybill, even when two agents move it at once.
-2. No flight carries more than its weight limit.
-3. No manifest closes, and no flight departs, with incompatible goods or a piece that hasn't passed screening. The refusal names the pieces responsible, and no others.
-4. A closed flight's manifest lists exactly what is aboard.
-5. The record is never rewritten. Earlier manifests stay as they were, and all that happens to a piece is in its history.
+2. No flight carries more than its weight limit, and its load is the sum of the weights of the pieces aboard.
+3. No manifest closes, and no flight departs, with incompatible goods or a piece that hasn't passed screening, and no flight stays closed with them. The refusal names the pieces responsible, and no others.
+4. A closed flight's manifest lists exactly what is aboard. Only its latest can be in force, and each earlier one is marked as withdrawn.
+5. The record is never rewritten. Earlier manifests stay as they were, and all that happens to a piece is in its history, with who did it and when.
 6. Only agents accept and move cargo, only screeners record checks, and only supervisors keep the table of goods and close manifests.
+7. A piece changes airports only on a flight, and never stays on one that has arrived. A delivered piece never comes back, and a departed flight never opens again.
 
 ## Other rules
 - Each person has one role, and no role includes another. The administrator can't read cargo records.

@@ -70,24 +70,30 @@ A piece is in a `warehouse`, `assigned` to a flight, `in_air` or `delivered`. A 
 A list is `{"items":[…],"next":…}`. Pass `next` as `?from=` for the following page, and `?limit=` for up to 500 items. A refusal has an `error` code and a `message`, and when a move is refused because of some of its pieces, `details.pieces` names them. A write that's repeated within a day under the same `Idempotency-Key` header is done only once.
 
 ## What's proved, checked and tested
-The proofs trust Stet's store, which saves changes one at a time and undoes one that fails.
+The proofs trust Stet's store, which saves changes one at a time and undoes one that fails. Most of them show that a new store starts out valid, and that every change keeps it so (src/valid.stet). Nothing examines the rows that are already saved when the server starts.
 
 **Proved of every route:**
 - A waybill always has as many pieces as it declares, each in one place. No piece is removed, and its weight and category never change.
-- No piece joins a flight unless the flight's load is then within its limit, which never changes. That the load is the sum of the pieces' weights is only tested.
-- A flight neither closes nor departs with a piece that hasn't passed screening, or with two that are in the table of incompatible goods.
-- No manifest or history entry is changed or removed, and each change to a piece adds to its history. What the entry says is only tested.
+- The weights of the pieces on a flight add up to no more than its limit, which never changes. The running total that's shown as its load is that sum.
+- A piece starts in its origin's warehouse, and is assigned only to an open flight from the airport where it is. It gets to another airport only when its flight arrives there, and never stays on a flight that has arrived. It's delivered only from its destination's warehouse, and then never changes.
+- A flight starts open, departs only when it's closed, and takes all of its pieces. After that it can only arrive.
+- Every piece on a closed flight has passed screening, and no two are in the table of incompatible goods, whatever checks and pairs have been recorded since it closed. The same holds as it departs.
+- From closure until arrival, a flight's latest manifest lists each piece aboard once, with its weight and category, and no others.
+- A flight's manifests are numbered from 1. All are marked as withdrawn, except for the latest one of a flight that isn't open.
+- No manifest, withdrawal or history entry is changed or removed. Each change to a piece adds to its history, and each entry has the right event, flight, airport, result, user and time. The words that staff type into an entry are only tested.
 
-**Proved of the functions behind the routes:**
-- An open flight can be closed exactly when its cargo may fly, and the lists of pieces that stop it have those responsible and no others. Putting those lists in the reply is only tested.
-- Only a piece in a warehouse can be assigned, and only one at its own waybill's destination can be delivered.
-- The four counts of a list of pieces add up to its size. Finding a waybill's pieces to count is only tested.
+**Proved of the functions behind the routes.** That a route passes on what was asked, and sends the answer, is only tested.
+- Assigning, offloading, delivering, departing and arriving each succeed exactly when their conditions are met, and move just the pieces concerned. Counting a flight's pieces, for its limit of 5,000, is only tested.
+- A check succeeds exactly when the piece is in a warehouse or assigned, and gives its result to that piece alone.
+- An open flight can be closed exactly when its cargo may fly, and is then closed under its next version. The lists of pieces and pairs that stop it have those responsible and no others. Putting those lists in the refusal is only tested.
+- A flight can be reopened exactly when it's closed, and its manifest is then withdrawn with the cause. An offload after closure does that and issues the next version.
+- The flights that are reopened for a new pair are just the closed ones that hold both goods. Saving the pair is only tested, as is that a check reopens no flight needlessly.
+- Each of a waybill's four counts is the number of its own pieces in that kind of place, and they add up to what it declares. Its `delivery` is `not_started` exactly when none is delivered, and `complete` exactly when all are.
+- Accepted pieces are stored with the weights and categories that were declared. Which shipments are accepted is only tested.
 
-**Checked on every change,** which is refused if it would break one:
-- A closed flight's manifest lists exactly what is aboard, and the flight doesn't stay closed if a later check or a new incompatibility makes it unsafe.
-- Only the right role moves cargo, changes a piece's screening, closes a flight, or edits the table of goods or the staff.
+**Checked on every change, and not proved:** only the right role moves cargo, changes a piece's screening, closes a flight, or edits the table of goods or the staff. A change that would break that is refused. Most of the proved rules are checked then too (src/rules.stet).
 
-**Only tested:** sign-in, who may use the other routes, the replies, the order of a flight's stages, and what happens when requests race, the power fails or the disk is full. The tests also compare the server with a plain model, and take a 5,000-piece shipment through the built program.
+**Only tested:** sign-in, who may use the other routes, the replies and their pages, and what happens when requests race, the power fails or the disk is full. The tests also compare the server with a plain model, over connections, mixed loads and every history entry, and take a 5,000-piece shipment through the built program.
 
 ## Size
-All data is kept in memory as well as on disk, and nothing is archived. On a four-core machine, each step of a 5,000-piece shipment took under 0.1 s. With 500,000 pieces accepted and assigned, the server used 250 MB and restarted in just over a second.
+All data is kept in memory as well as on disk, and nothing is archived. On a four-core machine, each step of a 5,000-piece shipment took about 0.1 s or less. With 500,000 pieces accepted and assigned, the server used 250 MB and restarted in just over a second.
