@@ -1,58 +1,15 @@
-// Takes the largest shipment through the built server, from acceptance to delivery. It's run in an
-// empty folder, with the program's path in PROGRAM, a free port in PORT, and its address in URL.
+// Takes the largest shipment through the built server, from acceptance to delivery.
 import exec
 import json { Json }
-import settings
 import tasks
 import web
+import ./live { call, hire, post, start }
 
-const admin_token = "the-administrators-own-token"
 const most_pieces = 5_000
 const most_categories = 250
 const number = "074-12345675"
 
 data NewPiece is Json { weight_kg: Int, category: Text }
-
-// Starts the server, and waits until it says that it's ready.
-fn start() -> exec.Child {
-  program = settings.program("PROGRAM") else panic("PROGRAM isn't set")
-  options = exec.Start {
-    output: :pipe,
-    error: :inherit,
-    overrides: exec.any_environment(),
-    env: [exec.Variable { name: "ADMIN_TOKEN", value: admin_token }],
-  }
-
-  :started(server) = exec.start(program, options) else panic("the server didn't start")
-  if Exec.stream(server, :output)?.next() is none { panic("the server didn't start") }
-  server
-}
-
-fn client(token: Str) -> web.Client {
-  url = settings.url("URL") else panic("URL isn't set")
-  web.Client { site: web.site(url), auth: web.bearer_from_secret(copy token, url) }
-}
-
-// Returns the reply's body, and panics unless it has this status.
-fn call(by: web.Client, method: Str, path: Url, body: Str, status: Int) -> json.Doc {
-  request = web.Request {
-    method,
-    body: if body.is_empty() { :empty } else { :bytes("application/json", body) },
-  }
-
-  :response(reply) = by.send(path, request) else panic("no reply to {method} {path}")
-  if reply.status != status { panic("{method} {path} got {reply.status}") }
-  json.parse(if reply.body.is_empty() { "null" } else { reply.body.utf8_lossy() })
-}
-
-fn post(by: web.Client, path: Url, body: Str = "", status: Int = 200) {
-  _ = call(by, "POST", path, body, status)
-}
-
-fn hire(role: Str) -> web.Client {
-  body = json.object().put("name", role).put("role", role).finish()
-  client(call(client(admin_token), "POST", "/staff", body, 201).at("token").text())
-}
 
 fn category(at: Int) -> Text { (at % most_categories).zero_pad(32) }
 

@@ -1,0 +1,51 @@
+// What the scripts share. Each is run in an empty folder, with the built server's path in PROGRAM,
+// a free port in PORT, and its address in URL.
+import exec
+import json
+import settings
+import web
+
+const admin_token = "the-administrators-own-token"
+
+// Starts the server with these further settings, and waits until it says that it's ready.
+pub fn start(extra: [exec.Variable] = []) -> exec.Child {
+  program = settings.program("PROGRAM") else panic("PROGRAM isn't set")
+  options = exec.Start {
+    output: :pipe,
+    error: :inherit,
+    overrides: exec.any_environment(),
+    env: [exec.Variable { name: "ADMIN_TOKEN", value: admin_token }] + extra,
+  }
+
+  :started(server) = exec.start(program, options) else panic("the server didn't start")
+  if Exec.stream(server, :output)?.next() is none { panic("the server didn't start") }
+  server
+}
+
+fn client(token: Str) -> web.Client {
+  url = settings.url("URL") else panic("URL isn't set")
+  web.Client { site: web.site(url), auth: web.bearer_from_secret(copy token, url) }
+}
+
+pub fn admin() -> web.Client { client(admin_token) }
+
+// Returns the reply's body, and panics unless it has this status.
+pub fn call(by: web.Client, method: Str, path: Url, body: Str, status: Int) -> json.Doc {
+  request = web.Request {
+    method,
+    body: if body.is_empty() { :empty } else { :bytes("application/json", body) },
+  }
+
+  :response(reply) = by.send(path, request) else panic("no reply to {method} {path}")
+  if reply.status != status { panic("{method} {path} got {reply.status}") }
+  json.parse(if reply.body.is_empty() { "null" } else { reply.body.utf8_lossy() })
+}
+
+pub fn post(by: web.Client, path: Url, body: Str = "", status: Int = 200) {
+  _ = call(by, "POST", path, body, status)
+}
+
+pub fn hire(role: Str) -> web.Client {
+  body = json.object().put("name", role).put("role", role).finish()
+  client(call(admin(), "POST", "/staff", body, 201).at("token").text())
+}
