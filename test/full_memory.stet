@@ -1,0 +1,79 @@
+// Fills the built server's memory, and checks that staff can still stop cargo that mustn't fly.
+import exec
+import json
+import web
+import ./live { call, hire, post }
+
+const longest = "📦".repeat(500)
+
+fn check(result: Str) -> Text {
+  json.object().put("result", result).put("method", longest).put("note", longest).finish()
+}
+
+// Records passes until the server has no room for another.
+fn fill(screener: web.Client) {
+  request = web.Request { method: "POST", body: :bytes("application/json", check("passed")) }
+  for _ in 0..50_000 {
+    :response(reply) =
+      screener.send("/pieces/074-00000001-3/checks", request) else panic("no reply")
+    if reply.status == 507 { return }
+    if reply.status != 201 { panic("a pass got {reply.status}") }
+  }
+
+  panic("the memory never filled")
+}
+
+// Returns a closed flight with the first two pieces of a new waybill: FOOD, and the other goods.
+fn closed_flight(
+  agent: web.Client,
+  screener: web.Client,
+  supervisor: web.Client,
+  serial: Int,
+  other: Str,
+) -> Text {
+  number = "074-{serial.zero_pad(8)}"
+  post(
+    agent,
+    "/waybills",
+    """
+      \{"number":"{number}","shipper":"a","consignee":"b","description":"c","origin":"AMS",
+      "destination":"JFK","piece_count":3,"pieces":[\{"weight_kg":1,"category":"FOOD"},
+      \{"weight_kg":1,"category":"{other}"},\{"weight_kg":1,"category":"FOOD"}]}
+      """,
+    201,
+  )
+
+  schedule = """
+    \{"number":"KL{serial}","date":"2027-03-02","origin":"AMS","destination":"JFK","capacity_kg":9}
+    """
+  flight = call(supervisor, "POST", "/flights", schedule, 201).at("id").text()
+  ids: List<Text> = ["{number}-1", "{number}-2"]
+  for id in ids { post(screener, "/pieces/{id}/checks", check("passed"), 201) }
+  post(agent, "/flights/{flight}/assign", json.object().put("pieces", ids).finish())
+  post(supervisor, "/flights/{flight}/close")
+  flight
+}
+
+fn main() {
+  server = live.start([exec.Variable { name: "STET_MEMORY", value: "64M" }])
+  (agent, screener, supervisor) = (hire("agent"), hire("screener"), hire("supervisor"))
+  for code in ["ACID", "FOOD"] {
+    post(
+      supervisor,
+      "/categories",
+      json.object().put("code", code).put("description", "goods").finish(),
+      201,
+    )
+  }
+
+  failed = closed_flight(agent, screener, supervisor, 1, "FOOD")
+
+  fill(screener)
+  post(screener, "/pieces/074-00000001-1/checks", check("failed"), 201)
+
+  if call(agent, "GET", "/flights/{failed}", "", 200).at("status").text() != "open" {
+    panic("{failed} is still closed")
+  }
+
+  if exec.stop(server, :term, 10s) is not :exited(0) { panic("the server didn't stop cleanly") }
+}
