@@ -1,4 +1,5 @@
-// Fills the built server's memory, and checks that staff can still stop cargo that mustn't fly.
+// Fills the built server's memory, and tries each way of stopping cargo that mustn't fly, or a
+// person who mustn't work. None of them can wait for room.
 import exec
 import json
 import web
@@ -67,12 +68,29 @@ fn main() {
   }
 
   failed = closed_flight(agent, screener, supervisor, 1, "FOOD")
+  mixed = closed_flight(agent, screener, supervisor, 2, "ACID")
+  held = closed_flight(agent, screener, supervisor, 3, "FOOD")
+
+  // The first piece is on a closed flight, and the second is in the warehouse.
+  for id in ["074-00000001-1", "074-00000002-3"] {
+    fill(screener)
+    post(screener, "/pieces/{id}/checks", check("failed"), 201)
+  }
 
   fill(screener)
-  post(screener, "/pieces/074-00000001-1/checks", check("failed"), 201)
+  pair = json.object().put("first", "ACID").put("second", "FOOD").put("reason", longest)
+  post(supervisor, "/incompatibilities", pair.finish(), 201)
 
-  if call(agent, "GET", "/flights/{failed}", "", 200).at("status").text() != "open" {
-    panic("{failed} is still closed")
+  fill(screener)
+  post(supervisor, "/flights/{held}/reopen", json.object().put("reason", longest).finish())
+
+  fill(screener)
+  _ = call(live.admin(), "DELETE", "/staff/screener", "", 204)
+
+  for flight in [failed, mixed, held] {
+    if call(agent, "GET", "/flights/{flight}", "", 200).at("status").text() != "open" {
+      panic("{flight} is still closed")
+    }
   }
 
   if exec.stop(server, :term, 10s) is not :exited(0) { panic("the server didn't stop cleanly") }
