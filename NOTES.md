@@ -34,4 +34,5 @@ SPEC.md is silent on these. Each has the answer that the program gives today.
 - An empty flight can close. A closed one can be reopened or offloaded until it departs, and takes no more cargo unless it's reopened.
 - Arrival puts a flight's pieces in the destination's warehouse. Its load is then 0, and its last manifest shows what it carried.
 - A waybill's `delivery` is `not_started`, `partial` or `complete`.
+- When memory is nearly full, writes get 507, but a failed check, a new incompatibility, a reopening and a revocation still go through while the store's reserve lasts. It only takes small changes, of about 1 KB, so their words have to be short.
 - There are at most 5,000 pieces on a waybill, on a flight or in a request, 250 categories, and 500 characters in a text.

@@ -69,6 +69,7 @@ fn add_pair(supervisor: Supervisor, request: Request, pair: Pair) -> Response {
       fail error.conflict("that pair is already in the table", code: "pair_exists")
     }
 
+    tx.allow_when_full()
     state.incompatibilities.insert(key, Incompatibility { reason: pair.reason })
     reopened = reopening.reopen_all_with(edit state, tx, key.0, key.1)
     http.json_of(201, AddedPair { pair: format.Flat(pair), reopened_flights: reopened })

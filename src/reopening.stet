@@ -15,6 +15,7 @@ pub fn add_routes(edit router: http.Router<Text>) {
 
 fn post_reopen(supervisor: Supervisor, request: Request, id: Str, reason: Reason) -> Response {
   database.write(request, supervisor.caller, (state, tx) => {
+    tx.allow_when_full()
     reopen(edit state, tx, id, :reopened(reason))
     http.json_of(200, flights.view(state, id))
   })

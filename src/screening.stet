@@ -17,6 +17,7 @@ pub fn add_routes(edit router: http.Router<Text>) {
 
 fn add_check(screener: Screener, request: Request, id: PieceId, check: Check) -> Response {
   database.write(request, screener.caller, (state, tx) => {
+    if check.result is :failed { tx.allow_when_full() }
     screen(edit state, tx, id, check)
     http.json_of(201, pieces.view(id, state.piece(id.key())))
   })

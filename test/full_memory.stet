@@ -5,15 +5,21 @@ import json
 import web
 import ./live { call, hire, post }
 
-const longest = "📦".repeat(500)
+// The store's reserve is only for small changes, so their words have to be short.
+const usual_words = "The second view shows a battery that wasn't declared"
 
-fn check(result: Str) -> Text {
-  json.object().put("result", result).put("method", longest).put("note", longest).finish()
+fn check(result: Str, words: Str = usual_words) -> Text {
+  json.object().put("result", result).put("method", words).put("note", words).finish()
 }
 
-// Records passes until the server has no room for another.
+// Records long passes and then usual ones, until the server has no room for another.
 fn fill(screener: web.Client) {
-  request = web.Request { method: "POST", body: :bytes("application/json", check("passed")) }
+  pass_until_refused(screener, "📦".repeat(500))
+  pass_until_refused(screener, usual_words)
+}
+
+fn pass_until_refused(screener: web.Client, words: Str) {
+  request = web.Request { method: "POST", body: :bytes("application/json", check("passed", words)) }
   for _ in 0..50_000 {
     :response(reply) =
       screener.send("/pieces/074-00000001-3/checks", request) else panic("no reply")
@@ -78,11 +84,11 @@ fn main() {
   }
 
   fill(screener)
-  pair = json.object().put("first", "ACID").put("second", "FOOD").put("reason", longest)
+  pair = json.object().put("first", "ACID").put("second", "FOOD").put("reason", usual_words)
   post(supervisor, "/incompatibilities", pair.finish(), 201)
 
   fill(screener)
-  post(supervisor, "/flights/{held}/reopen", json.object().put("reason", longest).finish())
+  post(supervisor, "/flights/{held}/reopen", json.object().put("reason", usual_words).finish())
 
   fill(screener)
   _ = call(live.admin(), "DELETE", "/staff/screener", "", 204)
