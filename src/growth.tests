@@ -4,9 +4,10 @@ import ./desk { Team, with_desk }
 
 with scenarios
 
-fn closed_flight(team: Team, serial: Int, piece_count: Int) -> (Text, List<Text>) {
-  ids = desk.accept(team, "074-{serial.zero_pad(8)}", List.filled(piece_count, ("1", "FOOD")))
-  flight = desk.add_flight(team, "KL{serial}", "1000")
+fn closed_flight(team: Team, piece_count: Int) -> (Text, List<Text>) {
+  pieces = List.filled_by(piece_count, at => ("1", if at == 0 { "ACID" } else { "FOOD" }))
+  ids = desk.accept(team, "074-{piece_count.zero_pad(8)}", pieces)
+  flight = desk.add_flight(team, "KL{piece_count}", "1000")
   for id in ids {
     expect desk.check_piece(team.screener, id, "passed").status() == 201
   }
@@ -25,7 +26,7 @@ fn bytes_added(work: fn()) -> Int {
 test "emptying a closed flight a piece at a time saves about as much for each, whatever its size" {
   with_desk(team => {
     [small, large] = [10, 100].map(piece_count => {
-      (flight, ids) = closed_flight(team, piece_count, piece_count)
+      (flight, ids) = closed_flight(team, piece_count)
       added = bytes_added(() => {
         for id in ids {
           expect desk.offload(team.agent, flight, [id]).status() == 200
@@ -33,6 +34,49 @@ test "emptying a closed flight a piece at a time saves about as much for each, w
       })
 
       added / piece_count
+    }) else panic("two flights")
+
+    expect large < 2 * small
+  })
+}
+
+// Each way to withdraw a closed flight's manifest.
+type Upset = reopening | late_swap | failed_check | new_pair
+
+// Withdraws the manifest on account of this piece at most, and closes the flight again.
+fn upset_and_close(team: Team, upset: Upset, flight: Str, id: Text) {
+  match upset {
+    :reopening => _ = desk.reopen(team.supervisor, flight)
+    :late_swap => {
+      _ = desk.offload(team.agent, flight, [id])
+      _ = desk.reopen(team.supervisor, flight)
+      expect desk.assign(team.agent, flight, [id]).status() == 200
+    }
+    :failed_check => for result in ["failed", "passed"] {
+      _ = desk.check_piece(team.screener, id, result)
+    }
+    :new_pair => {
+      _ = desk.forbid(team.supervisor, "ACID", "FOOD")
+      _ = team.supervisor.delete("/incompatibilities/ACID/FOOD")
+    }
+  }
+
+  expect desk.close(team.supervisor, flight).status() == 200
+}
+
+test "any run of small changes to a closed flight saves about as much, whatever its size" {
+  upset = each(Upset.all)
+  with_desk(team => {
+    [small, large] = [10, 100].map(piece_count => {
+      (flight, ids) = closed_flight(team, piece_count)
+      added = bytes_added(() => {
+        for round in 0..20 {
+          upset_and_close(team, upset, flight, ids[round % piece_count])
+        }
+      })
+
+      expect desk.depart(team.supervisor, flight).status() == 200
+      added
     }) else panic("two flights")
 
     expect large < 2 * small
