@@ -7,7 +7,7 @@ import ./access { AnyStaff, Supervisor }
 import ./clearance { Blockers }
 import ./flight { Flight }
 import ./flights
-import ./manifest { Manifest }
+import ./manifest
 import ./refusals
 import ./state { database, State, has_issued }
 
@@ -60,7 +60,7 @@ pub fn issue_manifest(edit state: State, tx: Tx, flight_id: Str) {
   check_clear(state, flight_id)
   flight = state.flight(flight_id)
   version = flight.manifest_version + 1
-  lines = manifest.lines_for(state.aboard(flight_id))
-  state.manifests.insert((flight_id, version), Manifest { at: tx.now, by: tx.user_id, lines })
+  lines = state.lines_aboard(flight_id)
+  manifest.add_version(edit state.manifests, tx, flight_id, flight.manifest_version, lines)
   state.flights.put(flight_id, Flight { ..flight, status: :closed, manifest_version: version })
 }

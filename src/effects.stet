@@ -34,7 +34,7 @@ pub spec fn has_issued(before: State, after: State, tx: Tx, flight_id: Str) -> B
     and now.manifest_version == was.manifest_version + 1
     and after.flights.differs_only_at(before.flights, flight_id)
     and after.manifests.row((flight_id, now.manifest_version)) is some(issued)
-    and after.is_load_of(flight_id, issued.lines)
+    and after.lists_the_load(flight_id, now.manifest_version)
     and issued.by == tx.user_id
     and issued.at == tx.now
 }

@@ -29,12 +29,13 @@ Summary is Json { writes_null = true }
 data ManifestView is Json { summary: format.Flat<Summary>, pieces: List<Line> }
 
 fn summarize(state: State, flight_id: Str, version: Int, issued: Manifest) -> Summary {
+  totals = issued.contents.totals()
   Summary {
     version,
     at: issued.at,
     by: issued.by,
-    piece_count: issued.lines.size,
-    weight_kg: issued.lines.sum(line => line.weight_kg),
+    piece_count: totals.piece_count,
+    weight_kg: totals.weight,
     withdrawn: state.withdrawals.get((flight_id, version)),
   }
 }
@@ -58,7 +59,7 @@ fn show(_: AnyStaff, request: Request, id: Str, version: Int) -> ManifestView {
     issued = error.found(state.manifests.get((id, version)))
     ManifestView {
       summary: format.Flat(summarize(state, id, version, issued)),
-      pieces: issued.lines,
+      pieces: manifest.lines_of(state.manifests, id, version),
     }
   })
 }

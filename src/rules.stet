@@ -105,8 +105,9 @@ fn manifests_list_the_load(before: State, after: State) -> Bool {
 
 fn State.manifest_matches(self, flight_id: Str) -> Bool {
   @flights.get(flight_id) is some(flight)
-    and @manifests.get((flight_id, flight.manifest_version)) is some(latest)
-    and latest.lines == manifest.lines_for(@aboard(flight_id))
+    and @manifests.has((flight_id, flight.manifest_version))
+    and manifest.lines_of(@manifests, flight_id, flight.manifest_version)
+      == @lines_aboard(flight_id)
 }
 
 // Those rules only look at a flight whose own row has changed. The next two cover the other ways to

@@ -11,7 +11,7 @@ import ./clearance { Aboard, Blockers }
 import ./flight { Flight, Status }
 import ./goods { Category, Incompatibilities }
 import ./history { EntryKey, Event, History, add_entry, only_grew, only_recorded }
-import ./manifest { Cause, Line, Manifest, Withdrawal }
+import ./manifest { Cause, Line, Manifests, Withdrawal, lists }
 import ./roles { Role }
 import ./words { Words }
 
@@ -60,8 +60,8 @@ pub data State {
   pieces: store.Table<PieceKey, Piece, store.InMemory, PieceIndexes> = store.Table(),
   history: History = store.Table(),
   flights: store.Table<Text, Flight, store.InMemory, FlightIndexes> = store.Table(),
-  loads: store.Table<Text, Kilograms> = store.Table(),                // each flight's running total
-  manifests: store.Table<(Text, Int), Manifest> = store.Table(),      // by flight and version
+  loads: store.Table<Text, Kilograms> = store.Table(),  // each flight's running total
+  manifests: Manifests = store.Table(),
   withdrawals: store.Table<(Text, Int), Withdrawal> = store.Table(),  // by their manifest's key
 }
 
@@ -140,6 +140,22 @@ pub fn State.aboard(self, flight_id: Str) -> List<Aboard> {
 
   rows = @pieces.all_with_key(it => it.flight, flight_id).to_list()
   rows.map(((key, piece)) => Aboard { id: PieceId.of(key), piece })
+}
+
+pub fn State.lines_aboard(self, flight_id: Str) -> List<Line> {
+  claim every line: Line { result.has(line) == @is_line_of(flight_id, line) }
+
+  load = @aboard(flight_id)
+  lines =
+    load.map(one => Line { id: one.id, weight_kg: one.piece.weight, category: one.piece.category })
+  prove every line in lines { @is_line_of(flight_id, line) }
+  prove every key: PieceKey {
+    if @carries(flight_id, key) {
+      any line in lines { line.id.key() == key }
+    }
+  }
+
+  lines
 }
 
 // Every piece on the flight has passed screening, and no two of them are in the table.

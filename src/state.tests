@@ -4,6 +4,7 @@ import ./cargo { PieceNumber }
 import ./flight { Schedule }
 import ./goods { Incompatibility }
 import ./history { Acceptance }
+import ./manifest { Manifest }
 
 const waybill_number = "074-00000001"
 
@@ -22,8 +23,8 @@ fn place(edit state: State, number: PieceNumber, to: Place) {
 }
 
 fn close(edit state: State, id: Str) {
-  lines = manifest.lines_for(state.aboard(id))
-  state.manifests.put((id, 1), Manifest { at: Moment.epoch(), by: "sue", lines })
+  lines = state.lines_aboard(id)
+  state.manifests.put((id, 1), Manifest { at: Moment.epoch(), by: "sue", contents: :whole(lines) })
   _ = state.flights.update(id, flight => {
     flight.status = :closed
     flight.manifest_version = 1

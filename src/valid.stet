@@ -68,27 +68,24 @@ pub spec fn State.only_latest_is_in_force(self) -> Bool {
 spec fn State.manifests_list_their_loads(self) -> Bool {
   every id: Text {
     if @flights.row(id) is some(flight) and flight.status is :closed | :departed {
-      @manifests.row((id, flight.manifest_version)) is some(latest)
-        and @is_load_of(id, latest.lines)
+      @lists_the_load(id, flight.manifest_version)
     }
   }
 }
 
-// The lines have each of the flight's pieces once, with its weight and category, and no others.
-// This doesn't use the code that writes them.
-pub spec fn State.is_load_of(self, flight_id: Str, lines: [Line]) -> Bool {
-  lines.all_distinct(line => line.id)
-    and every line in lines {
-      @pieces.row(line.id.key()) is some(piece)
-        and piece.is_on(flight_id)
-        and line.weight_kg == piece.weight
-        and line.category == piece.category
-    }
-    and every key: PieceKey {
-      if @carries(flight_id, key) {
-        any line in lines { line.id.key() == key }
-      }
-    }
+// This version has each of the flight's pieces, with its weight and category, and no others. This
+// doesn't use the code that writes it.
+pub spec fn State.lists_the_load(self, flight_id: Str, version: Int) -> Bool {
+  every line: Line {
+    lists(@manifests, flight_id, version, line) == @is_line_of(flight_id, line)
+  }
+}
+
+spec fn State.is_line_of(self, flight_id: Str, line: Line) -> Bool {
+  @pieces.row(line.id.key()) is some(piece)
+    and piece.is_on(flight_id)
+    and line.weight_kg == piece.weight
+    and line.category == piece.category
 }
 
 // This holds whatever checks and incompatibilities have been recorded since the flight closed.
