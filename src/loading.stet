@@ -40,9 +40,16 @@ pub fn assign(edit state: State, tx: Tx, flight_id: Str, ids: [PieceId]) {
       and (old state).has_all_in(ids, :warehouse(was.schedule.origin))
       and state.load(flight_id) <= was.schedule.capacity_kg
       and state.count_aboard(flight_id) <= 5_000)
-  claim if succeeds {
+
+  // The load and the count above are the true ones with just these pieces added, even if it then
+  // refuses them. Otherwise it could make up a load, and refuse anything.
+  claim if (old state).flights.row(flight_id) is some(was)
+      and was.status is :open
+      and (old state).has_all_in(ids, :warehouse(was.schedule.origin)) {
     moved_just(old state, state, :assigned(flight_id), key => ids.has(PieceId.of(key)))
   }
+
+  claim if (old state).totals_are_right() { state.totals_are_right() }
 
   claim identical(state, State {
     ..old state,

@@ -25,6 +25,7 @@ pub fn reopen(edit state: State, tx: Tx, flight_id: Str, take cause: Cause) {
   claim succeeds == ((old state).flights.row(flight_id)?.status is some(:closed))
   claim if succeeds {
     state.flights.row(flight_id)?.status is some(:open)
+      and state.flights.differs_only_at((old state).flights, flight_id)
       and has_withdrawn(old state, state, tx, flight_id, old cause)
   }
 

@@ -9,7 +9,7 @@ import ./history { Check, add_entry }
 import ./manifest { FailedPiece }
 import ./pieces
 import ./reopening
-import ./state { database, State }
+import ./state { database, State, has_withdrawn }
 
 pub fn add_routes(edit router: http.Router<Text>) {
   router.write("POST /pieces/:id/checks", add_check)
@@ -38,6 +38,22 @@ pub fn screen(edit state: State, tx: Tx, id: PieceId, check: Check) {
 
   claim every flight_id: Text {
     state.grams_aboard(flight_id) == (old state).grams_aboard(flight_id)
+  }
+
+  // It reopens the closed flight of a piece that failed, saying why, and touches no other.
+  claim if succeeds {
+    every flight_id: Text {
+      if check.result is :failed
+          and (old state).carries(flight_id, id.key())
+          and (old state).flights.row(flight_id)?.status is some(:closed) {
+        state.flights.row(flight_id)?.status is some(:open)
+          and has_withdrawn(old state, state, tx, flight_id, :failed_screening(FailedPiece {
+            piece: id,
+          }))
+      } else {
+        state.flights.row(flight_id) == (old state).flights.row(flight_id)
+      }
+    }
   }
 
   var piece = state.piece(id.key())

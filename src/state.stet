@@ -115,6 +115,10 @@ pub fn State.load(self, flight_id: Str) -> Kilograms {
 }
 
 pub fn State.count_aboard(self, flight_id: Str) -> Int {
+  spec own = @pieces.rows_with(it => it.flight, flight_id)
+  claim every key: PieceKey { own.has(key) == @carries(flight_id, key) }
+  claim result == min(own.size(), 1 << 50)  // That's as far as the store counts.
+
   @pieces.count_by(it => it.flight, flight_id)
 }
 
