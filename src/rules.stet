@@ -182,3 +182,34 @@ fn guard_roles(before: State, after: State, edit tx: Tx) {
   )
   tx.guard_rule("only a supervisor closes a flight or sends it on", closed_by_supervisor)
 }
+
+// The rules above go by what happens to cargo and flights. These go by what's put on record.
+fn guard_authors(before: State, after: State, edit tx: Tx) {
+  is_supervisor = tx.role == roles.supervisor_code
+  scheduled =
+    after.flights.all_changes(before.flights, (_, was, _) => was is not none or is_supervisor)
+  tx.guard_rule("only a supervisor schedules a flight", scheduled)
+
+  checked = after.history.all_changes(before.history, (_, _, now) => {
+    now?.event is not some(:screened(_)) or tx.role == roles.screener_code
+  })
+
+  tx.guard_rule("only a screener records a check", checked)
+
+  withdrawn = after.withdrawals.all_changes(before.withdrawals, (_, _, now) => match now?.cause {
+    some(:reopened(_) | :new_incompatibility(_)) => is_supervisor
+    some(:offload(_)) => tx.role == roles.agent_code
+    some(:failed_screening(_)) => tx.role == roles.screener_code
+    none => false
+  })
+
+  tx.guard_rule("a role only withdraws a manifest for its own causes", withdrawn)
+
+  issued = after.manifests.all_changes(before.manifests, ((id, version), _, _) => {
+    is_supervisor
+      or (after.withdrawals.get((id, version - 1))?.cause is some(:offload(_))
+        and tx.role == roles.agent_code)
+  })
+
+  tx.guard_rule("only a supervisor or a late offload issues a manifest", issued)
+}

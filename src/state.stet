@@ -355,6 +355,7 @@ pub State is saved_state.Stored {
     proved require kept_recorded
 
     guard_roles(before, after, edit tx)
+    guard_authors(before, after, edit tx)
 
     kept_stages =
       tx.keeps_rule("a flight's stages come in order", stages_are_in_order(before, after))

@@ -222,3 +222,55 @@ test "nobody can do another role's work" {
   expect breaks("closes a flight", :agent, state => close(edit state, "empty"))
   expect not breaks("", :supervisor, state => close(edit state, "empty"))
 }
+
+test "only a screener records a check, even one that leaves the result as it was" {
+  role = each(Role.all)
+  check = history.Check { result: :passed, method: "x-ray", note: none }
+  tx = saved_state.fake_tx("ann", Moment.epoch())
+  expect breaks(
+    "records a check",
+    role,
+    state => add_entry(edit state.history, tx, (waybill_number, 1), :screened(check)),
+  ) == (role is not :screener)
+}
+
+test "only a supervisor schedules a flight" {
+  role = each(Role.all)
+  expect breaks(
+    "schedules a flight",
+    role,
+    state => state.flights.put("new", state.flight("empty")),
+  ) == (role is not :supervisor)
+}
+
+fn withdraw(edit state: State, take cause: Cause) {
+  state.withdrawals.put(("closed", 1), Withdrawal { at: Moment.epoch(), by: "ann", cause })
+}
+
+test "each cause for withdrawing a manifest belongs to one role" {
+  role = each(Role.all)
+  reason = manifest.Reason { reason: "late" }
+  owners: List<(Cause, Role)> = [
+    (:reopened(reason), :supervisor),
+    (:new_incompatibility(manifest.NewPair { first: "ACID", second: "FOOD" }), :supervisor),
+    (:offload(reason), :agent),
+    (:failed_screening(manifest.FailedPiece { piece: PieceId.of((waybill_number, 1)) }), :screener),
+  ]
+  for (cause, owner) in owners {
+    expect breaks("withdraws a manifest", role, state => withdraw(edit state, cause))
+      == (role != owner)
+  }
+}
+
+test "a screener can't put a new manifest in force, and an agent only after an offload" {
+  (role, is_offload) = (each(Role.screener, Role.agent), each(false, true))
+  expect breaks("a manifest", role, state => {
+    if is_offload {
+      withdraw(edit state, :offload(manifest.Reason { reason: "late" }))
+    }
+
+    tx = saved_state.fake_tx("ann", Moment.epoch())
+    manifest.add_version(edit state.manifests, tx, "closed", 1, state.lines_aboard("closed"))
+    _ = state.flights.update("closed", flight => flight.manifest_version = 2)
+  }) == not (role is :agent and is_offload)
+}
