@@ -8,6 +8,11 @@ SPEC.md is silent on these. Each has the answer that the program gives today.
 - **Who may offload after closure?** An agent, without a supervisor. The flight stays closed, under a new version of its manifest.
 - **What if a closed manifest stops being safe,** because a piece aboard fails a new check or a new incompatibility covers its goods? The flight reopens by itself, and can't depart until a supervisor closes it again.
 - **How is a mistake corrected?** An accepted waybill, a flight's schedule and weight limit, a departure, an arrival and a delivery can't be edited or undone. A flight arrives with all of its pieces, so there's no way to report one missing.
+- **Should changes to the table of goods stay on record?** They don't. A supervisor can remove a pair, close and send off a flight that holds both goods, and add the pair again, and no cargo record shows it. The alternative is a history of the table.
+- **Can a piece be failed while it's in the air?** No. It lands as `passed`, and can connect unless a screener fails it then. The alternative is to record the failure at once, so that it blocks the next flight.
+- **Is a name that's used again the same person?** It's treated so. Histories can't tell the two apart, and the first one's idempotency keys last out their day, so a retry under a new token isn't done twice. But a newcomer who sends one of those keys gets 409 `already_done` or `key_reused`, and nothing is saved. The alternative is a route that replaces a token, and names that are never freed.
+- **Should one person be limited in what they store?** They aren't, so an agent's script that loops can fill the memory for everyone. The alternatives are a daily quota, or archiving.
+- **Is a text of invisible characters blank?** No, only whitespace is, so a zero-width space passes as a reason or a recipient. Refusing those would have to spare the texts that are already saved.
 
 ## Rules that must always hold
 1. No piece is lost or counted twice. Every accepted piece is in exactly one place, and the counts add up to its waybill, even when two agents move it at once.
@@ -15,7 +20,7 @@ SPEC.md is silent on these. Each has the answer that the program gives today.
 3. No manifest closes, and no flight departs, with incompatible goods or a piece that hasn't passed screening, and no flight stays closed with them. The refusal names the pieces responsible, and no others.
 4. A closed flight's manifest lists exactly what is aboard. Only its latest can be in force, and each earlier one is marked as withdrawn.
 5. The record is never rewritten. Earlier manifests stay as they were, and all that happens to a piece is in its history, with who did it and when.
-6. Only agents accept and move cargo, only screeners record checks, and only supervisors keep the table of goods and close manifests.
+6. Only agents accept and move cargo, only screeners record checks, and only supervisors keep the table of goods and schedule, close, reopen and fly flights. A failed check or a late offload is the only other way to withdraw a manifest.
 7. A piece changes airports only on a flight, and never stays on one that has arrived. A delivered piece never comes back, and a departed flight never opens again.
 
 ## Other rules

@@ -83,17 +83,20 @@ The proofs trust Stet's store, which saves changes one at a time and undoes one 
 - No manifest, withdrawal or history entry is changed or removed. Each change to a piece adds to its history, and each entry has the right event, flight, airport, result, user and time. The words that staff type into an entry are only tested.
 
 **Proved of the functions behind the routes.** That a route passes on what was asked, and sends the answer, is only tested.
-- Assigning, offloading, delivering, departing and arriving each succeed exactly when their conditions are met, and move just the pieces concerned. Counting a flight's pieces, for its limit of 5,000, is only tested.
-- A check succeeds exactly when the piece is in a warehouse or assigned, and gives its result to that piece alone.
+- Assigning, offloading, delivering, departing and arriving each succeed exactly when their conditions are met, and move just the pieces concerned. An assignment is refused for weight or number only if those pieces would really take the flight over its limit, or over 5,000 pieces.
+- A check succeeds exactly when the piece is in a warehouse or assigned, and gives its result to that piece alone. It reopens a flight only if the piece failed and is on it.
 - An open flight can be closed exactly when its cargo may fly, and is then closed under its next version. The lists of pieces and pairs that stop it have those responsible and no others. Putting those lists in the refusal is only tested.
+- A version of a manifest reads back with just the lines that it was issued with, each once, and issuing it changes no earlier one. Their order, and converting the manifests of an earlier release, are only tested.
 - A flight can be reopened exactly when it's closed, and its manifest is then withdrawn with the cause. An offload after closure does that and issues the next version.
-- The flights that are reopened for a new pair are just the closed ones that hold both goods. Saving the pair is only tested, as is that a check reopens no flight needlessly.
+- The flights that are reopened for a new pair are just the closed ones that hold both goods. Saving the pair, and what those withdrawals say, are only tested.
 - Each of a waybill's four counts is the number of its own pieces in that kind of place, and they add up to what it declares. Its `delivery` is `not_started` exactly when none is delivered, and `complete` exactly when all are.
 - Accepted pieces are stored with the weights and categories that were declared. Which shipments are accepted is only tested.
 
-**Checked on every change, and not proved:** only the right role moves cargo, changes a piece's screening, closes a flight, or edits the table of goods or the staff. A change that would break that is refused. Most of the proved rules are checked then too (src/rules.stet).
+**Checked on every change, and not proved:** only the right role moves cargo, records a check, schedules or closes a flight, issues or withdraws a manifest, or edits the table of goods or the staff. A change that would break that is refused. Most of the proved rules are checked then too (src/rules.stet).
 
-**Only tested:** sign-in, who may use the other routes, the replies and their pages, and what happens when requests race, the power fails or the disk is full. The tests also compare the server with a plain model, over connections, mixed loads and every history entry, and take a 5,000-piece shipment through the built program.
+**Only tested:** sign-in, who may use the other routes, the replies and their pages, and what happens when requests race, the power fails or the disk or memory is full. So is how much room a manifest takes. The tests also compare the server with a plain model, over connections, mixed loads and every history entry, and take a 5,000-piece shipment through the built program.
 
 ## Size
 All data is kept in memory as well as on disk, and nothing is archived. On a four-core machine, each step of a 5,000-piece shipment took about 0.1 s or less. With 500,000 pieces accepted and assigned, the server used 250 MB and restarted in just over a second.
+
+A new version of a manifest is usually saved as its differences from the last, so offloading a closed flight's 5,000 pieces one at a time added about 3 MB. Nobody has a quota. An offload's reason is saved with each of its pieces, so the largest one takes about 10 MB. Set `STET_MEMORY` to the memory that the server may use: from three quarters of that, writes get 507.
