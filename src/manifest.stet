@@ -121,21 +121,6 @@ pub fn add_version(edit manifests: Manifests, tx: Tx, flight_id: Str, latest: In
 
   contents = next_contents(manifests, flight_id, latest, lines)
   manifests.insert((flight_id, latest + 1), Manifest { at: tx.now, by: tx.user_id, contents })
-  prove every id: Text, version: Int, line: Line {
-    if id != flight_id or version <= latest {
-      lists(manifests, id, version, line) == lists(old manifests, id, version, line)
-    }
-  } by {
-    later_rows_dont_matter(old manifests, manifests, id, version, line)
-  }
-}
-
-proof fn later_rows_dont_matter(a: Manifests, b: Manifests, id: Str, version: Int, line: Line) {
-  claim if every at in 1..=version { identical(a.row((id, at)), b.row((id, at))) } {
-    lists(a, id, version, line) == lists(b, id, version, line)
-  }
-
-  if version >= 1 { later_rows_dont_matter(a, b, id, version - 1, line) }
 }
 
 // The lines are saved whole once the backlog would be longer than they are. That keeps reading

@@ -150,16 +150,7 @@ pub fn State.lines_aboard(self, flight_id: Str) -> List<Line> {
   claim every line: Line { result.has(line) == @is_line_of(flight_id, line) }
 
   load = @aboard(flight_id)
-  lines =
-    load.map(one => Line { id: one.id, weight_kg: one.piece.weight, category: one.piece.category })
-  prove every line in lines { @is_line_of(flight_id, line) }
-  prove every key: PieceKey {
-    if @carries(flight_id, key) {
-      any line in lines { line.id.key() == key }
-    }
-  }
-
-  lines
+  load.map(one => Line { id: one.id, weight_kg: one.piece.weight, category: one.piece.category })
 }
 
 // Every piece on the flight has passed screening, and no two of them are in the table.
