@@ -4,24 +4,26 @@ import error
 import format
 import json { Json }
 import server/http { Request, Response }
+import server/saved_state { Tx }
 import server/verbs { Verbs }
 import ./access { AnyStaff, Supervisor }
-import ./goods { Category, Incompatibility }
+import ./goods { Category, Incompatibility, Pair }
 import ./paging { Page, PageQuery }
+import ./pair_history { PairEntry }
 import ./reopening
-import ./state { database }
+import ./state { database, State }
 import ./words { Words }
 
 pub fn add_routes(edit router: http.Router<Text>) {
   router.read("GET /categories", list)
   router.write("POST /categories", add)
   router.read("GET /incompatibilities", list_pairs)
-  router.write("POST /incompatibilities", add_pair)
-  router.write("DELETE /incompatibilities/:first/:second", remove_pair)
+  router.read("GET /incompatibilities/history", show_history)
+  router.write("POST /incompatibilities", post_pair)
+  router.write("DELETE /incompatibilities/:first/:second", delete_pair)
 }
 
 data Entry is Json { code: Category, description: Words }
-data Pair is Json { first: Category, second: Category, reason: Words }
 data AddedPair is Json { pair: format.Flat<Pair>, reopened_flights: List<Text> }
 
 fn list(_: AnyStaff, request: Request, query: PageQuery) -> Page<Entry> {
@@ -57,35 +59,54 @@ fn list_pairs(_: AnyStaff, request: Request, query: PageQuery) -> Page<Pair> {
   })
 }
 
-fn add_pair(supervisor: Supervisor, request: Request, pair: Pair) -> Response {
+fn show_history(_: AnyStaff, request: Request, query: PageQuery) -> Page<PairEntry> {
+  database.read(request, state => {
+    Page.of(state.pair_history.all().page(query.from, query.limit, (_, entry) => entry))
+  })
+}
+
+fn post_pair(supervisor: Supervisor, request: Request, pair: Pair) -> Response {
   error.check(pair.first != pair.second, "name two different categories", code: "same_category")
   database.write(request, supervisor.caller, (state, tx) => {
-    if not (state.categories.has(pair.first) and state.categories.has(pair.second)) {
-      fail error.conflict("add both categories first", code: "unknown_category")
-    }
-
-    key = goods.pair_key(pair.first, pair.second)
-    if state.incompatibilities.has(key) {
-      fail error.conflict("that pair is already in the table", code: "pair_exists")
-    }
-
     tx.allow_when_full()
-    state.incompatibilities.insert(key, Incompatibility { reason: pair.reason })
-    reopened = reopening.reopen_all_with(edit state, tx, key.0, key.1)
+    reopened = add_pair(edit state, tx, pair)
     http.json_of(201, AddedPair { pair: format.Flat(pair), reopened_flights: reopened })
   })
 }
 
-fn remove_pair(
+// Returns the ids of the flights that it reopens.
+fn add_pair(edit state: State, tx: Tx, pair: Pair) -> List<Text> {
+  if not (state.categories.has(pair.first) and state.categories.has(pair.second)) {
+    fail error.conflict("add both categories first", code: "unknown_category")
+  }
+
+  key = goods.pair_key(pair.first, pair.second)
+  if state.incompatibilities.has(key) {
+    fail error.conflict("that pair is already in the table", code: "pair_exists")
+  }
+
+  state.incompatibilities.insert(key, Incompatibility { reason: pair.reason })
+  added = Pair { first: key.0, second: key.1, reason: pair.reason }
+  pair_history.add_entry(edit state.pair_history, tx, :added(added))
+  reopening.reopen_all_with(edit state, tx, key.0, key.1)
+}
+
+fn delete_pair(
   supervisor: Supervisor,
   request: Request,
   first: Category,
   second: Category,
 ) -> Response {
-  database.write(request, supervisor.caller, (state, _) => {
-    key = goods.pair_key(first, second)
-    if not state.incompatibilities.has(key) { fail error.not_found() }
-    state.incompatibilities.remove(key)
+  database.write(request, supervisor.caller, (state, tx) => {
+    remove_pair(edit state, tx, first, second)
     http.empty(204)
   })
+}
+
+fn remove_pair(edit state: State, tx: Tx, first: Category, second: Category) {
+  key = goods.pair_key(first, second)
+  row = error.found(state.incompatibilities.get(key))
+  state.incompatibilities.remove(key)
+  removed = Pair { first: key.0, second: key.1, reason: row.reason }
+  pair_history.add_entry(edit state.pair_history, tx, :removed(removed))
 }

@@ -23,8 +23,13 @@ pub fn add_category(client: TestClient, code: Str) -> Reply {
   client.post("/categories", json.object().put("code", code).put("description", "goods").finish())
 }
 
-pub fn forbid(client: TestClient, first: Str, second: Str) -> Reply {
-  pair = json.object().put("first", first).put("second", second).put("reason", "unsafe together")
+pub fn forbid(
+  client: TestClient,
+  first: Str,
+  second: Str,
+  reason: Str = "unsafe together",
+) -> Reply {
+  pair = json.object().put("first", first).put("second", second).put("reason", reason)
   client.post("/incompatibilities", pair.finish())
 }
 

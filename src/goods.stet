@@ -1,4 +1,5 @@
 // Categories of goods, and the table of those that can't fly together.
+import json { Json }
 import server/store
 import ./words { Words }
 
@@ -16,6 +17,9 @@ pub const max_categories = 250
 pub type Incompatibilities = store.Table<(Category, Category), Incompatibility>
 
 pub data Incompatibility { reason: Words }
+
+// A row of that table, with its key.
+pub data Pair is Json { first: Category, second: Category, reason: Words }
 
 pub fn pair_key(a: Category, b: Category) -> (Category, Category) {
   if a <= b { (a, b) } else { (b, a) }

@@ -12,6 +12,7 @@ import ./flight { Flight, Status }
 import ./goods { Category, Incompatibilities }
 import ./history { EntryKey, Event, History, add_entry, only_grew, only_recorded }
 import ./manifest { Cause, Line, Manifests, Withdrawal, lists }
+import ./pair_history { PairHistory }
 import ./roles { Role }
 import ./words { Words }
 
@@ -56,6 +57,7 @@ pub data State {
   staff: store.Table<Text, Employee, store.InMemory, EmployeeIndexes> = store.Table(),  // by name
   categories: store.Table<Category, Words> = store.Table(),  // Each has its description.
   incompatibilities: Incompatibilities = store.Table(),
+  pair_history: PairHistory = store.Table(),
   waybills: store.Table<WaybillNumber, Waybill> = store.Table(),
   pieces: store.Table<PieceKey, Piece, store.InMemory, PieceIndexes> = store.Table(),
   history: History = store.Table(),
@@ -292,6 +294,7 @@ pub State is saved_state.Stored {
       staff: _,
       categories: _,
       incompatibilities: _,
+      pair_history: _,
       waybills: _,
       pieces: _,
       history: _,

@@ -87,6 +87,17 @@ fn main() {
   pair = json.object().put("first", "ACID").put("second", "FOOD").put("reason", usual_words)
   post(supervisor, "/incompatibilities", pair.finish(), 201)
 
+  // A removal needs room for its entry too.
+  fill(screener)
+  _ = call(supervisor, "DELETE", "/incompatibilities/ACID/FOOD", "", 204)
+  recorded = call(agent, "GET", "/incompatibilities/history", "", 200)
+  for at, kind in ["added", "removed"] {
+    event = recorded.at("items").item(at).at("event")
+    if event.at("type").text() != kind or event.at("reason").text() != usual_words {
+      panic("the pair isn't on record as {kind}")
+    }
+  }
+
   fill(screener)
   post(supervisor, "/flights/{held}/reopen", json.object().put("reason", usual_words).finish())
 
