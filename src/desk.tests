@@ -5,8 +5,8 @@ import ./main
 
 const admin_token = "the-administrators-own-token"
 
-pub fn with_server(scene: fn()) {
-  scenarios.run(main.main, settings: ["ADMIN_TOKEN={admin_token}"], scene)
+pub fn with_server(files: [(Str, [u8])] = [], scene: fn()) {
+  scenarios.run(main.main, settings: ["ADMIN_TOKEN={admin_token}"], files: files, scene)
 }
 
 pub fn admin() -> TestClient {
