@@ -2,7 +2,7 @@
 import json { Json }
 import server/saved_state { Tx }
 import server/store
-import ./goods { Pair }
+import ./goods { Category, Pair }
 
 pub data PairEntry is Json { at: Moment, by: Text, event: PairEvent }
 
@@ -10,6 +10,12 @@ pub data PairEntry is Json { at: Moment, by: Text, event: PairEvent }
 pub type PairEvent = added(Pair) | removed(Pair)
 
 pub PairEvent is Json { tag = :member("type") }
+
+pub fn PairEvent.key(self) -> (Category, Category) {
+  match self {
+    :added(pair) | :removed(pair) => (pair.first, pair.second)
+  }
+}
 
 // Entries are numbered from 0, so they stay in order even if the clock is set back.
 pub type PairHistory = store.Table<Int, PairEntry>

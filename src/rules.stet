@@ -140,12 +140,41 @@ fn manifests_are_fixed(before: State, after: State) -> Bool {
 
 fn history_is_fixed(before: State, after: State) -> Bool {
   after.history.all_old_rows(before.history, _ => false)
+    and after.pair_history.all_old_rows(before.pair_history, _ => false)
 }
 
 fn changes_are_recorded(before: State, after: State) -> Bool {
   after.pieces.all_changes(before.pieces, (key, _, _) => {
     after.history.count_under(key) > before.history.count_under(key)
   })
+}
+
+// The history's next entry says what happened, so a change can add or remove only one pair.
+fn pair_changes_are_recorded(before: State, after: State) -> Bool {
+  after.incompatibilities.all_changes(before.incompatibilities, (key, _, _) => {
+    after.pair_history.get(before.pair_history.size()) is some(entry)
+      and pair_change(before, after, key) == some(entry.event)
+  })
+}
+
+fn pair_entries_are_true(before: State, after: State, tx: Tx) -> Bool {
+  after.pair_history.all_changes(before.pair_history, (position, _, now) => {
+    position == before.pair_history.size()
+      and now is some(entry)
+      and entry.by == tx.user_id
+      and entry.at == tx.now
+      and pair_change(before, after, entry.event.key()) == some(entry.event)
+  })
+}
+
+// Returns none unless the pair was added or removed.
+fn pair_change(before: State, after: State, key: (Category, Category)) -> PairEvent? {
+  (first, second) = key
+  match (before.incompatibilities.get(key), after.incompatibilities.get(key)) {
+    (none, some(row)) => :added(Pair { first, second, reason: row.reason })
+    (some(row), none) => :removed(Pair { first, second, reason: row.reason })
+    else => none
+  }
 }
 
 // ## Roles

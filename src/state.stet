@@ -9,10 +9,10 @@ import server/store
 import ./cargo { Airport, Kilograms, Piece, PieceId, PieceKey, Place, Waybill, WaybillNumber }
 import ./clearance { Aboard, Blockers }
 import ./flight { Flight, Status }
-import ./goods { Category, Incompatibilities }
+import ./goods { Category, Incompatibilities, Pair }
 import ./history { EntryKey, Event, History, add_entry, only_grew, only_recorded }
 import ./manifest { Cause, Line, Manifests, Withdrawal, lists }
-import ./pair_history { PairHistory }
+import ./pair_history { PairEvent, PairHistory }
 import ./roles { Role }
 import ./words { Words }
 
@@ -347,6 +347,18 @@ pub State is saved_state.Stored {
     kept_recorded =
       tx.keeps_rule("each change to a piece is in its history", changes_are_recorded(before, after))
     proved require kept_recorded
+
+    kept_pairs = tx.keeps_rule(
+      "each change to the table of goods is in its history",
+      pair_changes_are_recorded(before, after),
+    )
+    proved require kept_pairs
+
+    kept_entries = tx.keeps_rule(
+      "no entry in the table's history is made up",
+      pair_entries_are_true(before, after, tx),
+    )
+    proved require kept_entries
 
     guard_roles(before, after, edit tx)
     guard_authors(before, after, edit tx)

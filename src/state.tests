@@ -5,6 +5,7 @@ import ./flight { Schedule }
 import ./goods { Incompatibility }
 import ./history { Acceptance }
 import ./manifest { Manifest }
+import ./pair_history { PairEntry }
 
 const waybill_number = "074-00000001"
 
@@ -35,8 +36,13 @@ fn set_status(edit state: State, id: Str, status: Status) {
   _ = state.flights.update(id, flight => flight.status = status)
 }
 
+const saved_pair = Pair { first: "FUEL", second: "MAIL", reason: "burns" }
+const new_pair = Pair { first: "ACID", second: "MAIL", reason: "leaks" }
+
+fn by_ann(take event: PairEvent) -> PairEntry { PairEntry { at: Moment.epoch(), by: "ann", event } }
+
 // Pieces 1 and 2 are FOOD and ACID on the flight "closed". Piece 3 is unscreened on "open", which
-// has no room for piece 4. The flight "empty" is open too.
+// has no room for piece 4. The flight "empty" is open too. FUEL can't fly with MAIL.
 fn desk_state() -> State {
   var state = State {}
   waybill = Waybill {
@@ -71,6 +77,8 @@ fn desk_state() -> State {
   place(edit state, 3, :assigned("open"))
   place(edit state, 4, :warehouse("AMS"))
   close(edit state, "closed")
+  state.incompatibilities.put(("FUEL", "MAIL"), Incompatibility { reason: "burns" })
+  state.pair_history.put(0, by_ann(:added(saved_pair)))
   state
 }
 
@@ -205,6 +213,56 @@ test "the record can't be rewritten or skipped" {
   expect breaks("in its history", :agent, state => {
     _ = state.pieces.update((waybill_number, 4), piece => piece.place = :delivered)
   })
+}
+
+fn add_new_pair(edit state: State, entries: [PairEntry]) {
+  state.incompatibilities.put(("ACID", "MAIL"), Incompatibility { reason: "leaks" })
+  for at, entry in entries { state.pair_history.put(1 + at, entry) }
+}
+
+test "a pair can't be added without an entry that says so" {
+  (event, is_true) = each(
+    (PairEvent.added(new_pair), true),
+    (PairEvent.removed(new_pair), false),
+    (PairEvent.added(Pair { ..new_pair, reason: "smells" }), false),
+    (PairEvent.added(Pair { ..new_pair, first: "MAIL", second: "ACID" }), false),
+  )
+  expect breaks("", :supervisor, state => add_new_pair(edit state, [by_ann(event)])) != is_true
+  expect breaks("goods is in its history", :supervisor, state => add_new_pair(edit state, []))
+}
+
+test "a pair can't be removed without an entry that has its reason, or be reworded" {
+  rule = "goods is in its history"
+  key = (saved_pair.first, saved_pair.second)
+  expect breaks(rule, :supervisor, state => state.incompatibilities.remove(key))
+  expect breaks(rule, :supervisor, state => {
+    state.incompatibilities.put(key, Incompatibility { reason: "smells" })
+  })
+
+  reason: Words = each("burns", "smells")
+  expect breaks("", :supervisor, state => {
+    state.incompatibilities.remove(key)
+    state.pair_history.put(1, by_ann(:removed(Pair { ..saved_pair, reason })))
+  }) == (reason != "burns")
+}
+
+test "no entry in the table's history can be made up, changed or removed" {
+  true_entry = by_ann(:added(new_pair))
+  forgeries: List<List<PairEntry>> = [
+    [PairEntry { ..true_entry, by: "sue" }],
+    [PairEntry { ..true_entry, at: Moment.epoch() + 1s }],
+    [true_entry, true_entry],
+  ]
+  for entries in forgeries {
+    expect breaks("made up", :supervisor, state => add_new_pair(edit state, entries))
+  }
+
+  for event in [PairEvent.added(new_pair), :added(saved_pair), :removed(saved_pair)] {
+    expect breaks("made up", :supervisor, state => state.pair_history.put(1, by_ann(event)))
+  }
+
+  expect breaks("never rewritten", :supervisor, state => state.pair_history.put(0, true_entry))
+  expect breaks("never rewritten", :supervisor, state => state.pair_history.remove(0))
 }
 
 test "nobody can do another role's work" {
