@@ -75,6 +75,11 @@ pub fn check_piece(client: TestClient, id: Str, result: Str) -> Reply {
   )
 }
 
+pub fn pass_with_note(client: TestClient, id: Str) -> Reply {
+  body = `{"result":"passed","method":"x-ray","note":"Opened: a tin of wax"}`
+  client.post("/pieces/{id}/checks", body)
+}
+
 // A flight from AMS to JFK.
 pub fn schedule(number: Str, capacity: Str) -> Text {
   """

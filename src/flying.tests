@@ -16,7 +16,7 @@ test "a flight departs only when it's closed, and its pieces are then out of rea
     expect team.agent.get("/waybills/074-00000001").int_at("counts.in_air") == 3
     expect desk.offload(team.agent, flight, ids).text_at("error") == "wrong_status"
     expect desk.reopen(team.supervisor, flight).text_at("error") == "wrong_status"
-    expect check_piece(team.screener, ids[0], "failed").text_at("error") == "out_of_reach"
+    expect check_piece(team.screener, ids[0], "passed").text_at("error") == "out_of_reach"
     expect desk.forbid(team.supervisor, "FOOD", "ACID").json_at("reopened_flights") == "[]"
     expect desk.arrive(team.supervisor, flight).text_at("status") == "arrived"
   })
@@ -42,7 +42,7 @@ test "pieces arrive in the next warehouse, and can take a connecting flight" {
   })
 }
 
-test "a failed check that races a departure either stops it or is refused" {
+test "a failed check that races a departure either stops it or is recorded in the air" {
   with_desk(team => {
     (flight, ids) = ready_flight(team)
     _ = desk.close(team.supervisor, flight)
@@ -53,6 +53,27 @@ test "a failed check that races a departure either stops it or is refused" {
       )
     })
 
-    expect statuses == (200, 409) or statuses == (409, 201)
+    shown = team.agent.get("/pieces/{ids[0]}")
+    outcome = (team.agent.get("/flights/{flight}").text_at("status"), shown.text_at("place.type"))
+    expect shown.text_at("screening") == "failed"
+    expect (statuses == (200, 201) and outcome == ("departed", "in_air"))
+      or (statuses == (409, 201) and outcome == ("open", "assigned"))
+  })
+}
+
+test "a failed check that races an arrival is never lost" {
+  with_desk(team => {
+    (flight, ids) = ready_flight(team)
+    _ = desk.close(team.supervisor, flight)
+    _ = desk.depart(team.supervisor, flight)
+    statuses = simulate(only: [], () => {
+      tasks.all(
+        () => desk.arrive(team.supervisor, flight).status(),
+        () => check_piece(team.screener, ids[0], "failed").status(),
+      )
+    })
+
+    expect statuses == (200, 201)
+    expect team.agent.get("/warehouses/JFK/pieces").text_at("items.0.screening") == "failed"
   })
 }

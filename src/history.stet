@@ -2,7 +2,7 @@
 import json { Json }
 import server/saved_state { Tx }
 import server/store
-import ./cargo { Airport, PieceKey, PieceNumber, WaybillNumber }
+import ./cargo { Airport, PieceKey, PieceNumber, Place, WaybillNumber }
 import ./words { Words }
 
 pub data Entry is Json { at: Moment, by: Text, event: Event }
@@ -29,6 +29,11 @@ pub data Receipt { airport: Airport, received_by: Words }
 pub type Verdict = passed | failed
 
 pub data Check is Json { result: Verdict, method: Words, note: Words? }
+
+// A pass needs the piece at hand, but its image can still fail it after take-off.
+pub fn Check.reaches(self, place: Place) -> Bool {
+  place is :warehouse(_) | :assigned(_) or (place is :in_air(_) and @result is :failed)
+}
 
 // Each piece's entries are numbered from 0.
 pub type History = store.Table<(WaybillNumber, PieceNumber, Int), Entry>

@@ -189,7 +189,8 @@ fn Model.act(edit self, step: Step) -> Bool {
       }
     }
     :pass | :reject => {
-      if @kind(chosen[0]) is "in_air" | "delivered" { return false }
+      if @kind(chosen[0]) == "delivered" { return false }
+      if @kind(chosen[0]) == "in_air" and action is :pass { return false }
       verdict = if action is :pass { "passed" } else { "failed" }
       @parcels[chosen[0]].screening = verdict
       @record(chosen[0], tagged("screened", [("result", verdict), ("method", "x-ray")]))
@@ -523,6 +524,7 @@ fn feat(before: Model, step: Step, after: Model) -> Str? {
   match step.action {
     :offload if before.legs[step.leg].status == "closed" => "late offload"
     :reject if reopens => "late failure"
+    :reject if before.kind(step.chosen[0]) == "in_air" => "failure in the air"
     :forbid if reopens => "late ban"
     :depart if loaded.any(parcel => parcel.booking != loaded[0].booking) => "mixed load"
     :deliver if before.parcels[step.chosen[0]].booking == 1 => "connection"
@@ -541,5 +543,5 @@ test "the model's walks meet each of the harder cases several times" {
     }
   }
 
-  expect met.size == 9 and met.values().all(times => times >= 3)
+  expect met.size == 10 and met.values().all(times => times >= 3)
 }

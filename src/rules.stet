@@ -76,8 +76,8 @@ fn State.allows_move(self, number: WaybillNumber, from: Place?, to: Place) -> Bo
       and flight.status is :arrived
       and flight.schedule.destination == airport
     (some(:warehouse(airport)), :delivered) => @waybills.get(number)?.destination == some(airport)
-    // It has been checked, which can only happen on the ground.
-    else => from == some(to) and to is :warehouse(_) | :assigned(_)
+    // It has been checked. `checks_are_in_reach` says which checks are possible there.
+    else => from == some(to) and to is not :delivered
   }
 }
 
@@ -86,6 +86,15 @@ fn flights_take_their_pieces(before: State, after: State) -> Bool {
     some(:departed) => after.aboard(id).all(one => one.piece.place is :in_air(_))
     some(:arrived) => after.aboard(id).is_empty()
     else => true
+  })
+}
+
+// ## Checks
+
+fn checks_are_in_reach(before: State, after: State) -> Bool {
+  after.history.all_changes(before.history, ((waybill, number, _), _, now) => {
+    some(:screened(check)) = now?.event else return true
+    before.pieces.get((waybill, number)) is some(piece) and check.reaches(piece.place)
   })
 }
 
@@ -114,7 +123,8 @@ fn State.manifest_matches(self, flight_id: Str) -> Bool {
 // spoil its manifest.
 fn closed_loads_are_sealed(before: State, after: State) -> Bool {
   after.pieces.all_changes(before.pieces, (_, was, now) => {
-    is_harmless = was?.place == now?.place and now?.screening == some(:passed)
+    is_failed_in_air = now?.screening == some(:failed) and now?.place is some(:in_air(_))
+    is_harmless = was?.place == now?.place and (now?.screening == some(:passed) or is_failed_in_air)
     is_harmless or not (is_sealed(before, after, was) or is_sealed(before, after, now))
   })
 }

@@ -25,7 +25,11 @@ fn add_check(screener: Screener, request: Request, id: PieceId, check: Check) ->
 
 pub fn screen(edit state: State, tx: Tx, id: PieceId, check: Check) {
   claim if (old state).is_valid() {
-    succeeds == ((old state).pieces.row(id.key())?.place is some(:warehouse(_) | :assigned(_)))
+    succeeds == match (old state).pieces.row(id.key())?.place {
+      some(:warehouse(_) | :assigned(_)) => true
+      some(:in_air(_)) => check.result is :failed
+      some(:delivered) | none => false
+    }
   }
 
   // This piece alone gets the result, and it has passed only if the screener said so.
@@ -57,7 +61,7 @@ pub fn screen(edit state: State, tx: Tx, id: PieceId, check: Check) {
   }
 
   var piece = state.piece(id.key())
-  if piece.place is not :warehouse(_) | :assigned(_) {
+  if not check.reaches(piece.place) {
     fail error.conflict(
       "only a piece that we hold on the ground can be checked",
       code: "out_of_reach",
@@ -69,7 +73,7 @@ pub fn screen(edit state: State, tx: Tx, id: PieceId, check: Check) {
     :failed => :failed
   }
 
-  // A failure is always recorded, so it's the manifest that has to give way.
+  // A failure is always recorded, so until departure it's the manifest that has to give way.
   if check.result is :failed
       and piece.place is :assigned(flight_id)
       and state.flight(flight_id).status is :closed {

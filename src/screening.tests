@@ -1,5 +1,5 @@
 import server/scenarios { wait }
-import ./desk { accept, check_piece, with_desk }
+import ./desk { Team, accept, check_piece, with_desk }
 
 with scenarios
 
@@ -30,5 +30,80 @@ test "only a screener records a check, and only of a piece that exists" {
     expect check_piece(team.supervisor, id, "passed").status() == 403
     expect check_piece(team.screener, id, "unscreened").status() == 400
     expect check_piece(team.screener, "074-00000001-2", "passed").status() == 404
+  })
+}
+
+fn send_off(team: Team, flight: Str, ids: [Text]) {
+  expect desk.assign(team.agent, flight, ids).status() == 200
+  expect desk.close(team.supervisor, flight).status() == 200
+  expect desk.depart(team.supervisor, flight).status() == 200
+}
+
+// Returns a flight from AMS to JFK, one from there to LAX, and two pieces for LAX that have passed
+// and left on the first.
+fn connection_in_air(team: Team) -> (Text, Text, List<Text>) {
+  shipment = desk.shipment("074-00000001", [("1", "FOOD"), ("1", "FOOD")]).replace("JFK", "LAX")
+  expect team.agent.post("/waybills", shipment).status() == 201
+  ids: List<Text> = ["074-00000001-1", "074-00000001-2"]
+  for id in ids { _ = check_piece(team.screener, id, "passed") }
+
+  first = desk.add_flight(team, "KL641", "9")
+  send_off(team, first, ids)
+  onward = desk.schedule("DL100", "9").replace("JFK", "LAX").replace("AMS", "JFK")
+  (first, team.supervisor.post("/flights", onward).text_at("id"), ids)
+}
+
+test "a piece that's failed in the air lands as failed, and stops its onward flight" {
+  with_desk(team => {
+    (first, onward, ids) = connection_in_air(team)
+    failed = check_piece(team.screener, ids[0], "failed")
+    expect failed.status() == 201 and failed.text_at("screening") == "failed"
+    expect failed.text_at("place.type") == "in_air"
+    expect team.agent.get("/flights/{first}").text_at("status") == "departed"
+    manifests = team.agent.get("/flights/{first}/manifests")
+    expect manifests.int_at("items.size") == 1 and manifests.int_at("items.0.piece_count") == 2
+    expect manifests.json_at("items.0.withdrawn") == "null"
+
+    expect desk.arrive(team.supervisor, first).status() == 200
+    expect desk.assign(team.agent, onward, ids).status() == 200
+    refused = desk.close(team.supervisor, onward)
+    expect refused.status() == 409 and refused.text_at("error") == "manifest_blocked"
+    expect refused.json_at("details")
+      == `{"unscreened":[],"failed_screening":["074-00000001-1"],"incompatible":[],"pairs":[]}`
+
+    history = team.agent.get("/pieces/{ids[0]}/history")
+    events =
+      List.filled_by(history.int_at("items.size"), at => history.text_at("items.{at}.event.type"))
+    expect events.join(" ") == "accepted screened assigned departed screened arrived assigned"
+  })
+}
+
+test "no piece can be passed in the air, even with a note" {
+  with_desk(team => {
+    (_, _, ids) = connection_in_air(team)
+    _ = check_piece(team.screener, ids[0], "failed")
+    for id in ids {
+      replies = [desk.pass_with_note(team.screener, id), check_piece(team.screener, id, "passed")]
+      for reply in replies {
+        expect reply.status() == 409 and reply.text_at("error") == "out_of_reach"
+      }
+    }
+
+    expect team.agent.get("/pieces/{ids[0]}").text_at("screening") == "failed"
+  })
+}
+
+test "a piece that's failed on its last flight can be delivered, and none can be failed after" {
+  with_desk(team => {
+    (first, onward, ids) = connection_in_air(team)
+    _ = desk.arrive(team.supervisor, first)
+    send_off(team, onward, ids)
+    expect check_piece(team.screener, ids[0], "failed").status() == 201
+    expect desk.arrive(team.supervisor, onward).status() == 200
+    expect desk.deliver(team.agent, "074-00000001", ids).text_at("delivery") == "complete"
+    expect team.agent.get("/pieces/{ids[0]}").text_at("screening") == "failed"
+
+    refused = check_piece(team.screener, ids[1], "failed")
+    expect refused.status() == 409 and refused.text_at("error") == "out_of_reach"
   })
 }

@@ -323,6 +323,12 @@ pub State is saved_state.Stored {
     )
     proved require kept_limits
 
+    kept_reach = tx.keeps_rule(
+      "a piece isn't passed in the air, or checked once it's delivered",
+      checks_are_in_reach(before, after),
+    )
+    proved require kept_reach
+
     kept_safe = tx.keeps_rule(
       "only screened and compatible goods are closed or flown",
       closes_safely(before, after),

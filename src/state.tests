@@ -178,7 +178,7 @@ test "of all the moves between two places, just these are possible" {
   for to in places {
     expect state.allows_move(waybill_number, none, to) == (to == :warehouse("AMS"))
     for from in places {
-      is_check = from == to and to is not :in_air(_) | :delivered
+      is_check = from == to and to is not :delivered
       expect state.allows_move(waybill_number, from, to) == (is_check or possible.has((from, to)))
     }
   }
@@ -187,6 +187,17 @@ test "of all the moves between two places, just these are possible" {
 test "a piece can't change airports without a flight" {
   expect breaks("that's possible", :agent, state => place(edit state, 4, :warehouse("JFK")))
   expect breaks("that's possible", :agent, state => place(edit state, 4, :delivered))
+}
+
+test "a piece can only be failed in the air, and can't be checked once it's delivered" {
+  (result, to) = (each(history.Verdict.all), each(Place.in_air("closed"), Place.delivered))
+  var before = desk_state()
+  place(edit before, 1, to)
+  var after = copy before
+  tx = saved_state.fake_tx("sam", Moment.epoch())
+  check = history.Check { result, method: "x-ray", note: "a second look" }
+  add_entry(edit after.history, tx, (waybill_number, 1), :screened(check))
+  expect checks_are_in_reach(before, after) == (result is :failed and to is :in_air(_))
 }
 
 test "a manifest can't be unsafe or out of date" {

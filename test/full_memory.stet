@@ -76,9 +76,11 @@ fn main() {
   failed = closed_flight(agent, screener, supervisor, 1, "FOOD")
   mixed = closed_flight(agent, screener, supervisor, 2, "ACID")
   held = closed_flight(agent, screener, supervisor, 3, "FOOD")
+  flying = closed_flight(agent, screener, supervisor, 4, "FOOD")
+  post(supervisor, "/flights/{flying}/depart")
 
-  // The first piece is on a closed flight, and the second is in the warehouse.
-  for id in ["074-00000001-1", "074-00000002-3"] {
+  // These pieces are on a closed flight, in the warehouse and in the air.
+  for id in ["074-00000001-1", "074-00000002-3", "074-00000004-1"] {
     fill(screener)
     post(screener, "/pieces/{id}/checks", check("failed"), 201)
   }

@@ -75,6 +75,9 @@ fn main() {
   post(agent, "/flights/{flight}/assign", all)
   post(supervisor, "/flights/{flight}/close")
   post(supervisor, "/flights/{flight}/depart")
+  failure =
+    json.object().put("result", "failed").put("method", longest).put("note", longest).finish()
+  _ = tasks.map(ids, max_tasks: 16, id => post(screener, "/pieces/{id}/checks", failure, 201))
   post(supervisor, "/flights/{flight}/arrive")
   post(
     agent,
