@@ -52,8 +52,9 @@ fn upset_and_close(team: Team, upset: Upset, flight: Str, id: Text) {
       _ = desk.reopen(team.supervisor, flight)
       expect desk.assign(team.agent, flight, [id]).status() == 200
     }
-    :failed_check => for result in ["failed", "passed"] {
-      _ = desk.check_piece(team.screener, id, result)
+    :failed_check => {
+      _ = desk.check_piece(team.screener, id, "failed")
+      _ = desk.pass_with_note(team.screener, id)
     }
     :new_pair => {
       _ = desk.forbid(team.supervisor, "ACID", "FOOD")

@@ -143,6 +143,7 @@ type Action =
   | assign
   | offload
   | pass
+  | pass_with_note
   | reject
   | forbid
   | allow
@@ -159,7 +160,7 @@ data Step { action: Action, shift: Int = 0, leg: Int = 0, pair: Int = 0, chosen:
 fn Step.person(self) -> Str {
   match @action {
     :assign | :offload | :deliver => ["ann", "al"][@shift]
-    :pass | :reject => ["sam", "sid"][@shift]
+    :pass | :pass_with_note | :reject => ["sam", "sid"][@shift]
     else => ["sue", "sol"][@shift]
   }
 }
@@ -188,12 +189,15 @@ fn Model.act(edit self, step: Step) -> Bool {
         @issue(leg)
       }
     }
-    :pass | :reject => {
+    :pass | :pass_with_note | :reject => {
       if @kind(chosen[0]) == "delivered" { return false }
-      if @kind(chosen[0]) == "in_air" and action is :pass { return false }
-      verdict = if action is :pass { "passed" } else { "failed" }
+      if @kind(chosen[0]) == "in_air" and action is not :reject { return false }
+      if @parcels[chosen[0]].screening == "failed" and action is :pass { return false }
+      verdict = if action is :reject { "failed" } else { "passed" }
+      var fields: List<(Str, Str)> = [("result", verdict), ("method", "x-ray")]
+      if action is :pass_with_note { fields.push(("note", "Opened: a tin of wax")) }
       @parcels[chosen[0]].screening = verdict
-      @record(chosen[0], tagged("screened", [("result", verdict), ("method", "x-ray")]))
+      @record(chosen[0], tagged("screened", fields))
     }
     :forbid | :allow => {
       if @bans.has(pair) == (action is :forbid) { return false }
@@ -257,8 +261,19 @@ fn Model.kind(self, at: Int) -> Text {
 // ## The requests
 
 // Cargo gets further if it's passed and assigned more often than it's failed and offloaded.
-const actions: List<Action> = Action.all
-  + [:pass, :pass, :assign, :assign, :assign, :close, :close, :allow, :depart, :arrive, :deliver]
+const actions: List<Action> = Action.all + [
+  :pass_with_note,
+  :pass_with_note,
+  :assign,
+  :assign,
+  :assign,
+  :close,
+  :close,
+  :allow,
+  :depart,
+  :arrive,
+  :deliver,
+]
 
 fn draw_step(edit rng: random.Rng, model: Model, action: Action) -> Step {
   first = rng.below(model.parcels.size)
@@ -286,6 +301,12 @@ fn near_miss(model: Model, step: Step) -> Str? {
       if is_open
         and model.are_all_at(chosen, :warehouse(routes[leg].from))
         and model.weight(loaded + chosen) > capacity => "overweight"
+    :pass
+      if model.kind(chosen[0]) is "warehouse" | "assigned"
+        and model.parcels[chosen[0]].screening == "failed" => "no note"
+    :pass_with_note
+      if model.kind(chosen[0]) == "in_air" and model.parcels[chosen[0]].screening == "failed" =>
+        "a note in the air"
     :close if is_open and model.broken_bans(leg).size > 1 => "two broken bans"
     :close if is_open and 0 < model.clashing(leg).size < loaded.size => "a bystander"
     :deliver
@@ -307,7 +328,10 @@ fn draw(edit rng: random.Rng, model: Model, steps_so_far: Int) -> Step {
       if action is :depart and steps_so_far < 20 + 15 * step.leg { continue }
       if takes_any or (takes_near_miss and near_miss(model, step) is not none) { return step }
       if action is :close and model.aboard(step.leg).is_empty() { continue }
-      if action is :pass and model.parcels[step.chosen[0]].screening == "passed" { continue }
+      if action is :pass | :pass_with_note and model.parcels[step.chosen[0]].screening == "passed" {
+        continue
+      }
+
       var trial = copy model
       if trial.act(step) { return step }
     }
@@ -363,6 +387,7 @@ fn send(team: Team, model: Model, step: Step) -> Reply {
     :assign => desk.assign(team.agent, flight, ids)
     :offload => desk.offload(team.agent, flight, ids)
     :pass => desk.check_piece(team.screener, ids[0], "passed")
+    :pass_with_note => desk.pass_with_note(team.screener, ids[0])
     :reject => desk.check_piece(team.screener, ids[0], "failed")
     :forbid => desk.forbid(team.supervisor, second, first)
     :allow => team.supervisor.delete("/incompatibilities/{first}/{second}")
@@ -503,6 +528,10 @@ test "the server agrees with a plain model" with scenarios {
         expect reply.status() is 200 | 201 | 204
       } else if step.action is :close and model.legs[step.leg].status == "open" {
         expect reply.status() == 409 and reply.json_at("details") == model.blockers_json(step.leg)
+      } else if step.action is :pass | :pass_with_note | :reject {
+        is_on_ground = model.kind(step.chosen[0]) is "warehouse" | "assigned"
+        expect reply.status() == 409
+        expect reply.text_at("error") == if is_on_ground { "note_required" } else { "out_of_reach" }
       } else {
         expect reply.status() == if step.action is :allow { 404 } else { 409 }
       }
@@ -543,5 +572,5 @@ test "the model's walks meet each of the harder cases several times" {
     }
   }
 
-  expect met.size == 10 and met.values().all(times => times >= 3)
+  expect met.size == 12 and met.values().all(times => times >= 3)
 }

@@ -98,6 +98,17 @@ fn checks_are_in_reach(before: State, after: State) -> Bool {
   })
 }
 
+fn failures_need_a_note_to_clear(before: State, after: State) -> Bool {
+  after.pieces.all_changes(before.pieces, (key, was, now) => {
+    is_cleared = was?.screening is some(:failed) and now?.screening is not some(:failed)
+    not is_cleared
+      or (after.history.get((key.0, key.1, before.history.count_under(key)))?.event
+          is some(:screened(check))
+        and check.result is :passed
+        and check.note is not none)
+  })
+}
+
 // ## Manifests
 
 fn closes_safely(before: State, after: State) -> Bool {

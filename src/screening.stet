@@ -26,7 +26,9 @@ fn add_check(screener: Screener, request: Request, id: PieceId, check: Check) ->
 pub fn screen(edit state: State, tx: Tx, id: PieceId, check: Check) {
   claim if (old state).is_valid() {
     succeeds == match (old state).pieces.row(id.key())?.place {
-      some(:warehouse(_) | :assigned(_)) => true
+      some(:warehouse(_) | :assigned(_)) => check.result is :failed
+        or check.note is not none
+        or (old state).pieces.row(id.key())?.screening is not some(:failed)
       some(:in_air(_)) => check.result is :failed
       some(:delivered) | none => false
     }
@@ -65,6 +67,13 @@ pub fn screen(edit state: State, tx: Tx, id: PieceId, check: Check) {
     fail error.conflict(
       "only a piece that we hold on the ground can be checked",
       code: "out_of_reach",
+    )
+  }
+
+  if piece.screening is :failed and check.result is :passed and check.note is none {
+    fail error.conflict(
+      "this piece has failed a check, so a pass needs a note that says why",
+      code: "note_required",
     )
   }
 

@@ -1,3 +1,4 @@
+import tasks
 import server/scenarios { wait }
 import ./desk { Team, accept, check_piece, with_desk }
 
@@ -7,11 +8,12 @@ test "a piece's latest check counts, and its history has them all" {
   with_desk(team => {
     [id, other] =
       accept(team, "074-00000001", [("1", "FOOD"), ("1", "FOOD")]) else panic("two pieces")
-    for result in ["passed", "failed", "passed"] {
+    for result in ["passed", "failed"] {
       wait(1m)
       expect check_piece(team.screener, id, result).text_at("screening") == result
     }
 
+    expect desk.pass_with_note(team.screener, id).text_at("screening") == "passed"
     history = team.agent.get("/pieces/{id}/history")
     expect history.int_at("items.size") == 4
     expect history.json_at("items.0.event") == `{"type":"accepted","airport":"AMS"}`
@@ -30,6 +32,46 @@ test "only a screener records a check, and only of a piece that exists" {
     expect check_piece(team.supervisor, id, "passed").status() == 403
     expect check_piece(team.screener, id, "unscreened").status() == 400
     expect check_piece(team.screener, "074-00000001-2", "passed").status() == 404
+  })
+}
+
+test "passing a failed piece takes a note, and no other check does" {
+  with_desk(team => {
+    ids = accept(team, "074-00000001", [("1", "FOOD"), ("1", "FOOD")])
+    path = "/pieces/{ids[0]}"
+    expect check_piece(team.screener, ids[0], "failed").status() == 201
+    null_note = `{"result":"passed","method":"x-ray","note":null}`
+    for body in [`{"result":"passed","method":"x-ray"}`, null_note] {
+      refused = team.screener.post("{path}/checks", body)
+      expect refused.status() == 409 and refused.text_at("error") == "note_required"
+    }
+
+    expect team.screener.post("{path}/checks", null_note.replace("null", `" "`)).status() == 400
+    expect team.agent.get(path).text_at("screening") == "failed"
+    expect team.agent.get("{path}/history").int_at("items.size") == 2
+
+    expect desk.pass_with_note(team.screener, ids[0]).status() == 201
+    expect team.agent.get("{path}/history").text_at("items.2.event.note") == "Opened: a tin of wax"
+    for id in ids {
+      expect check_piece(team.screener, id, "passed").status() == 201
+    }
+  })
+}
+
+test "a routine pass that races a failure never clears it" {
+  with_desk(team => {
+    id = accept(team, "074-00000001", [("1", "FOOD")])[0]
+    sid = desk.hire("sid", "screener")
+    statuses = simulate(only: [], () => {
+      tasks.all(
+        () => check_piece(team.screener, id, "failed").status(),
+        () => check_piece(sid, id, "passed").status(),
+      )
+    })
+
+    is_pass_first = team.agent.get("/pieces/{id}/history").text_at("items.1.by") == "sid"
+    expect statuses == (201, if is_pass_first { 201 } else { 409 })
+    expect team.agent.get("/pieces/{id}").text_at("screening") == "failed"
   })
 }
 

@@ -329,6 +329,12 @@ pub State is saved_state.Stored {
     )
     proved require kept_reach
 
+    kept_failures = tx.keeps_rule(
+      "only a pass with a note clears a failure",
+      failures_need_a_note_to_clear(before, after),
+    )
+    proved require kept_failures
+
     kept_safe = tx.keeps_rule(
       "only screened and compatible goods are closed or flown",
       closes_safely(before, after),

@@ -200,6 +200,25 @@ test "a piece can only be failed in the air, and can't be checked once it's deli
   expect checks_are_in_reach(before, after) == (result is :failed and to is :in_air(_))
 }
 
+test "a failure can't be cleared, except by a pass with a note" {
+  key: PieceKey = (waybill_number, 4)
+  var before = desk_state()
+  edit_piece(edit before, 4, piece => piece.screening = :failed)
+  explained = history.Check { result: :passed, method: "x-ray", note: "a tin of wax" }
+  event = each(
+    Event.screened(explained),
+    Event.screened(history.Check { ..explained, note: none }),
+    Event.screened(history.Check { ..explained, result: :failed }),
+    Event.accepted(Acceptance { airport: "AMS" }),
+  )
+
+  var after = copy before, tx = saved_state.fake_tx("sam", Moment.epoch(), roles.screener_code)
+  _ = after.pieces.update(key, piece => piece.screening = :passed)
+  add_entry(edit after.history, tx, key, event)
+  saved_state.run_rules(before, after, edit tx)
+  expect (tx.broken_rule is none) == (event == :screened(explained))
+}
+
 test "a manifest can't be unsafe or out of date" {
   expect breaks("screened and compatible", :supervisor, state => close(edit state, "open"))
   expect breaks("exactly what is aboard", :supervisor, state => {
