@@ -34,7 +34,7 @@ type Spot = warehouse(Text) | aboard(leg: Int) | delivered
 // Who did something, and in which step. Step 0 is the setting up.
 data Stamp { by: Text, step: Int }
 
-// `what` is the JSON of a piece's event, or of the cause of a withdrawal.
+// `what` is the JSON of a piece's or a pair's event, or of the cause of a withdrawal.
 data Record { stamp: Stamp, what: Text }
 
 data Parcel {
@@ -54,6 +54,7 @@ data Model {
   parcels: List<Parcel> = [],
   legs: List<Leg>,
   bans: Set<Int> = Set(),
+  ban_history: List<Record> = [],
   stamp: Stamp = Stamp { by: "ann", step: 0 },
 }
 
@@ -202,6 +203,12 @@ fn Model.act(edit self, step: Step) -> Bool {
     :forbid | :allow => {
       if @bans.has(pair) == (action is :forbid) { return false }
       if action is :forbid { @bans.add(pair) } else { @bans.retain(other => other != pair) }
+      event = tagged(if action is :forbid { "added" } else { "removed" }, [
+        ("first", pairs[pair].0),
+        ("second", pairs[pair].1),
+        ("reason", "unsafe together"),
+      ])
+      @ban_history.push(Record { stamp: @stamp, what: event })
     }
     :close => {
       if status != "open" or not @is_safe(leg) { return false }
@@ -435,10 +442,10 @@ fn compare_stamp(reply: Reply, prefix: Str, stamp: Stamp) {
     and start_of(stamp.step) <= at < start_of(stamp.step + 1)
 }
 
-fn compare_history(team: Team, parcel: Parcel) {
-  shown = team.agent.get("/pieces/{parcel.id}/history")
-  expect shown.int_at("items.size") == parcel.history.size
-  for at, record in parcel.history {
+fn compare_history(team: Team, path: Str, records: [Record]) {
+  shown = team.agent.get("{path}/history")
+  expect shown.int_at("items.size") == records.size
+  for at, record in records {
     expect shown.json_at("items.{at}.event") == record.what
     compare_stamp(shown, "items.{at}.", record.stamp)
   }
@@ -468,7 +475,7 @@ fn compare_waybill(team: Team, model: Model, booking: Int) {
     parcel = model.parcels[at]
     expect listed.json_at("items.{row}.place") == model.place_json(at)
     expect listed.text_at("items.{row}.screening") == parcel.screening
-    compare_history(team, parcel)
+    compare_history(team, "/pieces/{parcel.id}", parcel.history)
   }
 
   shown = team.agent.get("/waybills/{bookings[booking].number}")
@@ -503,6 +510,7 @@ fn compare_flight(team: Team, model: Model, leg: Int) {
 fn compare_all(team: Team, model: Model) {
   for booking in 0..bookings.size { compare_waybill(team, model, booking) }
   for leg in 0..routes.size { compare_flight(team, model, leg) }
+  compare_history(team, "/incompatibilities", model.ban_history)
   for airport in ["AMS", "JFK", "LAX"] {
     expect ids_in(team.agent.get("/warehouses/{airport}/pieces"), "items")
       == model.ids(model.those(parcel => parcel.spot == :warehouse(airport)))
