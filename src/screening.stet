@@ -50,7 +50,7 @@ pub fn screen(edit state: State, tx: Tx, id: PieceId, check: Check) {
   claim if succeeds {
     every flight_id: Text {
       if check.result is :failed
-          and (old state).carries(flight_id, id.key())
+          and (old state).pieces.row(id.key())?.place == some(:assigned(flight_id))
           and (old state).flights.row(flight_id)?.status is some(:closed) {
         state.flights.row(flight_id)?.status is some(:open)
           and has_withdrawn(old state, state, tx, flight_id, :failed_screening(FailedPiece {
