@@ -397,6 +397,8 @@ pub State is saved_state.Stored {
       proved require if before.is_valid() { after.only_latest_is_in_force() }
       proved require if before.is_valid() { after.manifests_list_their_loads() }
       proved require if before.is_valid() { after.closed_flights_may_fly() }
+      proved require if before.is_valid() { after.pair_history_has_no_gaps() }
+      proved require if before.is_valid() { after.pair_history_leads_to_the_table() }
 
       // The lines above split this up, which makes its proof quicker. It also covers a part that's
       // added later.
@@ -404,6 +406,7 @@ pub State is saved_state.Stored {
 
       proved require if before.is_valid() { are_moves_possible }
       proved require if before.is_valid() { journeys_are_real(before, after) }
+      proved require if before.is_valid() { alarms_are_heeded(before, after) }
       proved require if before.is_valid() { history_is_true(before, after, tx) }
     }
   }

@@ -10,6 +10,8 @@ pub spec fn State.is_valid(self) -> Bool {
     and @only_latest_is_in_force()
     and @manifests_list_their_loads()
     and @closed_flights_may_fly()
+    and @pair_history_has_no_gaps()
+    and @pair_history_leads_to_the_table()
 }
 
 pub proof fn new_state_is_valid() { claim State {}.is_valid() }
@@ -92,6 +94,53 @@ spec fn State.is_line_of(self, flight_id: Str, line: Line) -> Bool {
 spec fn State.closed_flights_may_fly(self) -> Bool {
   every id: Text {
     if @flights.row(id)?.status is some(:closed) { @may_fly(id) }
+  }
+}
+
+// So a new entry comes after all the others.
+spec fn State.pair_history_has_no_gaps(self) -> Bool {
+  every position: Int {
+    (@pair_history.row(position) is not none) == (0 <= position < @pair_history.count_in(:all))
+  }
+}
+
+// An auditor who goes by a pair's latest entry is never wrong about whether it's in force, or why.
+spec fn State.pair_history_leads_to_the_table(self) -> Bool {
+  every position: Int {
+    if @pair_history.row(position) is some(entry) and @is_last_for(entry.event.key(), position) {
+      match entry.event {
+        :added(it) => @incompatibilities.row((it.first, it.second))?.reason == some(it.reason)
+        :removed(it) => @incompatibilities.row((it.first, it.second)) is none
+      }
+    }
+  }
+}
+
+spec fn State.is_last_for(self, key: (Category, Category), position: Int) -> Bool {
+  every later: Int {
+    if later > position and @pair_history.row(later) is some(entry) { entry.event.key() != key }
+  }
+}
+
+// The harm that the rules on checks are there to stop, in other words: a failed piece takes off, or
+// its alarm is cleared without anyone having had it at hand and said why.
+spec fn alarms_are_heeded(before: State, after: State) -> Bool {
+  every key: PieceKey {
+    if before.pieces.row(key) is some(was) and was.screening is :failed {
+      after.pieces.row(key) is some(now)
+        and if now.screening is :failed {
+          now.place is not :in_air(_) or now.place == was.place
+        } else {
+          was.place is :warehouse(_) | :assigned(_)
+            and now.place == was.place
+            and any position: Int {
+              before.history.row((key.0, key.1, position)) is none
+                and after.history.row((key.0, key.1, position))?.event is some(:screened(check))
+                and check.result is :passed
+                and check.note is not none
+            }
+        }
+    }
   }
 }
 
