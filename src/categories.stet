@@ -76,6 +76,12 @@ fn post_pair(supervisor: Supervisor, request: Request, pair: Pair) -> Response {
 
 // Returns the ids of the flights that it reopens.
 fn add_pair(edit state: State, tx: Tx, pair: Pair) -> List<Text> {
+  spec named = (min(pair.first, pair.second), max(pair.first, pair.second))
+  claim if succeeds {
+    state.incompatibilities.row(named)?.reason == some(pair.reason)
+      and state.incompatibilities.differs_only_at((old state).incompatibilities, named)
+  }
+
   if not (state.categories.has(pair.first) and state.categories.has(pair.second)) {
     fail error.conflict("add both categories first", code: "unknown_category")
   }
@@ -104,6 +110,11 @@ fn delete_pair(
 }
 
 fn remove_pair(edit state: State, tx: Tx, first: Category, second: Category) {
+  spec named = (min(first, second), max(first, second))
+  claim succeeds == ((old state).incompatibilities.row(named) is not none)
+  claim state.incompatibilities.row(named) is none
+  claim state.incompatibilities.differs_only_at((old state).incompatibilities, named)
+
   key = goods.pair_key(first, second)
   row = error.found(state.incompatibilities.get(key))
   state.incompatibilities.remove(key)
