@@ -1,7 +1,7 @@
 # Notes
 
 ## Open questions
-None.
+- **Is it enough that only short failures and pairs go through when memory is nearly full?** That's assumed. A longer one gets 507, saves nothing, and has to be sent again in fewer words. A pair's reason is now saved twice, so the longest that fits fell from about 1,300 bytes to 750, or from 640 to 380 under an `Idempotency-Key`. Each flight that it reopens leaves less: with eight, about 120. The alternative is to refuse other writes sooner, and keep a reserve of our own.
 
 ## Rules that must always hold
 1. No piece is lost or counted twice. Every accepted piece is in exactly one place, and the counts add up to its waybill, even when two agents move it at once.
@@ -41,5 +41,5 @@ None.
 - Mistakes can't be corrected, for now. An accepted waybill, a flight's schedule and weight limit, a departure, an arrival and a delivery can't be edited or undone, and a piece can't be reported missing.
 - Only whitespace is blank, so a zero-width space passes as a reason, a note or a recipient.
 - There's no quota, and no archiving.
-- When memory is nearly full, writes get 507, but a failed check (on the ground or in the air), a new incompatibility with its entry, a reopening and a revocation still go through while the store's reserve lasts. It only takes small changes, of about 1 KB, so their words have to be short.
+- When memory is nearly full, writes get 507, but a failed check (on the ground or in the air), an added or removed pair with its entry, a reopening and a revocation still go through while the store's reserve lasts. It only takes small changes, of about 1 KB, so their words have to be short.
 - There are at most 5,000 pieces on a waybill, on a flight or in a request, 250 categories, and 500 characters in a text.
