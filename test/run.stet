@@ -40,11 +40,43 @@ fn accept_largest(agent: web.Client, supervisor: web.Client, longest: Str) -> Li
   List.filled_by(most_pieces, at => "{number}-{at + 1}")
 }
 
+fn record_longest_pairs(supervisor: web.Client, longest: Str) {
+  pair = json.object()
+    .put("first", category(0))
+    .put("second", category(1))
+    .put("reason", longest)
+    .finish()
+  for _ in 0..250 {
+    post(supervisor, "/incompatibilities", pair, 201)
+    _ = call(supervisor, "DELETE", "/incompatibilities/{category(1)}/{category(0)}", "", 204)
+  }
+
+  // Entries this long end a page before its limit.
+  var cursor = "", count = 0
+  loop {
+    page = call(supervisor, "GET", "/incompatibilities/history?limit=500&from={cursor}", "", 200)
+    for entry in page.at("items").items() {
+      kind = if count % 2 == 0 { "added" } else { "removed" }
+      event = entry.at("event")
+      if event.at("type").text() != kind or event.at("reason").text() != longest {
+        panic("entry {count} is wrong")
+      }
+
+      count += 1
+    }
+
+    cursor = page.at("next").opt_text() else break
+  }
+
+  if count != 500 { panic("the history has {count} entries") }
+}
+
 fn main() {
   var server = start()
   (agent, screener, supervisor) = (hire("agent"), hire("screener"), hire("supervisor"))
   longest = "📦".repeat(500)
   ids = accept_largest(agent, supervisor, longest)
+  record_longest_pairs(supervisor, longest)
   all = json.object().put("pieces", ids).finish()
   schedule = `{"number":"KL641","date":"2027-03-02","origin":"AMS","destination":"JFK","capacity_kg":1000000}`
   flight = call(supervisor, "POST", "/flights", schedule, 201).at("id").text()
