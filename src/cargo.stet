@@ -56,20 +56,31 @@ pub PieceId is FromText {
   }
 }
 
-pub type Place = warehouse(Airport) | assigned(flight: Text) | in_air(flight: Text) | delivered
+pub type Place =
+  | warehouse(Airport)
+  | assigned(flight: Text)
+  | in_air(flight: Text)
+  | delivered
+  | missing(Airport)  // where it should have been
 
 pub fn Place.flight(self) -> Text? {
   match self {
     :assigned(flight) | :in_air(flight) => flight
-    :warehouse(_) | :delivered => none
+    :warehouse(_) | :delivered | :missing(_) => none
   }
 }
 
-// The result of a piece's latest security check.
+// The result of a piece's latest security check, unless it has since lost its pass.
 pub type Screening = unscreened | passed | failed
 
 // `place` is the only record of where a piece is, so it can't be in two places, or in none.
 pub data Piece { weight: Weight, category: Category, screening: Screening, place: Place }
+
+// Nobody knows who has handled a missing piece, so it loses its pass. A failure stands.
+pub fn Piece.moved_to(self, place: Place) -> Piece {
+  loses_pass = place is :missing(_) and @screening is :passed
+  Piece { ..self, place, screening: if loses_pass { :unscreened } else { @screening } }
+}
 
 pub spec fn Piece.is_on(self, flight_id: Str) -> Bool {
   @place is :assigned(id) | :in_air(id) and id == flight_id
@@ -80,16 +91,18 @@ pub spec fn Piece.grams_on(self, flight_id: Str) -> Int {
 }
 
 // How many pieces are in each kind of place.
-pub data Counts is Json { warehouse: Int, assigned: Int, in_air: Int, delivered: Int }
+pub data Counts is Json { warehouse: Int, assigned: Int, in_air: Int, delivered: Int, missing: Int }
 
 pub fn count_places(pieces: [Piece]) -> Counts {
-  claim result.warehouse + result.assigned + result.in_air + result.delivered == pieces.size
+  claim result.warehouse + result.assigned + result.in_air + result.delivered + result.missing
+    == pieces.size
 
   Counts {
     warehouse: pieces.count(piece => piece.place is :warehouse(_)),
     assigned: pieces.count(piece => piece.place is :assigned(_)),
     in_air: pieces.count(piece => piece.place is :in_air(_)),
     delivered: pieces.count(piece => piece.place is :delivered),
+    missing: pieces.count(piece => piece.place is :missing(_)),
   }
 }
 

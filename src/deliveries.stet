@@ -43,13 +43,7 @@ pub fn deliver(
   }
 
   airport = error.found(state.waybills.get(number)).destination
-  selection.check(
-    state,
-    ids,
-    error.conflict("these pieces belong to another waybill", code: "wrong_waybill"),
-    (id, _) => id.waybill == number,
-  )
-
+  selection.check_waybill(state, number, ids)
   selection.check(
     state,
     ids,

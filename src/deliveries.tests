@@ -17,7 +17,8 @@ test "a split shipment is delivered in parts, as they arrive" {
 
     partial = desk.deliver(team.agent, "074-00000001", ids[..2])
     expect partial.text_at("delivery") == "partial"
-    expect partial.json_at("counts") == `{"warehouse":1,"assigned":0,"in_air":0,"delivered":2}`
+    expect partial.json_at("counts")
+      == `{"warehouse":1,"assigned":0,"in_air":0,"delivered":2,"missing":0}`
 
     later = desk.add_flight(team, "KL643", "100")
     _ = desk.assign(team.agent, later, ids[2..])

@@ -141,3 +141,8 @@ pub fn deliver(client: TestClient, waybill: Str, ids: [Text]) -> Reply {
   body = json.object().put("pieces", ids).put("received_by", "Bolt's driver").finish()
   client.post("/waybills/{waybill}/deliver", body)
 }
+
+pub fn report_missing(client: TestClient, waybill: Str, ids: [Text]) -> Reply {
+  body = json.object().put("pieces", ids).put("reason", "Not at the ramp").finish()
+  client.post("/waybills/{waybill}/missing", body)
+}

@@ -6,7 +6,8 @@ pub spec fn State.has_all_in(self, ids: [PieceId], place: Place) -> Bool {
   every id in ids { @pieces.row(id.key())?.place == some(place) }
 }
 
-// The chosen pieces are now in `place`, and nothing else about any piece has changed.
+// The chosen pieces are now in `place`, without their passes if they're missing, and nothing else
+// about any piece has changed.
 pub spec fn moved_just(
   before: State,
   after: State,
@@ -15,7 +16,7 @@ pub spec fn moved_just(
 ) -> Bool {
   every key: PieceKey {
     if is_chosen(key) {
-      before.pieces.row(key) is some(was) and after.pieces.row(key) == some(Piece { ..was, place })
+      before.pieces.row(key) is some(was) and after.pieces.row(key) == some(was.moved_to(place))
     } else {
       after.pieces.row(key) == before.pieces.row(key)
     }

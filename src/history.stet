@@ -15,6 +15,7 @@ pub type Event =
   | departed(Departure)
   | arrived(Arrival)
   | delivered(Receipt)
+  | missing(Loss)
 
 pub Event is Json { tag = :member("type") }
 
@@ -25,6 +26,9 @@ pub data Offload { flight: Text, reason: Words }
 pub data Departure { flight: Text, manifest_version: Int }
 pub data Arrival { flight: Text, airport: Airport }
 pub data Receipt { airport: Airport, received_by: Words }
+
+// It has no flight if the piece was in a warehouse.
+pub data Loss { airport: Airport, flight: Text?, reason: Words }
 
 pub type Verdict = passed | failed
 

@@ -13,7 +13,7 @@ test "a shipment is split over two flights, and its counts add up" {
     expect desk.assign(team.agent, second, ids[2..3]).int_at("piece_count") == 1
 
     expect team.agent.get("/waybills/074-00000001").json_at("counts")
-      == `{"warehouse":1,"assigned":3,"in_air":0,"delivered":0}`
+      == `{"warehouse":1,"assigned":3,"in_air":0,"delivered":0,"missing":0}`
     expect team.agent.get("/flights/{first}/pieces").int_at("items.size") == 2
     expect team.agent.get("/pieces/{ids[2]}").text_at("place.flight") == second
     expect team.agent.get("/warehouses/AMS/pieces").text_at("items.0.id") == ids[3]

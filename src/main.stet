@@ -20,6 +20,7 @@ import ./reopening
 import ./screening
 import ./staff
 import ./state { database }
+import ./tracing
 import ./waybills
 
 fn add_routes(edit router: http.Router<Text>) {
@@ -35,6 +36,7 @@ fn add_routes(edit router: http.Router<Text>) {
   manifests.add_routes(edit router)
   flying.add_routes(edit router)
   deliveries.add_routes(edit router)
+  tracing.add_routes(edit router)
   router.health("/healthz", () => true)
 }
 

@@ -151,6 +151,7 @@ pub type Cause =
   | offload(Reason)
   | failed_screening(FailedPiece)
   | new_incompatibility(NewPair)
+  | missing(Reason)
 
 pub Cause is Json { tag = :member("type") }
 

@@ -26,7 +26,13 @@ pub data PieceView is Json {
   place: PlaceView,
 }
 
-pub type PlaceView = warehouse(AtAirport) | assigned(OnFlight) | in_air(OnFlight) | delivered
+pub type PlaceView =
+  | warehouse(AtAirport)
+  | assigned(OnFlight)
+  | in_air(OnFlight)
+  | delivered
+  | missing(AtAirport)
+
 pub PlaceView is Json { tag = :member("type") }
 
 pub data AtAirport { airport: Airport }
@@ -38,6 +44,7 @@ pub fn view(id: PieceId, piece: Piece) -> PieceView {
     :assigned(flight) => :assigned(OnFlight { flight })
     :in_air(flight) => :in_air(OnFlight { flight })
     :delivered => :delivered
+    :missing(airport) => :missing(AtAirport { airport })
   }
 
   PieceView {

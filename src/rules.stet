@@ -76,6 +76,10 @@ fn State.allows_move(self, number: WaybillNumber, from: Place?, to: Place) -> Bo
       and flight.status is :arrived
       and flight.schedule.destination == airport
     (some(:warehouse(airport)), :delivered) => @waybills.get(number)?.destination == some(airport)
+    (some(:warehouse(airport)), :missing(expected_at)) => expected_at == airport
+    (some(:assigned(id)), :missing(airport)) => @flights.get(id) is some(flight)
+      and flight.status is :open
+      and flight.schedule.origin == airport
     // It has been checked. `checks_are_in_reach` says which checks are possible there.
     else => from == some(to) and to is not :delivered
   }
@@ -210,10 +214,14 @@ fn guard_roles(before: State, after: State, edit tx: Tx) {
   tx.guard_rule("only a supervisor changes the table of goods", by_supervisor)
 
   by_screener = after.pieces.all_changes(before.pieces, (_, was, now) => {
-    now?.screening == some(was?.screening else :unscreened) or tx.role == roles.screener_code
+    goes_missing = was?.place is not some(:missing(_)) and now?.place is some(:missing(_))
+    loses_pass = was?.screening is some(:passed) and now?.screening is some(:unscreened)
+    now?.screening == some(was?.screening else :unscreened)
+      or (goes_missing and loses_pass)
+      or tx.role == roles.screener_code
   })
 
-  tx.guard_rule("only a screener changes a piece's screening", by_screener)
+  tx.guard_rule("only a screener changes a piece's screening, unless it goes missing", by_screener)
 
   by_agent = after.pieces.all_changes(before.pieces, (_, was, now) => {
     is_flown = was?.place is some(:in_air(_)) or now?.place is some(:in_air(_))
@@ -248,7 +256,7 @@ fn guard_authors(before: State, after: State, edit tx: Tx) {
 
   withdrawn = after.withdrawals.all_changes(before.withdrawals, (_, _, now) => match now?.cause {
     some(:reopened(_) | :new_incompatibility(_)) => is_supervisor
-    some(:offload(_)) => tx.role == roles.agent_code
+    some(:offload(_) | :missing(_)) => tx.role == roles.agent_code
     some(:failed_screening(_)) => tx.role == roles.screener_code
     none => false
   })

@@ -30,7 +30,7 @@ pub fn screen(edit state: State, tx: Tx, id: PieceId, check: Check) {
         or check.note is not none
         or (old state).pieces.row(id.key())?.screening is not some(:failed)
       some(:in_air(_)) => check.result is :failed
-      some(:delivered) | none => false
+      some(:delivered | :missing(_)) | none => false
     }
   }
 

@@ -1,7 +1,7 @@
 // The pieces that a request names. They move together, or not at all.
 import error
 import json { Json }
-import ./cargo { Piece, PieceId, max_pieces }
+import ./cargo { Piece, PieceId, WaybillNumber, max_pieces }
 import ./refusals
 import ./state { State }
 
@@ -34,4 +34,15 @@ pub fn check(
   if not unfit.is_empty() {
     fail refusals.with_details(refusal, AtFault { pieces: unfit })
   }
+}
+
+// Fails unless the waybill exists, and each piece is its own.
+pub fn check_waybill(state: State, number: WaybillNumber, ids: [PieceId]) {
+  if not state.waybills.has(number) { fail error.not_found() }
+  check(
+    state,
+    ids,
+    error.conflict("these pieces belong to another waybill", code: "wrong_waybill"),
+    (id, _) => id.waybill == number,
+  )
 }

@@ -6,7 +6,9 @@ import error
 import time
 import server/saved_state { Tx }
 import server/store
-import ./cargo { Airport, Kilograms, Piece, PieceId, PieceKey, Place, Waybill, WaybillNumber }
+import ./cargo {
+  Airport, Kilograms, Piece, PieceId, PieceKey, Place, Screening, Waybill, WaybillNumber,
+}
 import ./clearance { Aboard, Blockers }
 import ./flight { Flight, Status }
 import ./goods { Category, Incompatibilities, Pair }
@@ -249,7 +251,7 @@ pub fn State.move_pieces(edit self, tx: Tx, keys: [PieceKey], place: Place, even
 
     invariant every other: PieceKey {
       if keys[..done].has(other) {
-        (old @pieces).row(other) is some(was) and @pieces.row(other) == some(Piece { ..was, place })
+        (old @pieces).row(other) is some(was) and @pieces.row(other) == some(was.moved_to(place))
       } else {
         @pieces.row(other) == (old @pieces).row(other)
       }
@@ -276,7 +278,7 @@ fn State.move_piece(edit self, key: PieceKey, place: Place) {
     if to is some(id) { @loads.put(id, @load(id) + piece.weight) }
   }
 
-  @pieces.put(key, Piece { ..piece, place })
+  @pieces.put(key, piece.moved_to(place))
 }
 
 pub State is saved_state.Stored {

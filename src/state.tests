@@ -161,7 +161,7 @@ test "a flight can't skip a stage, or leave a piece behind" {
 // does.
 test "of all the moves between two places, just these are possible" {
   var state = desk_state(), places: List<Place> = [:delivered]
-  for airport in ["AMS", "JFK", "LAX"] { places.push(:warehouse(airport)) }
+  for airport in ["AMS", "JFK", "LAX"] { places += [:warehouse(airport), :missing(airport)] }
   for status in Status.all {
     state.flights.put(status.name, Flight { ..state.flight("empty"), status })
     places += [:assigned(status.name), :in_air(status.name)]
@@ -174,6 +174,10 @@ test "of all the moves between two places, just these are possible" {
     (:assigned("departed"), :in_air("departed")),
     (:in_air("arrived"), :warehouse("JFK")),
     (:warehouse("JFK"), :delivered),
+    (:warehouse("AMS"), :missing("AMS")),
+    (:warehouse("JFK"), :missing("JFK")),
+    (:warehouse("LAX"), :missing("LAX")),
+    (:assigned("open"), :missing("AMS")),
   ]
   for to in places {
     expect state.allows_move(waybill_number, none, to) == (to == :warehouse("AMS"))
@@ -311,6 +315,18 @@ test "nobody can do another role's work" {
   expect not breaks("", :supervisor, state => close(edit state, "empty"))
 }
 
+test "an agent changes a piece's screening only by ending its pass as it goes missing" {
+  (was, now) = (each(Screening.all), each(Screening.all))
+  to = each(Place.warehouse("AMS"), Place.assigned("empty"), Place.missing("AMS"))
+  var before = desk_state()
+  edit_piece(edit before, 4, piece => piece.screening = was)
+  var after = copy before, tx = saved_state.fake_tx("ann", Moment.epoch(), roles.agent_code)
+  edit_piece(edit after, 4, piece => piece = Piece { ..piece, screening: now, place: to })
+  guard_roles(before, after, edit tx)
+  expect (tx.broken_rule is none)
+    == (was == now or (was, now, to) is (:passed, :unscreened, :missing(_)))
+}
+
 test "only a screener records a check, even one that leaves the result as it was" {
   role = each(Role.all)
   check = history.Check { result: :passed, method: "x-ray", note: none }
@@ -342,6 +358,7 @@ test "each cause for withdrawing a manifest belongs to one role" {
     (:reopened(reason), :supervisor),
     (:new_incompatibility(manifest.NewPair { first: "ACID", second: "FOOD" }), :supervisor),
     (:offload(reason), :agent),
+    (:missing(reason), :agent),
     (:failed_screening(manifest.FailedPiece { piece: PieceId.of((waybill_number, 1)) }), :screener),
   ]
   for (cause, owner) in owners {

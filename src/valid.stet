@@ -159,10 +159,10 @@ spec fn journeys_are_real(before: State, after: State) -> Bool {
   }
 }
 
-// Where the piece is, or where it took off from.
+// Where the piece is or should have been, or where it took off from.
 spec fn State.last_airport(self, key: PieceKey) -> Airport? {
   match try @pieces.row(key)?.place {
-    :warehouse(airport) => airport
+    :warehouse(airport) | :missing(airport) => airport
     :assigned(id) | :in_air(id) => @flights.row(id)?.schedule.origin
     :delivered => @waybills.row(key.0)?.destination
   }
@@ -182,8 +182,9 @@ spec fn history_is_true(before: State, after: State, tx: Tx) -> Bool {
 spec fn has_happened(before: State, after: State, key: PieceKey, event: Event) -> Bool {
   piece = after.pieces.row(key) else return false
   (from, to) = (before.pieces.row(key)?.place, piece.place)
-  is_move = event is not :accepted(_) | :screened(_)
-  if is_move and before.pieces.row(key)?.screening != some(piece.screening) { return false }
+  earlier = before.pieces.row(key)?.screening
+  keeps_screening = event is not :accepted(_) | :screened(_) | :missing(_)
+  if keeps_screening and earlier != some(piece.screening) { return false }
 
   match event {
     :accepted(it) =>
@@ -197,5 +198,12 @@ spec fn has_happened(before: State, after: State, key: PieceKey, event: Event) -
       and after.flights.row(it.flight)?.manifest_version == some(it.manifest_version)
     :arrived(it) => from == some(:in_air(it.flight)) and to == :warehouse(it.airport)
     :delivered(it) => from == some(:warehouse(it.airport)) and to is :delivered
+    :missing(it) => to == :missing(it.airport)
+      and piece.screening
+        == (if earlier is some(:failed) { Screening.failed } else { Screening.unscreened })
+      and match it.flight {
+        none => from == some(:warehouse(it.airport))
+        some(id) => from == some(:assigned(id))
+      }
   }
 }

@@ -53,6 +53,7 @@ pub fn view(state: State, number: WaybillNumber) -> WaybillView {
       and result.counts.assigned == own.count(piece => piece.place is :assigned(_))
       and result.counts.in_air == own.count(piece => piece.place is :in_air(_))
       and result.counts.delivered == own.count(piece => piece.place is :delivered)
+      and result.counts.missing == own.count(piece => piece.place is :missing(_))
   }
 
   claim if succeeds {
@@ -62,7 +63,7 @@ pub fn view(state: State, number: WaybillNumber) -> WaybillView {
   claim if succeeds and state.is_valid() {
     counts = result.counts
     state.waybills.row(number) is some(stored)
-      and counts.warehouse + counts.assigned + counts.in_air + counts.delivered
+      and counts.warehouse + counts.assigned + counts.in_air + counts.delivered + counts.missing
         == stored.piece_count
       and (result.delivery is :complete) == every piece in own { piece.place is :delivered }
   }

@@ -1,0 +1,129 @@
+import tasks
+import server/scenarios { Reply }
+import ./desk { Team, check_piece }
+
+with scenarios
+
+const waybill = "074-00000001"
+const p: Text = "074-00000001-1"
+const q: Text = "074-00000001-2"
+const r: Text = "074-00000001-3"
+const flight_a = "KL641-2027-03-02-AMS"
+const flight_b = "DL100-2027-03-02-JFK"
+const flight_c = "KL643-2027-03-02-AMS"
+
+// The pieces p, q and r are bound from AMS to LAX. They weigh 10, 20 and 30 kg, and have passed.
+// Flights A and C go from AMS to JFK, and B from there to LAX.
+fn with_shipment(scene: fn(Team)) {
+  desk.with_desk(team => {
+    shipment = desk.shipment(waybill, [("10", "FOOD"), ("20", "FOOD"), ("30", "FOOD")])
+    expect team.agent.post("/waybills", shipment.replace("JFK", "LAX")).status() == 201
+    for id in [p, q, r] {
+      expect check_piece(team.screener, id, "passed").status() == 201
+    }
+
+    expect desk.add_flight(team, "KL641", "100") == flight_a
+    expect desk.add_flight(team, "KL643", "100") == flight_c
+    onward = desk.schedule("DL100", "100").replace("JFK", "LAX").replace("AMS", "JFK")
+    expect team.supervisor.post("/flights", onward).text_at("id") == flight_b
+    scene(team)
+  })
+}
+
+fn close_with(team: Team, flight: Str, ids: [Text]) {
+  expect desk.assign(team.agent, flight, ids).status() == 200
+  expect desk.close(team.supervisor, flight).status() == 200
+}
+
+fn expect_refusal(reply: Reply, code: Str, ids: [Text] = []) {
+  expect reply.status() == 409 and reply.text_at("error") == code
+  if not ids.is_empty() { expect reply.json_at("details.pieces") == json.encode(ids) }
+}
+
+fn expect_piece(team: Team, id: Str, kind: Str, airport: Str, screening: Str) {
+  shown = team.agent.get("/pieces/{id}")
+  expect shown.json_at("place") == json.object().put("type", kind).put("airport", airport).finish()
+  expect shown.text_at("screening") == screening
+}
+
+// One field of each item in a reply's list.
+fn column(reply: Reply, list: Str, field: Str) -> List<Text> {
+  List.filled_by(reply.int_at("{list}.size"), at => reply.text_at("{list}.{at}.{field}"))
+}
+
+fn listed(team: Team, path: Str) -> List<Text> { column(team.agent.get(path), "items", "id") }
+
+fn events(team: Team, id: Str) -> Text {
+  column(team.agent.get("/pieces/{id}/history"), "items", "event.type").join(" ")
+}
+
+fn last_event(team: Team, id: Str) -> Text {
+  entries = team.agent.get("/pieces/{id}/history")
+  entries.json_at("items.{entries.int_at("items.size") - 1}.event")
+}
+
+test "one report takes pieces off two closed flights, and reopens both" {
+  with_shipment(team => {
+    close_with(team, flight_a, [p, q])
+    close_with(team, flight_c, [r])
+    reported = desk.report_missing(team.agent, waybill, [p, r])
+    expect reported.status() == 200 and reported.body == team.agent.get("/waybills/{waybill}").body
+    expect reported.json_at("counts")
+      == `{"warehouse":0,"assigned":1,"in_air":0,"delivered":0,"missing":2}`
+
+    for (id, flight, load) in [(p, flight_a, "20.000"), (r, flight_c, "0.000")] {
+      expect_piece(team, id, "missing", "AMS", "unscreened")
+      expect last_event(team, id)
+        == `{"type":"missing","airport":"AMS","flight":"` + flight + `","reason":"Not at the ramp"}`
+      shown = team.agent.get("/flights/{flight}")
+      expect shown.text_at("status") == "open" and shown.json_at("load_kg") == load
+      manifests = team.agent.get("/flights/{flight}/manifests")
+      expect column(manifests, "items", "withdrawn.by") == ["ann"]
+      expect manifests.json_at("items.0.withdrawn.cause")
+        == `{"type":"missing","reason":"Not at the ramp"}`
+    }
+
+    expect_refusal(desk.depart(team.supervisor, flight_a), "wrong_status")
+    expect desk.close(team.supervisor, flight_a).status() == 200
+    expect column(team.agent.get("/flights/{flight_a}/manifests/2"), "pieces", "id") == [q]
+    expect team.agent.get("/pieces/{q}").text_at("screening") == "passed"
+  })
+}
+
+test "each piece is missing where it should have been, and a manifest is withdrawn only once" {
+  with_shipment(team => {
+    _ = desk.assign(team.agent, flight_a, [p, r])
+    desk.fly(team, flight_a)
+    close_with(team, flight_b, [p, r])
+    expect desk.report_missing(team.agent, waybill, [p, q, r]).int_at("counts.missing") == 3
+    for id in [p, r] { expect_piece(team, id, "missing", "JFK", "unscreened") }
+    expect_piece(team, q, "missing", "AMS", "unscreened")
+    expect events(team, q) == "accepted screened missing"
+    manifests = team.agent.get("/flights/{flight_b}/manifests")
+    expect column(manifests, "items", "withdrawn.cause.type") == ["missing"]
+
+    expect listed(team, "/warehouses/AMS/pieces").is_empty()
+    expect listed(team, "/flights/{flight_b}/pieces").is_empty()
+    expect_refusal(desk.assign(team.agent, flight_c, [q]), "not_available", [q])
+    expect_refusal(desk.offload(team.agent, flight_b, [p]), "not_aboard", [p])
+  })
+}
+
+test "a report that races a departure either stops it or is refused" {
+  with_shipment(team => {
+    close_with(team, flight_a, [p, q])
+    statuses = simulate(only: [], () => {
+      tasks.all(
+        () => desk.depart(team.supervisor, flight_a).status(),
+        () => desk.report_missing(team.agent, waybill, [p]).status(),
+      )
+    })
+
+    outcome = (
+      team.agent.get("/flights/{flight_a}").text_at("status"),
+      team.agent.get("/pieces/{p}").text_at("place.type"),
+    )
+    expect (statuses == (200, 409) and outcome == ("departed", "in_air"))
+      or (statuses == (409, 200) and outcome == ("open", "missing"))
+  })
+}
