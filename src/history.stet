@@ -34,9 +34,11 @@ pub type Verdict = passed | failed
 
 pub data Check is Json { result: Verdict, method: Words, note: Words? }
 
-// A pass needs the piece at hand, but its image can still fail it after take-off.
+// A pass needs the piece at hand, but its image can still fail it after take-off, or while it's
+// missing.
 pub fn Check.reaches(self, place: Place) -> Bool {
-  place is :warehouse(_) | :assigned(_) or (place is :in_air(_) and @result is :failed)
+  place is :warehouse(_) | :assigned(_)
+    or (place is :in_air(_) | :missing(_) and @result is :failed)
 }
 
 // Each piece's entries are numbered from 0.

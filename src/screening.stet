@@ -29,8 +29,8 @@ pub fn screen(edit state: State, tx: Tx, id: PieceId, check: Check) {
       some(:warehouse(_) | :assigned(_)) => check.result is :failed
         or check.note is not none
         or (old state).pieces.row(id.key())?.screening is not some(:failed)
-      some(:in_air(_)) => check.result is :failed
-      some(:delivered | :missing(_)) | none => false
+      some(:in_air(_) | :missing(_)) => check.result is :failed
+      some(:delivered) | none => false
     }
   }
 
@@ -65,7 +65,7 @@ pub fn screen(edit state: State, tx: Tx, id: PieceId, check: Check) {
   var piece = state.piece(id.key())
   if not check.reaches(piece.place) {
     fail error.conflict(
-      "only a piece that we hold on the ground can be checked",
+      "a piece can't be passed while it's in the air or missing, or checked once it's delivered",
       code: "out_of_reach",
     )
   }

@@ -326,7 +326,7 @@ pub State is saved_state.Stored {
     proved require kept_limits
 
     kept_reach = tx.keeps_rule(
-      "a piece isn't passed in the air, or checked once it's delivered",
+      "a piece isn't passed in the air or while it's missing, or checked once it's delivered",
       checks_are_in_reach(before, after),
     )
     proved require kept_reach

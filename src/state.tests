@@ -193,15 +193,16 @@ test "a piece can't change airports without a flight" {
   expect breaks("that's possible", :agent, state => place(edit state, 4, :delivered))
 }
 
-test "a piece can only be failed in the air, and can't be checked once it's delivered" {
-  (result, to) = (each(history.Verdict.all), each(Place.in_air("closed"), Place.delivered))
+test "a piece can only be failed in the air or while missing, and can't be checked once delivered" {
+  result = each(history.Verdict.all)
+  to = each(Place.in_air("closed"), Place.missing("AMS"), Place.delivered)
   var before = desk_state()
   place(edit before, 1, to)
   var after = copy before
   tx = saved_state.fake_tx("sam", Moment.epoch())
   check = history.Check { result, method: "x-ray", note: "a second look" }
   add_entry(edit after.history, tx, (waybill_number, 1), :screened(check))
-  expect checks_are_in_reach(before, after) == (result is :failed and to is :in_air(_))
+  expect checks_are_in_reach(before, after) == (result is :failed and to is not :delivered)
 }
 
 test "a failure can't be cleared, except by a pass with a note" {

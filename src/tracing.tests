@@ -127,3 +127,20 @@ test "a report that races a departure either stops it or is refused" {
       or (statuses == (409, 200) and outcome == ("open", "missing"))
   })
 }
+
+test "a missing piece keeps a failure, and can be failed but not passed" {
+  with_shipment(team => {
+    _ = check_piece(team.screener, p, "failed")
+    expect desk.report_missing(team.agent, waybill, [p, q]).status() == 200
+    for (id, screening) in [(p, "failed"), (q, "unscreened")] {
+      refused = desk.pass_with_note(team.screener, id)
+      expect_refusal(refused, "out_of_reach")
+      expect refused.text_at("message").contains("can't be passed while it's in the air or missing")
+      expect last_event(team, id) == `{"type":"missing","airport":"AMS","reason":"Not at the ramp"}`
+      expect_piece(team, id, "missing", "AMS", screening)
+    }
+
+    expect check_piece(team.screener, q, "failed").status() == 201
+    expect_piece(team, q, "missing", "AMS", "failed")
+  })
+}
