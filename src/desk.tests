@@ -146,3 +146,8 @@ pub fn report_missing(client: TestClient, waybill: Str, ids: [Text]) -> Reply {
   body = json.object().put("pieces", ids).put("reason", "Not at the ramp").finish()
   client.post("/waybills/{waybill}/missing", body)
 }
+
+pub fn report_found(client: TestClient, waybill: Str, ids: [Text], airport: Str) -> Reply {
+  body = json.object().put("pieces", ids).put("airport", airport).finish()
+  client.post("/waybills/{waybill}/found", body)
+}

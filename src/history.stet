@@ -16,6 +16,7 @@ pub type Event =
   | arrived(Arrival)
   | delivered(Receipt)
   | missing(Loss)
+  | found(Recovery)
 
 pub Event is Json { tag = :member("type") }
 
@@ -29,6 +30,7 @@ pub data Receipt { airport: Airport, received_by: Words }
 
 // It has no flight if the piece was in a warehouse.
 pub data Loss { airport: Airport, flight: Text?, reason: Words }
+pub data Recovery { airport: Airport }
 
 pub type Verdict = passed | failed
 

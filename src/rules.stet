@@ -80,6 +80,7 @@ fn State.allows_move(self, number: WaybillNumber, from: Place?, to: Place) -> Bo
     (some(:assigned(id)), :missing(airport)) => @flights.get(id) is some(flight)
       and flight.status is :open
       and flight.schedule.origin == airport
+    (some(:missing(_)), :warehouse(_)) => true
     // It has been checked. `checks_are_in_reach` says which checks are possible there.
     else => from == some(to) and to is not :delivered
   }

@@ -183,7 +183,9 @@ test "of all the moves between two places, just these are possible" {
     expect state.allows_move(waybill_number, none, to) == (to == :warehouse("AMS"))
     for from in places {
       is_check = from == to and to is not :delivered
-      expect state.allows_move(waybill_number, from, to) == (is_check or possible.has((from, to)))
+      is_find = (from, to) is (:missing(_), :warehouse(_))
+      expect state.allows_move(waybill_number, from, to)
+        == (is_check or is_find or possible.has((from, to)))
     }
   }
 }

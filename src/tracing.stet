@@ -1,12 +1,12 @@
-// Reporting pieces missing on the ground.
+// Reporting pieces missing on the ground, and finding them again.
 import error
 import json { Json }
 import server/http { Request, Response }
 import server/saved_state { Tx }
 import server/verbs { Verbs }
 import ./access { Agent }
-import ./cargo { PieceId, PieceKey, WaybillNumber }
-import ./history { Loss }
+import ./cargo { Airport, PieceId, PieceKey, WaybillNumber }
+import ./history { Loss, Recovery }
 import ./manifest { Reason }
 import ./reopening
 import ./selection { Selection }
@@ -16,6 +16,7 @@ import ./words { Words }
 
 pub fn add_routes(edit router: http.Router<Text>) {
   router.write("POST /waybills/:number/missing", post_missing)
+  router.write("POST /waybills/:number/found", post_found)
 }
 
 data Report is Json { pieces: Selection, reason: Words }
@@ -52,4 +53,32 @@ fn mark_missing(edit state: State, tx: Tx, key: PieceKey, reason: Words) {
   }
 
   state.move_pieces(tx, [key], :missing(loss.airport), :missing(loss))
+}
+
+data Find is Json { pieces: Selection, airport: Airport }
+
+fn post_found(agent: Agent, request: Request, number: WaybillNumber, body: Find) -> Response {
+  database.write(request, agent.caller, (state, tx) => {
+    report_found(edit state, tx, number, body.pieces, body.airport)
+    http.json_of(200, waybills.view(state, number))
+  })
+}
+
+// It can be any airport, since cargo gets left behind or loaded on the wrong aircraft.
+fn report_found(
+  edit state: State,
+  tx: Tx,
+  number: WaybillNumber,
+  ids: [PieceId],
+  airport: Airport,
+) {
+  selection.check_waybill(state, number, ids)
+  selection.check(
+    state,
+    ids,
+    error.conflict("these pieces aren't missing", code: "not_missing"),
+    (_, piece) => piece.place is :missing(_),
+  )
+
+  state.move_pieces(tx, ids.map(id => id.key()), :warehouse(airport), :found(Recovery { airport }))
 }

@@ -142,5 +142,104 @@ test "a missing piece keeps a failure, and can be failed but not passed" {
 
     expect check_piece(team.screener, q, "failed").status() == 201
     expect_piece(team, q, "missing", "AMS", "failed")
+
+    found = desk.report_found(team.agent, waybill, [p, q], "NBO")
+    expect found.status() == 200 and found.body == team.agent.get("/waybills/{waybill}").body
+    expect listed(team, "/warehouses/NBO/pieces") == [p, q]
+    for id in [p, q] { expect_piece(team, id, "warehouse", "NBO", "failed") }
+    expect_refusal(check_piece(team.screener, p, "passed"), "note_required")
+  })
+}
+
+test "only an agent reports or finds a piece, and of two who find it at once just one succeeds" {
+  with_shipment(team => {
+    others = [team.screener, team.supervisor]
+    for other in others {
+      expect desk.report_missing(other, waybill, [p]).status() == 403
+    }
+
+    expect desk.report_missing(team.agent, waybill, [p]).status() == 200
+    expect_refusal(desk.report_missing(team.agent, waybill, [p]), "not_available", [p])
+    for other in others {
+      expect desk.report_found(other, waybill, [p], "AMS").status() == 403
+    }
+
+    expect_refusal(desk.report_found(team.agent, waybill, [p, q], "AMS"), "not_missing", [q])
+
+    (agents, airports) = ([team.agent, desk.hire("bo", "agent")], ["AMS", "JFK"])
+    replies = simulate(only: [], () => {
+      tasks.map_index(2, i => desk.report_found(agents[i], waybill, [p], airports[i]))
+    })
+
+    winner = replies.find_where(reply => reply.status() == 200) else panic("nobody found it")
+    expect_refusal(replies[1 - winner], "not_missing", [p])
+    for i, airport in airports {
+      expect listed(team, "/warehouses/{airport}/pieces").has(p) == (i == winner)
+    }
+
+    expect events(team, p) == "accepted screened missing found"
+  })
+}
+
+test "when two agents report a piece while a third assigns it, it goes missing once" {
+  with_shipment(team => {
+    (bo, cy) = (desk.hire("bo", "agent"), desk.hire("cy", "agent"))
+    (first, second, assigned) = simulate(only: [], () => {
+      tasks.all(
+        () => desk.report_missing(team.agent, waybill, [p, q]).status(),
+        () => desk.report_missing(bo, waybill, [r, q]).status(),
+        () => desk.assign(cy, flight_a, [q]).status(),
+      )
+    })
+
+    expect (first, second) is (200, 409) | (409, 200)
+    expect (assigned == 200 and events(team, q) == "accepted screened assigned missing")
+      or (assigned == 409 and events(team, q) == "accepted screened missing")
+    expect team.agent.get("/flights/{flight_a}").json_at("load_kg") == "0.000"
+    expect team.agent.get("/waybills/{waybill}").json_at("counts")
+      == `{"warehouse":1,"assigned":0,"in_air":0,"delivered":0,"missing":2}`
+  })
+}
+
+test "a piece can go missing again, and needs a new pass each time" {
+  with_shipment(team => {
+    for _ in 0..2 {
+      expect desk.report_missing(team.agent, waybill, [p]).status() == 200
+      expect desk.report_found(team.agent, waybill, [p], "AMS").status() == 200
+      expect desk.assign(team.agent, flight_a, [p]).status() == 200
+      expect_refusal(desk.close(team.supervisor, flight_a), "manifest_blocked")
+      expect check_piece(team.screener, p, "passed").status() == 201
+      expect desk.close(team.supervisor, flight_a).status() == 200
+    }
+
+    expect events(team, p) == "accepted screened" + " missing found assigned screened".repeat(2)
+  })
+}
+
+test "a report or a find that names the wrong waybill or pieces is refused whole" {
+  (route, field) = each(("missing", "reason"), ("found", "airport"))
+  with_shipment(team => {
+    foreign = desk.accept(team, "074-00000002", [("1", "MAIL")])[0]
+    if route == "found" { _ = desk.report_missing(team.agent, waybill, [p]) }
+    (path, before) = ("/waybills/{waybill}/{route}", events(team, p))
+    unknown = "{waybill}-4"
+    for (id, code) in [(foreign, "wrong_waybill"), (unknown, "unknown_pieces")] {
+      body = json.object().put("pieces", [p, id]).put(field, "AMS").finish()
+      expect_refusal(team.agent.post(path, body), code, [id])
+    }
+
+    good = json.object().put("pieces", [p]).put(field, "AMS").finish()
+    expect team.agent.post("/waybills/074-00000003/{route}", good).status() == 404
+    named = json.quote(p)
+    for bad in [
+      good.replace(named, ""),
+      good.replace(named, "{named},{named}"),
+      good.replace("AMS", " "),
+    ] {
+      expect team.agent.post(path, bad).status() == 400
+    }
+
+    expect events(team, p) == before
+    expect team.agent.post(path, good).status() == 200
   })
 }

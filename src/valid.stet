@@ -145,12 +145,13 @@ spec fn alarms_are_heeded(before: State, after: State) -> Bool {
 }
 
 // The harm that the rule on moves is there to stop, in other words: a delivered piece never comes
-// back, and a piece only gets to another airport by landing there.
+// back, and a piece only gets to another airport by landing there, or by being found there.
 spec fn journeys_are_real(before: State, after: State) -> Bool {
   every key: PieceKey {
     if before.pieces.row(key) is some(was) {
       (if was.place is :delivered { after.pieces.row(key) == some(was) })
         and (after.last_airport(key) == before.last_airport(key)
+          or (was.place is :missing(_) and after.pieces.row(key)?.place is some(:warehouse(_)))
           or (was.place is :in_air(id)
             and after.flights.row(id) is some(flight)
             and flight.status is :arrived
@@ -205,5 +206,6 @@ spec fn has_happened(before: State, after: State, key: PieceKey, event: Event) -
         none => from == some(:warehouse(it.airport))
         some(id) => from == some(:assigned(id))
       }
+    :found(it) => from is some(:missing(_)) and to == :warehouse(it.airport)
   }
 }

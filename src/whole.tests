@@ -20,7 +20,7 @@ fn set_up(name: Str) -> Customer {
   (food, acid, waybill) = ("FOOD{serial}", "ACID{serial}", "074-0000000{serial}")
   for code in [food, acid] { _ = desk.add_category(team.supervisor, code) }
   _ = desk.forbid(team.supervisor, food, acid)
-  ids = desk.accept(team, waybill, List.filled(12, ("1", food[..])) + [("1", acid[..])])
+  ids = desk.accept(team, waybill, List.filled(14, ("1", food[..])) + [("1", acid[..])])
   for id in ids { _ = desk.check_piece(team.screener, id, "passed") }
 
   [flown, flying, closed, open] = [1, 2, 3, 4].map(
@@ -38,7 +38,8 @@ fn set_up(name: Str) -> Customer {
   _ = desk.close(team.supervisor, open)
   _ = desk.reopen(team.supervisor, open)
   _ = desk.assign(team.agent, open, ids[7..8])
-  _ = desk.report_missing(team.agent, waybill, ids[8..10])
+  _ = desk.report_missing(team.agent, waybill, ids[8..12])
+  _ = desk.report_found(team.agent, waybill, ids[8..10], "AMS")
 
   writes = "POST PUT PATCH DELETE /* except"
   agents_routes = "/waybills/* /flights/:id/assign /flights/:id/offload"
