@@ -16,6 +16,7 @@ pub fn add_routes(edit router: http.Router<Text>) {
   router.read("GET /waybills/:number/pieces", list_on_waybill)
   router.read("GET /warehouses/:airport/pieces", list_in_warehouse)
   router.read("GET /flights/:id/pieces", list_on_flight)
+  router.read("GET /missing/pieces", list_missing)
 }
 
 pub data PieceView is Json {
@@ -96,6 +97,24 @@ fn list_on_flight(_: AnyStaff, request: Request, id: Str, query: PageQuery) -> P
   database.read(request, state => {
     if not state.flights.has(id) { fail error.not_found() }
     rows = state.pieces.all_with_key(it => it.flight, id)
+    Page.of(rows.page(query.from, query.limit, (key, piece) => view(PieceId.of(key), piece)))
+  })
+}
+
+data Filter is http.Query { airport: Airport? }
+
+fn list_missing(
+  _: AnyStaff,
+  request: Request,
+  filter: Filter,
+  query: PageQuery,
+) -> Page<PieceView> {
+  database.read(request, state => {
+    rows = match filter.airport {
+      none => state.pieces.all_with_key(it => it.missing, true)
+      some(airport) => state.pieces.all_with_key(it => it.missing_at, airport)
+    }
+
     Page.of(rows.page(query.from, query.limit, (key, piece) => view(PieceId.of(key), piece)))
   })
 }

@@ -31,6 +31,9 @@ pub data PieceIndexes {
   warehouse: store.Index<Airport>,
   flight: store.Index<Text>,
   goods: store.Index<(Text, Category)>,  // by flight and category
+  missing_at: store.Index<Airport>,
+  // They share the key `true`, so they're listed by id and not by airport.
+  missing: store.Index<Bool>,
 }
 
 pub PieceIndexes is store.Indexes<PieceKey, Piece> {
@@ -39,6 +42,11 @@ pub PieceIndexes is store.Indexes<PieceKey, Piece> {
     if piece.place.flight() is some(flight) {
       @flight.add(flight)
       @goods.add((flight, piece.category))
+    }
+
+    if piece.place is :missing(airport) {
+      @missing_at.add(airport)
+      @missing.add(true)
     }
   }
 }

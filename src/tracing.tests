@@ -243,3 +243,31 @@ test "a report or a find that names the wrong waybill or pieces is refused whole
     expect team.agent.post(path, good).status() == 200
   })
 }
+
+test "the tracing list has the pieces that are missing now, in pages and in the order of their ids" {
+  with_shipment(team => {
+    later = desk.accept(team, "074-00000002", List.filled(10, ("1", "MAIL")))
+    _ = desk.assign(team.agent, flight_a, [q])
+    desk.fly(team, flight_a)
+    _ = desk.report_missing(team.agent, "074-00000002", later)
+    _ = desk.report_missing(team.agent, waybill, [r, q, p])
+
+    first = team.screener.get("/missing/pieces?limit=2")
+    expect column(first, "items", "id") == [p, q]
+    expect first.json_at("items.1") == team.agent.get("/pieces/{q}").body
+    expect listed(team, "/missing/pieces?from={first.text_at("next")}") == [r] + later
+    at_origin = team.supervisor.get("/missing/pieces?airport=AMS&limit=2")
+    expect column(at_origin, "items", "id") == [p, r]
+    expect listed(team, "/missing/pieces?airport=AMS&from={at_origin.text_at("next")}") == later
+    expect listed(team, "/missing/pieces?airport=JFK") == [q]
+
+    _ = desk.report_found(team.agent, waybill, [q], "JFK")
+    expect team.agent.get("/missing/pieces?airport=JFK").body == `{"items":[],"next":null}`
+    expect listed(team, "/missing/pieces?airport=") == [p, r] + later
+    for airport in ["jfk", "JFKX"] {
+      expect team.agent.get("/missing/pieces?airport={airport}").status() == 400
+    }
+
+    expect desk.admin().get("/missing/pieces").status() == 403
+  })
+}
