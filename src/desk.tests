@@ -130,6 +130,11 @@ pub fn arrive(client: TestClient, flight: Str) -> Reply {
   client.post("/flights/{flight}/arrive", "")
 }
 
+pub fn arrive_short(client: TestClient, flight: Str, ids: [Text]) -> Reply {
+  body = json.object().put("missing", ids).put("reason", "Not on the pallet").finish()
+  client.post("/flights/{flight}/arrive", body)
+}
+
 // Takes an open flight to its destination.
 pub fn fly(team: Team, flight: Str) {
   expect close(team.supervisor, flight).status() == 200

@@ -72,7 +72,7 @@ fn State.allows_move(self, number: WaybillNumber, from: Place?, to: Place) -> Bo
       and flight.schedule.origin == airport
     (some(:assigned(id)), :in_air(flown)) =>
       flown == id and @flights.get(id)?.status is some(:departed)
-    (some(:in_air(id)), :warehouse(airport)) => @flights.get(id) is some(flight)
+    (some(:in_air(id)), :warehouse(airport) | :missing(airport)) => @flights.get(id) is some(flight)
       and flight.status is :arrived
       and flight.schedule.destination == airport
     (some(:warehouse(airport)), :delivered) => @waybills.get(number)?.destination == some(airport)

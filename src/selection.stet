@@ -9,6 +9,10 @@ pub type Selection = List<PieceId>
   where 1 <= it.size <= max_pieces and Set.of(it).size == it.size,
     "must name 1 to 5,000 pieces, each of them once"
 
+pub type SelectionOrEmpty = List<PieceId>
+  where it.size <= max_pieces and Set.of(it).size == it.size,
+    "must name at most 5,000 pieces, each of them once"
+
 data AtFault is Json { pieces: List<PieceId> }
 
 // Fails with `refusal` unless each piece passes `is_fit`, and names those that don't.

@@ -178,6 +178,7 @@ test "of all the moves between two places, just these are possible" {
     (:warehouse("JFK"), :missing("JFK")),
     (:warehouse("LAX"), :missing("LAX")),
     (:assigned("open"), :missing("AMS")),
+    (:in_air("arrived"), :missing("JFK")),
   ]
   for to in places {
     expect state.allows_move(waybill_number, none, to) == (to == :warehouse("AMS"))
@@ -316,6 +317,24 @@ test "nobody can do another role's work" {
   expect breaks("only an agent", :screener, state => place(edit state, 4, :delivered))
   expect breaks("closes a flight", :agent, state => close(edit state, "empty"))
   expect not breaks("", :supervisor, state => close(edit state, "empty"))
+}
+
+test "an agent reports a piece on the ground and finds it, and a supervisor reports it on arrival" {
+  role = each(Role.all)
+  moves: List<(Place, Place, Role)> = [
+    (:warehouse("AMS"), :missing("AMS"), :agent),
+    (:assigned("open"), :missing("AMS"), :agent),
+    (:in_air("closed"), :missing("JFK"), :supervisor),
+    (:missing("JFK"), :warehouse("AMS"), :agent),
+  ]
+  for (from, to, owner) in moves {
+    var before = desk_state()
+    place(edit before, 4, from)
+    var after = copy before, tx = saved_state.fake_tx("ann", Moment.epoch(), role.code)
+    place(edit after, 4, to)
+    guard_roles(before, after, edit tx)
+    expect (tx.broken_rule is none) == (role == owner)
+  }
 }
 
 test "an agent changes a piece's screening only by ending its pass as it goes missing" {

@@ -1,5 +1,5 @@
 import tasks
-import server/scenarios { Reply }
+import server/scenarios { Reply, kill, start }
 import ./desk { Team, check_piece }
 
 with scenarios
@@ -269,5 +269,127 @@ test "the tracing list has the pieces that are missing now, in pages and in the 
     }
 
     expect desk.admin().get("/missing/pieces").status() == 403
+  })
+}
+
+fn send_off(team: Team, flight: Str, ids: [Text]) {
+  close_with(team, flight, ids)
+  expect desk.depart(team.supervisor, flight).status() == 200
+}
+
+// Flight A is in the air with all three pieces. It lands without r, and that outlasts a crash.
+fn land_without_r(team: Team) {
+  arrived = desk.arrive_short(team.supervisor, flight_a, [r])
+  expect arrived.status() == 200 and arrived.text_at("status") == "arrived"
+  expect_r_missing_at_jfk(team)
+  kill()
+  start([])
+  expect_r_missing_at_jfk(team)
+}
+
+fn expect_r_missing_at_jfk(team: Team) {
+  expect team.agent.get("/waybills/{waybill}").json_at("counts")
+    == `{"warehouse":2,"assigned":0,"in_air":0,"delivered":0,"missing":1}`
+  expect_piece(team, r, "missing", "JFK", "unscreened")
+  expect listed(team, "/warehouses/JFK/pieces") == [p, q]
+  expect listed(team, "/missing/pieces") == [r]
+  expect listed(team, "/missing/pieces?airport=JFK") == [r]
+  expect listed(team, "/missing/pieces?airport=AMS").is_empty()
+  expect team.agent.get("/flights/{flight_a}").json_at("load_kg") == "0.000"
+  expect team.agent.get("/flights/{flight_a}/manifests").int_at("items.size") == 1
+  manifest = team.agent.get("/flights/{flight_a}/manifests/1")
+  expect column(manifest, "pieces", "id") == [p, q, r] and manifest.json_at("withdrawn") == "null"
+  expect_refusal(desk.assign(team.agent, flight_b, [p, q, r]), "not_available", [r])
+}
+
+test "a piece that didn't arrive is found at the origin, and flies once it's passed again" {
+  with_shipment(team => {
+    send_off(team, flight_a, [p, q, r])
+    land_without_r(team)
+
+    expect desk.report_found(team.agent, waybill, [r], "AMS").status() == 200
+    expect listed(team, "/missing/pieces").is_empty()
+    expect desk.assign(team.agent, flight_c, [r]).status() == 200
+    refused = desk.close(team.supervisor, flight_c)
+    expect_refusal(refused, "manifest_blocked")
+    expect refused.json_at("details")
+      == `{"unscreened":["074-00000001-3"],"failed_screening":[],"incompatible":[],"pairs":[]}`
+    expect check_piece(team.screener, r, "passed").status() == 201
+    expect desk.close(team.supervisor, flight_c).status() == 200
+
+    expect events(team, r) == "accepted screened assigned departed missing found assigned screened"
+    entries = team.agent.get("/pieces/{r}/history")
+    expect entries.text_at("items.4.by") == "sue" and entries.text_at("items.5.by") == "ann"
+    expect entries.json_at("items.4.event")
+      == `{"type":"missing","airport":"JFK","flight":"KL641-2027-03-02-AMS",`
+        + `"reason":"Not on the pallet"}`
+    expect entries.json_at("items.5.event") == `{"type":"found","airport":"AMS"}`
+  })
+}
+
+test "a refused arrival or report changes nothing" {
+  with_shipment(team => {
+    send_off(team, flight_a, [p, q])
+    expect_refusal(desk.arrive_short(team.supervisor, flight_a, [q, r]), "not_aboard", [r])
+    unknown = "{waybill}-4"
+    expect_refusal(desk.arrive_short(team.supervisor, flight_a, [q, unknown]), "unknown_pieces", [
+      unknown,
+    ])
+    expect_refusal(desk.arrive_short(team.supervisor, flight_c, [q]), "wrong_status")
+    expect desk.arrive_short(team.supervisor, flight_a, [q, q]).status() == 400
+    path = "/flights/{flight_a}/arrive"
+    for body in [
+      `{"missing":["074-00000001-2"]}`,
+      `{"missing":["074-00000001-2"],"reason":null}`,
+      `{"missing":["074-00000001-2"],"reason":" "}`,
+      `{"pieces":["074-00000001-2"],"reason":"Not on the pallet"}`,
+      `{"missing":["074-00000001-2"`,
+      `["074-00000001-2"]`,
+    ] {
+      expect team.supervisor.post(path, body).status() == 400
+    }
+
+    expect_refusal(desk.report_missing(team.agent, waybill, [q, r]), "not_available", [q])
+    expect team.agent.get("/flights/{flight_a}").text_at("status") == "departed"
+    expect_piece(team, r, "warehouse", "AMS", "passed")
+    expect team.supervisor.post(path, `{"missing":[]}`).status() == 200
+    expect listed(team, "/warehouses/JFK/pieces") == [p, q]
+  })
+}
+
+test "a flight arrives whole if no piece is named" {
+  body = each("", `{}`, `{"reason":"All there"}`, `{"missing":[],"reason":"All there"}`)
+  with_shipment(team => {
+    send_off(team, flight_a, [p, q])
+    expect team.supervisor.post("/flights/{flight_a}/arrive", body).status() == 200
+    for id in [p, q] { expect_piece(team, id, "warehouse", "JFK", "passed") }
+  })
+}
+
+test "a flight can arrive with none of its pieces, and one that failed in the air stays failed" {
+  with_shipment(team => {
+    send_off(team, flight_a, [p, q])
+    _ = check_piece(team.screener, p, "failed")
+    expect desk.arrive_short(team.supervisor, flight_a, [p, q]).text_at("status") == "arrived"
+    expect_piece(team, p, "missing", "JFK", "failed")
+    expect_piece(team, q, "missing", "JFK", "unscreened")
+  })
+}
+
+test "a delivery isn't complete until the missing piece is found, and it then needs no check" {
+  with_shipment(team => {
+    _ = desk.assign(team.agent, flight_a, [p, q, r])
+    desk.fly(team, flight_a)
+    send_off(team, flight_b, [p, q, r])
+    expect desk.arrive_short(team.supervisor, flight_b, [q]).status() == 200
+    expect_refusal(desk.deliver(team.agent, waybill, [p, q, r]), "not_available", [q])
+    partial = desk.deliver(team.agent, waybill, [p, r])
+    expect partial.text_at("delivery") == "partial"
+    expect partial.int_at("counts.delivered") == 2 and partial.int_at("counts.missing") == 1
+    expect_refusal(desk.report_missing(team.agent, waybill, [p]), "not_available", [p])
+
+    expect desk.report_found(team.agent, waybill, [q], "LAX").status() == 200
+    expect_piece(team, q, "warehouse", "LAX", "unscreened")
+    expect desk.deliver(team.agent, waybill, [q]).text_at("delivery") == "complete"
   })
 }

@@ -204,7 +204,7 @@ spec fn has_happened(before: State, after: State, key: PieceKey, event: Event) -
         == (if earlier is some(:failed) { Screening.failed } else { Screening.unscreened })
       and match it.flight {
         none => from == some(:warehouse(it.airport))
-        some(id) => from == some(:assigned(id))
+        some(id) => from == some(:assigned(id)) or from == some(:in_air(id))
       }
     :found(it) => from is some(:missing(_)) and to == :warehouse(it.airport)
   }

@@ -20,14 +20,18 @@ fn set_up(name: Str) -> Customer {
   (food, acid, waybill) = ("FOOD{serial}", "ACID{serial}", "074-0000000{serial}")
   for code in [food, acid] { _ = desk.add_category(team.supervisor, code) }
   _ = desk.forbid(team.supervisor, food, acid)
-  ids = desk.accept(team, waybill, List.filled(14, ("1", food[..])) + [("1", acid[..])])
+  ids = desk.accept(team, waybill, List.filled(16, ("1", food[..])) + [("1", acid[..])])
   for id in ids { _ = desk.check_piece(team.screener, id, "passed") }
 
-  [flown, flying, closed, open] = [1, 2, 3, 4].map(
+  [flown, flying, closed, open, short] = [1, 2, 3, 4, 5].map(
     leg => desk.add_flight(team, "KL{serial}{leg}", "4")
-  ) else panic("four flights")
+  ) else panic("five flights")
   _ = desk.assign(team.agent, flown, ids[..4])
   desk.fly(team, flown)
+  _ = desk.assign(team.agent, short, ids[14..16])
+  _ = desk.close(team.supervisor, short)
+  _ = desk.depart(team.supervisor, short)
+  _ = desk.arrive_short(team.supervisor, short, ids[14..16])
   _ = desk.deliver(team.agent, waybill, ids[..2])
   _ = desk.assign(team.agent, flying, ids[4..5])
   _ = desk.close(team.supervisor, flying)
