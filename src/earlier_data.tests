@@ -2,22 +2,14 @@
 // pair ACID and FOOD, and a waybill with a piece of each. Both have passed, and the first had
 // failed before that. No check has a note. The journal's unused end has been cut off.
 import server/scenarios
-import ./desk { Team, hire }
+import ./desk
 
 with scenarios
 
 const saved = embed "earlier_data/"
 
 test "an earlier release's pairs and passes stand, and a pair has no entry until it's removed" {
-  paths = saved.map(((name, _)) => "data/{name}")
-  files = List.filled_by(saved.size, at => (paths[at][..], saved[at].1))
-  desk.with_server(files, () => {
-    team = Team {
-      agent: hire("al", "agent"),
-      screener: hire("sid", "screener"),
-      supervisor: hire("sol", "supervisor"),
-    }
-
+  desk.with_saved_desk(saved, team => {
     expect team.agent.get("/incompatibilities/history").body == `{"items":[],"next":null}`
     flight = desk.add_flight(team, "KL641", "100")
     expect desk.assign(team.agent, flight, ["074-00000001-1", "074-00000001-2"]).status() == 200

@@ -393,3 +393,16 @@ test "a delivery isn't complete until the missing piece is found, and it then ne
     expect desk.deliver(team.agent, waybill, [q]).text_at("delivery") == "complete"
   })
 }
+
+// The last release without missing pieces saved this, with all three in the air on flight A. The
+// journal's unused end has been cut off.
+const saved_in_air = embed "in_air_data/"
+
+test "a flight that left under an earlier release can arrive a piece short" {
+  desk.with_saved_desk(saved_in_air, team => {
+    expect team.agent.get("/waybills/{waybill}").json_at("counts")
+      == `{"warehouse":0,"assigned":0,"in_air":3,"delivered":0,"missing":0}`
+    expect listed(team, "/missing/pieces").is_empty()
+    land_without_r(team)
+  })
+}

@@ -1,0 +1,2 @@
+
+3272159230 6225 18 2 3530
