@@ -29,7 +29,7 @@ fn flight_id(leg: Int) -> Text { "{routes[leg].number}-2027-03-02-{routes[leg].f
 const capacity = 8
 const pairs: List<(Text, Text)> = [("ACID", "FOOD"), ("ACID", "MAIL"), ("FOOD", "FUEL")]
 
-type Spot = warehouse(Text) | aboard(leg: Int) | delivered
+type Spot = warehouse(Text) | aboard(leg: Int) | delivered | missing(Text)
 
 // Who did something, and in which step. Step 0 is the setting up.
 data Stamp { by: Text, step: Int }
@@ -102,6 +102,10 @@ fn Model.are_all_at(self, chosen: [Int], spot: Spot) -> Bool {
   chosen.all(at => @parcels[at].spot == spot)
 }
 
+fn Model.share_a_booking(self, chosen: [Int]) -> Bool {
+  chosen.all(at => @parcels[at].booking == @parcels[chosen[0]].booking)
+}
+
 fn Model.broken_bans(self, leg: Int) -> List<(Text, Text)> {
   goods = @aboard(leg).map(at => @parcels[at].goods)
   @bans.keys().sorted().map(at => pairs[at]).filter(((a, b)) => goods.has(a) and goods.has(b))
@@ -126,6 +130,17 @@ fn Model.move(edit self, chosen: [Int], spot: Spot, event: Str) {
     @parcels[at].spot = spot
     @record(at, event)
   }
+}
+
+fn Model.lose(edit self, at: Int, airport: Str, leg: Int?, reason: Str) {
+  event = match leg {
+    none => tagged("missing", [("airport", airport), ("reason", reason)])
+    some(on) =>
+      tagged("missing", [("airport", airport), ("flight", flight_id(on)), ("reason", reason)])
+  }
+
+  @move([at], :missing(airport), event)
+  if @parcels[at].screening == "passed" { @parcels[at].screening = "unscreened" }
 }
 
 fn Model.issue(edit self, leg: Int) {
@@ -153,14 +168,18 @@ type Action =
   | depart
   | arrive
   | deliver
+  | lose
+  | arrive_short
+  | find
 
-// A check is of the first chosen parcel, and a delivery is under that one's booking.
+// A check is of the first chosen parcel, and a delivery, a loss or a find is under that one's
+// booking. A find is at the leg's destination, which can be any of the airports.
 data Step { action: Action, shift: Int = 0, leg: Int = 0, pair: Int = 0, chosen: List<Int> = [] }
 
 // Each shift has its own agent, screener and supervisor.
 fn Step.person(self) -> Str {
   match @action {
-    :assign | :offload | :deliver => ["ann", "al"][@shift]
+    :assign | :offload | :deliver | :lose | :find => ["ann", "al"][@shift]
     :pass | :pass_with_note | :reject => ["sam", "sid"][@shift]
     else => ["sue", "sol"][@shift]
   }
@@ -192,7 +211,7 @@ fn Model.act(edit self, step: Step) -> Bool {
     }
     :pass | :pass_with_note | :reject => {
       if @kind(chosen[0]) == "delivered" { return false }
-      if @kind(chosen[0]) == "in_air" and action is not :reject { return false }
+      if @kind(chosen[0]) is "in_air" | "missing" and action is not :reject { return false }
       if @parcels[chosen[0]].screening == "failed" and action is :pass { return false }
       verdict = if action is :reject { "failed" } else { "passed" }
       var fields: List<(Str, Str)> = [("result", verdict), ("method", "x-ray")]
@@ -227,18 +246,42 @@ fn Model.act(edit self, step: Step) -> Bool {
       @move(@aboard(leg), :aboard(leg), event.finish())
       @legs[leg].status = "departed"
     }
-    :arrive => {
+    :arrive | :arrive_short => {
       if status != "departed" { return false }
+      if action is :arrive_short {
+        if not @are_all_at(chosen, :aboard(leg)) { return false }
+        for at in chosen { @lose(at, to, leg, "Not on the pallet") }
+      }
+
       @move(@aboard(leg), :warehouse(to), tagged("arrived", [("flight", flight), ("airport", to)]))
       @legs[leg].status = "arrived"
     }
     :deliver => {
       booking = @parcels[chosen[0]].booking
-      if chosen.any(at => @parcels[at].booking != booking) { return false }
+      if not @share_a_booking(chosen) { return false }
       if not @are_all_at(chosen, :warehouse(bookings[booking].to)) { return false }
       receipt =
         tagged("delivered", [("airport", bookings[booking].to), ("received_by", "Bolt's driver")])
       @move(chosen, :delivered, receipt)
+    }
+    :lose => {
+      if not @share_a_booking(chosen) { return false }
+      if not chosen.all(at => @kind(at) is "warehouse" | "assigned") { return false }
+      for on, route in routes {
+        taken_off = @aboard(on).filter(at => chosen.has(at))
+        for at in taken_off { @lose(at, route.from, on, "Not at the ramp") }
+        if @legs[on].status == "closed" and not taken_off.is_empty() {
+          @withdraw(on, tagged("missing", [("reason", "Not at the ramp")]))
+        }
+      }
+
+      for at in chosen {
+        if @parcels[at].spot is :warehouse(airport) { @lose(at, airport, none, "Not at the ramp") }
+      }
+    }
+    :find => {
+      if not @share_a_booking(chosen) or chosen.any(at => @kind(at) != "missing") { return false }
+      @move(chosen, :warehouse(to), tagged("found", [("airport", to)]))
     }
   }
 
@@ -262,13 +305,24 @@ fn Model.kind(self, at: Int) -> Text {
     :warehouse(_) => "warehouse"
     :aboard(leg) => if @legs[leg].status == "departed" { "in_air" } else { "assigned" }
     :delivered => "delivered"
+    :missing(_) => "missing"
   }
 }
 
 // ## The requests
 
+const tracing_actions: List<Action> = [
+  :lose,
+  :lose,
+  :arrive_short,
+  :arrive_short,
+  :find,
+  :find,
+  :find,
+]
+
 // Cargo gets further if it's passed and assigned more often than it's failed and offloaded.
-const actions: List<Action> = Action.all + [
+const actions: List<Action> = Action.all.filter(action => not tracing_actions.has(action)) + [
   :pass_with_note,
   :pass_with_note,
   :assign,
@@ -314,6 +368,9 @@ fn near_miss(model: Model, step: Step) -> Str? {
     :pass_with_note
       if model.kind(chosen[0]) == "in_air" and model.parcels[chosen[0]].screening == "failed" =>
         "a note in the air"
+    :pass_with_note if model.kind(chosen[0]) == "missing" => "a pass while missing"
+    :lose if model.share_a_booking(chosen) and chosen.any(at => model.kind(at) == "in_air") =>
+      "a loss in the air"
     :close if is_open and model.broken_bans(leg).size > 1 => "two broken bans"
     :close if is_open and 0 < model.clashing(leg).size < loaded.size => "a bystander"
     :deliver
@@ -326,10 +383,10 @@ fn near_miss(model: Model, step: Step) -> Str? {
 // Most steps would be refused, so this usually draws again until the model allows one that's of
 // some use. It also holds each flight back for a while, since little can happen to one that has
 // left.
-fn draw(edit rng: random.Rng, model: Model, steps_so_far: Int) -> Step {
+fn draw(edit rng: random.Rng, model: Model, steps_so_far: Int, choices: [Action]) -> Step {
   (takes_any, takes_near_miss) = (rng.below(4) == 0, rng.below(2) == 0)
   loop {
-    action = actions[rng.below(actions.size)]
+    action = choices[rng.below(choices.size)]
     for _ in 0..20 {
       step = draw_step(edit rng, model, action)
       if action is :depart and steps_so_far < 20 + 15 * step.leg { continue }
@@ -345,7 +402,9 @@ fn draw(edit rng: random.Rng, model: Model, steps_so_far: Int) -> Step {
   }
 }
 
-const walks = 30
+// Cargo seldom gets far if it keeps going missing, so that only happens in the later walks.
+const walks_without_losses = 30
+const walks = 60
 
 // It starts with a flight that's ready to close, which chance would seldom arrange.
 fn walk(seed: Int) -> List<Step> {
@@ -353,8 +412,9 @@ fn walk(seed: Int) -> List<Step> {
   var steps = [0, 1, 4, 5, 6, 7].map(at => Step { action: :pass, chosen: [at] })
   steps.push(Step { action: :assign, chosen: [0, 1, 4] })
   for step in steps { _ = model.act(step) }
+  choices = if seed < walks_without_losses { actions } else { actions + tracing_actions }
   while steps.size < 100 {
-    step = draw(edit rng, model, steps.size)
+    step = draw(edit rng, model, steps.size, choices)
     _ = model.act(step)
     steps.push(step)
   }
@@ -390,6 +450,7 @@ fn set_up(team: Team, model: Model) {
 
 fn send(team: Team, model: Model, step: Step) -> Reply {
   (flight, ids, (first, second)) = (flight_id(step.leg), model.ids(step.chosen), pairs[step.pair])
+  waybill = bookings[model.parcels[step.chosen[0]].booking].number
   match step.action {
     :assign => desk.assign(team.agent, flight, ids)
     :offload => desk.offload(team.agent, flight, ids)
@@ -402,8 +463,10 @@ fn send(team: Team, model: Model, step: Step) -> Reply {
     :reopen => desk.reopen(team.supervisor, flight)
     :depart => desk.depart(team.supervisor, flight)
     :arrive => desk.arrive(team.supervisor, flight)
-    :deliver =>
-      desk.deliver(team.agent, bookings[model.parcels[step.chosen[0]].booking].number, ids)
+    :deliver => desk.deliver(team.agent, waybill, ids)
+    :lose => desk.report_missing(team.agent, waybill, ids)
+    :arrive_short => desk.arrive_short(team.supervisor, flight, ids)
+    :find => desk.report_found(team.agent, waybill, ids, routes[step.leg].to)
   }
 }
 
@@ -425,7 +488,7 @@ fn Model.blockers_json(self, leg: Int) -> Text {
 fn Model.place_json(self, at: Int) -> Text {
   place = json.object().put("type", @kind(at))
   match @parcels[at].spot {
-    :warehouse(airport) => place.put("airport", airport).finish()
+    :warehouse(airport) | :missing(airport) => place.put("airport", airport).finish()
     :aboard(leg) => place.put("flight", flight_id(leg)).finish()
     :delivered => place.finish()
   }
@@ -480,7 +543,7 @@ fn compare_waybill(team: Team, model: Model, booking: Int) {
 
   shown = team.agent.get("/waybills/{bookings[booking].number}")
   expect shown.json_at("weight_kg") == "{model.weight(own)}.000"
-  for kind in ["warehouse", "assigned", "in_air", "delivered"] {
+  for kind in ["warehouse", "assigned", "in_air", "delivered", "missing"] {
     expect shown.int_at("counts.{kind}") == own.count(at => model.kind(at) == kind)
   }
 
@@ -514,7 +577,12 @@ fn compare_all(team: Team, model: Model) {
   for airport in ["AMS", "JFK", "LAX"] {
     expect ids_in(team.agent.get("/warehouses/{airport}/pieces"), "items")
       == model.ids(model.those(parcel => parcel.spot == :warehouse(airport)))
+    expect ids_in(team.agent.get("/missing/pieces?airport={airport}"), "items")
+      == model.ids(model.those(parcel => parcel.spot == :missing(airport)))
   }
+
+  expect ids_in(team.agent.get("/missing/pieces"), "items")
+    == model.ids(model.those(parcel => parcel.spot is :missing(_)))
 }
 
 test "the server agrees with a plain model" with scenarios {
@@ -563,6 +631,12 @@ fn feat(before: Model, step: Step, after: Model) -> Str? {
     :reject if reopens => "late failure"
     :reject if before.kind(step.chosen[0]) == "in_air" => "failure in the air"
     :forbid if reopens => "late ban"
+    :lose if reopens => "late loss"
+    :reject if before.kind(step.chosen[0]) == "missing" => "failure while missing"
+    :arrive_short => if step.chosen.size < loaded.size { "some arrive" } else { "none arrives" }
+    :find if not before.are_all_at(step.chosen, :missing(routes[step.leg].to)) => "found elsewhere"
+    :depart if loaded.any(parcel => parcel.history.any(record => record.what.contains("found"))) =>
+      "flies again"
     :depart if loaded.any(parcel => parcel.booking != loaded[0].booking) => "mixed load"
     :deliver if before.parcels[step.chosen[0]].booking == 1 => "connection"
     else => none
@@ -580,5 +654,5 @@ test "the model's walks meet each of the harder cases several times" {
     }
   }
 
-  expect met.size == 12 and met.values().all(times => times >= 3)
+  expect met.size == 20 and met.values().all(times => times >= 3)
 }
