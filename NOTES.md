@@ -47,5 +47,5 @@ None.
 - Mistakes can't be corrected, for now. An accepted waybill, a flight's schedule and weight limit, a departure, an arrival, a delivery, a report of a missing piece and a find can't be edited or undone. A piece that was reported by mistake has to be found, and passed again before it flies.
 - Only whitespace is blank, so a zero-width space passes as a reason, a note or a recipient.
 - There's no quota, and no archiving.
-- When memory is nearly full, writes get 507, but a failed check (on the ground, in the air or of a missing piece), an added or removed pair with its entry, a reopening and a revocation still go through while the store's reserve lasts. It only takes small changes, of about 1 KB, so their words have to be short: a longer one gets 507 and saves nothing. Reporting a piece missing, on the ground or on arrival, and finding it are ordinary writes.
+- When memory is nearly full, writes get 507, but a failed check (on the ground, in the air or of a missing piece), an added or removed pair with its entry, a reopening and a revocation still go through while the store's reserve lasts. It only takes small changes, of about 1 KB, so their words have to be short: a longer one gets 507 and saves nothing. Reporting a piece missing, on the ground or on arrival, and finding it are ordinary writes. The store may still let a small find, offload or arrival through by itself, but nothing promises that.
 - There are at most 5,000 pieces on a waybill, on a flight or in a request, 250 categories, and 500 characters in a text.

@@ -108,3 +108,20 @@ test "whatever fails while two agents assign the same piece, it's on one flight 
     }
   })
 }
+
+test "whatever fails, a report of missing pieces is saved whole or not at all, and only once" {
+  set_time_limit(5m)
+  with_desk(team => {
+    (flight, ids) = desk.ready_flight(team)
+    _ = desk.close(team.supervisor, flight)
+    agent = keyed(team.agent, "missing")
+    reply = simulate(() => desk.report_missing(agent, "074-00000001", ids[..2]))
+
+    status = team.agent.get("/flights/{flight}").text_at("status")
+    saved = (status, team.agent.get("/missing/pieces").int_at("items.size"))
+    expect saved == ("open", 2) or (saved == ("closed", 0) and reply.end is not :status(200))
+
+    expect desk.report_missing(agent, "074-00000001", ids[..2]).int_at("counts.missing") == 2
+    expect team.agent.get("/pieces/{ids[0]}/history").int_at("items.size") == 4
+  })
+}

@@ -12,6 +12,10 @@ fn check(result: Str, words: Str = usual_words) -> Text {
   json.object().put("result", result).put("method", words).put("note", words).finish()
 }
 
+fn report(field: Str, id: Text) -> Text {
+  json.object().put(field, [id]).put("reason", usual_words).finish()
+}
+
 // Records long passes and then usual ones, until the server has no room for another.
 fn fill(screener: web.Client) {
   pass_until_refused(screener, "📦".repeat(500))
@@ -78,9 +82,15 @@ fn main() {
   held = closed_flight(agent, screener, supervisor, 3, "FOOD")
   flying = closed_flight(agent, screener, supervisor, 4, "FOOD")
   post(supervisor, "/flights/{flying}/depart")
+  post(agent, "/waybills/074-00000003/missing", report("pieces", "074-00000003-3"))
 
-  // These pieces are on a closed flight, in the warehouse and in the air.
-  for id in ["074-00000001-1", "074-00000002-3", "074-00000004-1"] {
+  // Reports are ordinary writes. So is a find, but the store may let one through, like an offload.
+  fill(screener)
+  post(agent, "/waybills/074-00000004/missing", report("pieces", "074-00000004-3"), 507)
+  post(supervisor, "/flights/{flying}/arrive", report("missing", "074-00000004-2"), 507)
+
+  // These pieces are on a closed flight, in the warehouse, in the air and missing.
+  for id in ["074-00000001-1", "074-00000002-3", "074-00000004-1", "074-00000003-3"] {
     fill(screener)
     post(screener, "/pieces/{id}/checks", check("failed"), 201)
   }

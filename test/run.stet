@@ -71,12 +71,59 @@ fn record_longest_pairs(supervisor: web.Client, longest: Str) {
   if count != 500 { panic("the history has {count} entries") }
 }
 
+// Every piece goes missing from a closed flight and then on arrival, and is found at the origin.
+fn lose_and_find(
+  agent: web.Client,
+  screener: web.Client,
+  supervisor: web.Client,
+  ids: [Text],
+  longest: Str,
+) {
+  schedule =
+    `{"number":"KL643","date":"2027-03-02","origin":"AMS","destination":"JFK","capacity_kg":5000}`
+  flight = call(supervisor, "POST", "/flights", schedule, 201).at("id").text()
+  for is_on_arrival in [false, true] {
+    pass_all(screener, ids)
+    post(agent, "/flights/{flight}/assign", json.object().put("pieces", ids).finish())
+    post(supervisor, "/flights/{flight}/close")
+    report = json.object().put("reason", longest)
+    if is_on_arrival {
+      post(supervisor, "/flights/{flight}/depart")
+      post(supervisor, "/flights/{flight}/arrive", report.put("missing", ids).finish())
+    } else {
+      post(agent, "/waybills/{number}/missing", report.put("pieces", ids).finish())
+    }
+
+    if tracing_list(agent) != ids { panic("the tracing list is wrong") }
+    post(
+      agent,
+      "/waybills/{number}/found",
+      json.object().put("pieces", ids).put("airport", "AMS").finish(),
+    )
+  }
+}
+
+fn tracing_list(agent: web.Client) -> List<Text> {
+  var cursor = "", ids = List<Text>()
+  loop {
+    page = call(agent, "GET", "/missing/pieces?limit=500&from={cursor}", "", 200)
+    for piece in page.at("items").items() { ids.push(piece.at("id").text()) }
+    cursor = page.at("next").opt_text() else return ids
+  }
+}
+
+fn pass_all(screener: web.Client, ids: [Text]) {
+  pass = `{"result":"passed","method":"x-ray"}`
+  _ = tasks.map(ids, max_tasks: 16, id => post(screener, "/pieces/{id}/checks", pass, 201))
+}
+
 fn main() {
   var server = start()
   (agent, screener, supervisor) = (hire("agent"), hire("screener"), hire("supervisor"))
   longest = "📦".repeat(500)
   ids = accept_largest(agent, supervisor, longest)
   record_longest_pairs(supervisor, longest)
+  lose_and_find(agent, screener, supervisor, ids, longest)
   all = json.object().put("pieces", ids).finish()
   schedule = `{"number":"KL641","date":"2027-03-02","origin":"AMS","destination":"JFK","capacity_kg":1000000}`
   flight = call(supervisor, "POST", "/flights", schedule, 201).at("id").text()
@@ -92,11 +139,7 @@ fn main() {
   post(agent, "/waybills", extra, 201)
   post(agent, "/flights/{flight}/assign", `{"pieces":["074-00000001-1"]}`, 409)
 
-  _ = tasks.map(
-    ids,
-    max_tasks: 16,
-    id => post(screener, "/pieces/{id}/checks", `{"result":"passed","method":"x-ray"}`, 201),
-  )
+  pass_all(screener, ids)
   post(supervisor, "/flights/{flight}/close")
   post(
     agent,
