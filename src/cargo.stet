@@ -78,6 +78,10 @@ pub data Piece { weight: Weight, category: Category, screening: Screening, place
 
 // Nobody knows who has handled a missing piece, so it loses its pass. A failure stands.
 pub fn Piece.moved_to(self, place: Place) -> Piece {
+  claim result == Piece { ..self, place, screening: result.screening }
+  claim (result.screening is :failed) == (@screening is :failed)
+  claim (result.screening is :passed) == (@screening is :passed and place is not :missing(_))
+
   loses_pass = place is :missing(_) and @screening is :passed
   Piece { ..self, place, screening: if loses_pass { :unscreened } else { @screening } }
 }

@@ -100,6 +100,11 @@ pub fn arrive(edit state: State, tx: Tx, flight_id: Str, shortfall: Shortfall?) 
       }
   }
 
+  // Each piece has either landed or gone missing, so none is left aboard.
+  claim if succeeds {
+    every key: PieceKey { not state.carries(flight_id, key) }
+  }
+
   flight = state.flight(flight_id)
   flight.expect_status(:departed)
   airport = flight.schedule.destination

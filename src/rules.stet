@@ -114,6 +114,13 @@ fn failures_need_a_note_to_clear(before: State, after: State) -> Bool {
   })
 }
 
+// So a piece that's found has no pass either, and needs a new one before its flight can close.
+fn missing_pieces_have_no_pass(before: State, after: State) -> Bool {
+  after.pieces.all_changes(before.pieces, (_, _, now) => {
+    now?.place is not some(:missing(_)) or now?.screening is not some(:passed)
+  })
+}
+
 // ## Manifests
 
 fn closes_safely(before: State, after: State) -> Bool {

@@ -345,6 +345,10 @@ pub State is saved_state.Stored {
     )
     proved require kept_failures
 
+    kept_unpassed =
+      tx.keeps_rule("a missing piece has no pass", missing_pieces_have_no_pass(before, after))
+    proved require kept_unpassed
+
     kept_safe = tx.keeps_rule(
       "only screened and compatible goods are closed or flown",
       closes_safely(before, after),
@@ -417,6 +421,7 @@ pub State is saved_state.Stored {
       proved require if before.is_valid() { are_moves_possible }
       proved require if before.is_valid() { journeys_are_real(before, after) }
       proved require if before.is_valid() { alarms_are_heeded(before, after) }
+      proved require if before.is_valid() { missing_pieces_are_grounded(before, after) }
       proved require if before.is_valid() { history_is_true(before, after, tx) }
     }
   }

@@ -227,6 +227,11 @@ test "a failure can't be cleared, except by a pass with a note" {
   expect (tx.broken_rule is none) == (event == :screened(explained))
 }
 
+test "a piece can't keep its pass as it goes missing" {
+  expect breaks("has no pass", :agent, state => place(edit state, 1, :missing("AMS")))
+  expect not breaks("", :agent, state => place(edit state, 4, :missing("AMS")))
+}
+
 test "a manifest can't be unsafe or out of date" {
   expect breaks("screened and compatible", :supervisor, state => close(edit state, "open"))
   expect breaks("exactly what is aboard", :supervisor, state => {

@@ -144,6 +144,25 @@ spec fn alarms_are_heeded(before: State, after: State) -> Bool {
   }
 }
 
+// A piece that has gone missing never flies again until it has been found, and passed since. That
+// follows from these four facts about each change.
+spec fn missing_pieces_are_grounded(before: State, after: State) -> Bool {
+  every key: PieceKey {
+    if before.pieces.row(key) is some(was) and after.pieces.row(key) is some(now) {
+      (if now.place is :missing(_) and now.place != was.place { now.screening is not :passed })
+        and (if was.place is :missing(_) { now.place == was.place or now.place is :warehouse(_) })
+        and (if now.place is :in_air(_) and now.place != was.place { was.screening is :passed })
+        and if now.screening is :passed and was.screening is not :passed {
+          was.place is :warehouse(_) | :assigned(_) and any position: Int {
+            before.history.row((key.0, key.1, position)) is none
+              and after.history.row((key.0, key.1, position))?.event is some(:screened(check))
+              and check.result is :passed
+          }
+        }
+    }
+  }
+}
+
 // The harm that the rule on moves is there to stop, in other words: a delivered piece never comes
 // back, and a piece only gets to another airport by landing there, or by being found there.
 spec fn journeys_are_real(before: State, after: State) -> Bool {
