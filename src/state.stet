@@ -219,8 +219,8 @@ pub fn State.move_pieces(edit self, tx: Tx, keys: [PieceKey], place: Place, even
   claim succeeds == every key in keys { (old @pieces).row(key) is not none }
   claim if succeeds { moved_just(old self, self, place, key => keys.has(key)) }
   claim if succeeds {
-    every key in keys {
-      @history.count_in(:under(key)) > (old @history).count_in(:under(key))
+    every key: PieceKey {
+      @history.count_in(:under(key)) >= (old @history).count_in(:under(key)) + Int(keys.has(key))
     }
   }
 
