@@ -1,7 +1,9 @@
 # Notes
 
 ## Open questions
-None.
+The ticket on correcting a weight lets any assigned piece be reweighed. In two cases that clashes with rules below, which it doesn't name, so the desk keeps the rules and refuses.
+- **Should a new weight on a closed flight withdraw its manifest?** The manifest lists each piece's weight, so it would be wrong (rule 4). It can't be edited (rule 5), and reweighing isn't one of the ways to withdraw it (rule 6). For now that gets 409 `wrong_status`: a supervisor reopens the flight first, or an agent offloads the piece.
+- **What should happen when the true weight takes a flight over its limit?** That would break rule 2, and the ticket says that the piece keeps its place. For now it gets 409 `overweight`, and an agent offloads that piece or another first. Nothing records the refused weight or holds the flight meanwhile.
 
 ## Rules that must always hold
 1. No piece is lost or counted twice. Every accepted piece is in exactly one place, and the five counts add up to its waybill, even when two agents report, find or move it at once.
@@ -9,11 +11,13 @@ None.
 3. No manifest closes, and no flight departs, with incompatible goods or a piece that hasn't passed screening, and no flight stays closed with them. The refusal names the pieces responsible, and no others.
 4. A closed flight's manifest lists exactly what is aboard. Only its latest can be in force, and each earlier one is marked as withdrawn.
 5. The record is never rewritten. Earlier manifests stay as they were, and all that happens to a piece is in its history, with who did it and when.
-6. Only agents accept and move cargo, report it missing on the ground and find it. Only screeners record checks, and nothing else changes a piece's screening, except that it loses its pass as it goes missing. Only supervisors keep the table of goods, schedule, close, reopen and fly flights, and report a piece missing on arrival. A failed check, a late offload or a piece that goes missing before departure is the only other way to withdraw a manifest.
+6. Only agents accept, reweigh and move cargo, report it missing on the ground and find it. Only screeners record checks, and nothing else changes a piece's screening, except that it loses its pass as it goes missing. Only supervisors keep the table of goods, schedule, close, reopen and fly flights, and report a piece missing on arrival. A failed check, a late offload or a piece that goes missing before departure is the only other way to withdraw a manifest.
 7. A piece changes airports only on a flight, or by being found after it went missing. It never stays on a flight that has arrived. A delivered piece never comes back, and a departed flight never opens again.
 8. Every change to the table of goods is in its history, with who made it and when. No entry is made up, changed or removed.
 9. A piece that has failed stays failed, wherever it goes, until a screener passes it on the ground and says why.
 10. A piece that has gone missing never flies again until it has been found, and a screener has passed it since.
+11. A piece's weight changes only when an agent reweighs it, and its history then shows the old weight and the new one.
+12. Reweighing a piece changes no other piece.
 
 ## Other rules
 - Each person has one role, and no role includes another. The administrator can't read cargo records.
@@ -26,6 +30,8 @@ None.
 - The table's history lists each pair that was added or removed, oldest first, with its categories in the table's order. A removal has the reason that the pair had. A refused request adds no entry, and nor does a repeat under the same `Idempotency-Key`.
 - A pair that was saved before the table had a history is in force, and has no entry until it's removed.
 - Weights are in kilograms, exact to the gram, above 0 and up to 1,000,000. A load may equal its flight's limit.
+- A piece can be reweighed any number of times, while it's in a warehouse at any airport or assigned. One that's in the air, missing or delivered gets 409 `out_of_reach`. It keeps its place, its category and its screening, and the manifests that were issued earlier keep its old weight.
+- Giving the weight that a piece already has is recorded too, even on a closed flight, whose manifest stays in force. Any other weight there gets `wrong_status`, whether or not it would fit.
 - A flight is one leg, and its id is its number, date and origin. The date isn't compared with the clock.
 - A piece can be assigned to any open flight from the airport where it is, wherever that goes, so connections work. To change its flight, offload it first.
 - Unscreened and incompatible pieces may be assigned. It's closing that refuses them.
@@ -44,8 +50,8 @@ None.
 - A piece can be found at any airport, and goes to that warehouse with its screening unchanged. One that's found at its destination can be delivered without a check.
 - The tracing list is in the order of the pieces' ids, whatever their airports. An empty `?airport=` filters nothing, like an empty `?status=` for flights.
 - A waybill's `delivery` is `not_started`, `partial` or `complete`. It isn't `complete` while a piece is missing.
-- Mistakes can't be corrected, for now. An accepted waybill, a flight's schedule and weight limit, a departure, an arrival, a delivery, a report of a missing piece and a find can't be edited or undone. A piece that was reported by mistake has to be found, and passed again before it flies.
+- A piece's weight is the only mistake that can be corrected, for now. Its category, the rest of an accepted waybill, a flight's schedule and weight limit, a departure, an arrival, a delivery, a report of a missing piece and a find can't be edited or undone. A piece that was reported by mistake has to be found, and passed again before it flies.
 - Only whitespace is blank, so a zero-width space passes as a reason, a note or a recipient.
 - There's no quota, and no archiving.
-- When memory is nearly full, writes get 507, but a failed check (on the ground, in the air or of a missing piece), an added or removed pair with its entry, a reopening and a revocation still go through while the store's reserve lasts. It only takes small changes, of about 1 KB, so their words have to be short: a longer one gets 507 and saves nothing. Reporting a piece missing, on the ground or on arrival, and finding it are ordinary writes. The store may still let a small find, offload or arrival through by itself, but nothing promises that.
+- When memory is nearly full, writes get 507, but a failed check (on the ground, in the air or of a missing piece), an added or removed pair with its entry, a reopening and a revocation still go through while the store's reserve lasts. It only takes small changes, of about 1 KB, so their words have to be short: a longer one gets 507 and saves nothing. Reweighing a piece, reporting it missing, on the ground or on arrival, and finding it are ordinary writes. The store may still let a small find, offload or arrival through by itself, but nothing promises that.
 - There are at most 5,000 pieces on a waybill, on a flight or in a request, 250 categories, and 500 characters in a text.
