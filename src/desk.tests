@@ -93,6 +93,10 @@ pub fn pass_with_note(client: TestClient, id: Str) -> Reply {
   client.post("/pieces/{id}/checks", body)
 }
 
+pub fn reweigh(client: TestClient, id: Str, weight: Str) -> Reply {
+  client.post("/pieces/{id}/reweigh", "\{\"weight_kg\":{weight},\"reason\":\"On the scale\"}")
+}
+
 // A flight from AMS to JFK.
 pub fn schedule(number: Str, capacity: Str) -> Text {
   """

@@ -2,7 +2,7 @@
 import json { Json }
 import server/saved_state { Tx }
 import server/store
-import ./cargo { Airport, PieceKey, PieceNumber, Place, WaybillNumber }
+import ./cargo { Airport, PieceKey, PieceNumber, Place, WaybillNumber, Weight }
 import ./words { Words }
 
 pub data Entry is Json { at: Moment, by: Text, event: Event }
@@ -17,6 +17,7 @@ pub type Event =
   | delivered(Receipt)
   | missing(Loss)
   | found(Recovery)
+  | reweighed(Reweighing)
 
 pub Event is Json { tag = :member("type") }
 
@@ -31,6 +32,8 @@ pub data Receipt { airport: Airport, received_by: Words }
 // It has no flight if the piece was in a warehouse.
 pub data Loss { airport: Airport, flight: Text?, reason: Words }
 pub data Recovery { airport: Airport }
+
+pub data Reweighing { from_kg: Weight, to_kg: Weight, reason: Words }
 
 pub type Verdict = passed | failed
 

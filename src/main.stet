@@ -17,6 +17,7 @@ import ./manifests
 import ./pieces
 import ./refusals
 import ./reopening
+import ./reweighing
 import ./screening
 import ./staff
 import ./state { database }
@@ -28,6 +29,7 @@ fn add_routes(edit router: http.Router<Text>) {
   categories.add_routes(edit router)
   waybills.add_routes(edit router)
   pieces.add_routes(edit router)
+  reweighing.add_routes(edit router)
   screening.add_routes(edit router)
   flights.add_routes(edit router)
   loading.add_routes(edit router)

@@ -19,9 +19,20 @@ fn State.has_every_piece(self, number: WaybillNumber) -> Bool {
   @waybills.get(number) is some(waybill) and @pieces.count_under(number) == waybill.piece_count
 }
 
-fn goods_are_fixed(before: State, after: State) -> Bool {
+fn categories_are_fixed(before: State, after: State) -> Bool {
   after.pieces.all_changes(before.pieces, (_, was, now) => {
-    was is none or (was?.weight == now?.weight and was?.category == now?.category)
+    was is none or was?.category == now?.category
+  })
+}
+
+fn weights_change_by_reweighing(before: State, after: State) -> Bool {
+  after.pieces.all_changes(before.pieces, (key, was, now) => {
+    was is none
+      or was?.weight == now?.weight
+      or (after.history.get((key.0, key.1, before.history.count_under(key)))?.event
+          is some(:reweighed(it))
+        and was?.weight == some(it.from_kg)
+        and now?.weight == some(it.to_kg))
   })
 }
 
@@ -261,6 +272,12 @@ fn guard_authors(before: State, after: State, edit tx: Tx) {
   })
 
   tx.guard_rule("only a screener records a check", checked)
+
+  reweighed = after.history.all_changes(before.history, (_, _, now) => {
+    now?.event is not some(:reweighed(_)) or tx.role == roles.agent_code
+  })
+
+  tx.guard_rule("only an agent reweighs a piece", reweighed)
 
   withdrawn = after.withdrawals.all_changes(before.withdrawals, (_, _, now) => match now?.cause {
     some(:reopened(_) | :new_incompatibility(_)) => is_supervisor

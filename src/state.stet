@@ -317,9 +317,15 @@ pub State is saved_state.Stored {
     kept_counts = tx.keeps_rule("a waybill keeps all of its pieces", counts_add_up(before, after))
     proved require kept_counts
 
-    kept_goods =
-      tx.keeps_rule("a piece's weight and category are fixed", goods_are_fixed(before, after))
-    proved require kept_goods
+    kept_categories =
+      tx.keeps_rule("a piece's category is fixed", categories_are_fixed(before, after))
+    proved require kept_categories
+
+    kept_weights = tx.keeps_rule(
+      "a weight changes only by a reweighing that records both weights",
+      weights_change_by_reweighing(before, after),
+    )
+    proved require kept_weights
 
     kept_schedules = tx.keeps_rule(
       "a flight's schedule and weight limit are fixed",

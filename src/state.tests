@@ -1,9 +1,9 @@
 // These tests break each rule on purpose. The routes never do, so nothing else would notice if a
 // rule were weakened.
-import ./cargo { PieceNumber }
+import ./cargo { PieceNumber, Weight }
 import ./flight { Schedule }
 import ./goods { Incompatibility }
-import ./history { Acceptance }
+import ./history { Acceptance, Reweighing }
 import ./manifest { Manifest }
 import ./pair_history { PairEntry }
 
@@ -57,7 +57,7 @@ fn desk_state() -> State {
   state.waybills.put(waybill_number, waybill)
   date = time.date(Moment.epoch())
   for id in ["closed", "open", "empty"] {
-    capacity_kg: cargo.Weight = if id == "open" { 7.999 } else { 99 }
+    capacity_kg: Weight = if id == "open" { 7.999 } else { 99 }
     state.flights.put(id, Flight {
       schedule: Schedule { number: "KL641", date, origin: "AMS", destination: "JFK", capacity_kg },
     })
@@ -96,15 +96,36 @@ test "a piece can't be lost, added or swapped" {
   expect breaks("all of its pieces", :agent, state => edit_piece(edit state, 5, _ => {}))
   expect breaks("all of its pieces", :agent, state => state.waybills.remove(waybill_number))
   expect breaks(
-    "weight and category",
+    "only by a reweighing",
     :agent,
     state => edit_piece(edit state, 4, piece => piece.weight = 1),
   )
   expect breaks(
-    "weight and category",
+    "category is fixed",
     :agent,
     state => edit_piece(edit state, 4, piece => piece.category = "MAIL"),
   )
+}
+
+// Gives a piece this weight, with an entry that says that it went from `from_kg` to `to_kg`.
+fn reweigh(edit state: State, number: PieceNumber, weight: Weight, from_kg: Weight, to_kg: Weight) {
+  key: PieceKey = (waybill_number, number)
+  _ = state.pieces.update(key, piece => piece.weight = weight)
+  event: Event = :reweighed(Reweighing { from_kg, to_kg, reason: "on the scale" })
+  add_entry(edit state.history, saved_state.fake_tx("ann", Moment.epoch()), key, event)
+}
+
+test "a weight changes only with an entry that has the old weight and the new one" {
+  expect not breaks("", :agent, state => reweigh(edit state, 4, 5, 4, 5))
+  expect breaks("records both weights", :agent, state => reweigh(edit state, 4, 5, 5, 5))
+  expect breaks("records both weights", :agent, state => reweigh(edit state, 4, 5, 4, 4))
+}
+
+test "only an agent reweighs a piece, even if its weight stays as it was" {
+  role = each(Role.all)
+  weight: Weight = each(4, 5)
+  expect breaks("agent reweighs", role, state => reweigh(edit state, 4, weight, 4, weight))
+    == (role is not :agent)
 }
 
 test "a flight can't be overloaded" {

@@ -226,5 +226,10 @@ spec fn has_happened(before: State, after: State, key: PieceKey, event: Event) -
         some(id) => from == some(:assigned(id)) or from == some(:in_air(id))
       }
     :found(it) => from is some(:missing(_)) and to == :warehouse(it.airport)
+    :reweighed(it) => from == some(to)
+      and to is :warehouse(_) | :assigned(_)
+      and before.pieces.row(key)?.weight == some(it.from_kg)
+      and piece.weight == it.to_kg
+      and after.pieces.differs_only_at(before.pieces, key)
   }
 }

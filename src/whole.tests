@@ -44,9 +44,10 @@ fn set_up(name: Str) -> Customer {
   _ = desk.assign(team.agent, open, ids[7..8])
   _ = desk.report_missing(team.agent, waybill, ids[8..12])
   _ = desk.report_found(team.agent, waybill, ids[8..10], "AMS")
+  _ = desk.reweigh(team.agent, ids[12], "2")
 
   writes = "POST PUT PATCH DELETE /* except"
-  agents_routes = "/waybills/* /flights/:id/assign /flights/:id/offload"
+  agents_routes = "/waybills/* /pieces/:id/reweigh /flights/:id/assign /flights/:id/offload"
   Customer {
     people: [team.supervisor, team.agent, team.screener],
     staff: [desk.admin()],
