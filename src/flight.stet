@@ -2,7 +2,7 @@
 import error
 import json { Json }
 import time
-import ./cargo { Airport, Weight }
+import ./cargo { Airport, Kilograms, Weight }
 
 pub type FlightNumber = Text
   where 3 <= it.size <= 8 and it.bytes.all(c => c is 'A'..='Z' | '0'..='9'),
@@ -30,5 +30,14 @@ pub data Flight {
 pub fn Flight.expect_status(self, wanted: Status) {
   if @status != wanted {
     fail error.conflict("the flight has to be {wanted}, but is {@status}", code: "wrong_status")
+  }
+}
+
+pub fn Flight.expect_room_for(self, load: Kilograms) {
+  if load > @schedule.capacity_kg {
+    fail error.conflict(
+      "the load would be {load} kg, and the limit is {@schedule.capacity_kg} kg",
+      code: "overweight",
+    )
   }
 }

@@ -78,14 +78,7 @@ pub fn assign(edit state: State, tx: Tx, flight_id: Str, ids: [PieceId]) {
   )
 
   // Failing undoes the moves.
-  (load, capacity) = (state.load(flight_id), flight.schedule.capacity_kg)
-  if load > capacity {
-    fail error.conflict(
-      "the load would be {load} kg, and the limit is {capacity} kg",
-      code: "overweight",
-    )
-  }
-
+  flight.expect_room_for(state.load(flight_id))
   if state.count_aboard(flight_id) > max_pieces {
     fail error.conflict("a flight takes at most {max_pieces} pieces", code: "too_many_pieces")
   }

@@ -26,8 +26,21 @@ fn post_reweigh(agent: Agent, request: Request, id: PieceId, body: Correction) -
 
 fn reweigh(edit state: State, tx: Tx, id: PieceId, weight: Weight, reason: Words) {
   piece = state.piece(id.key())
-  if piece.place is not :warehouse(_) {
-    fail error.conflict("a piece can only be reweighed in a warehouse", code: "out_of_reach")
+  if piece.place is not :warehouse(_) | :assigned(_) {
+    fail error.conflict(
+      "a piece can't be reweighed while it's in the air or missing, or once it's delivered",
+      code: "out_of_reach",
+    )
+  }
+
+  if piece.place is :assigned(flight_id) and weight != piece.weight {
+    flight = state.flight(flight_id)
+
+    // A manifest lists each piece's weight, and reweighing isn't a way to withdraw one.
+    flight.expect_status(:open)
+    load = state.load(flight_id) - piece.weight + weight
+    flight.expect_room_for(load)
+    state.loads.put(flight_id, load)
   }
 
   state.pieces.put(id.key(), Piece { ..piece, weight })

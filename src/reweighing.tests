@@ -1,3 +1,4 @@
+import tasks
 import server/scenarios { Reply, kill, start }
 import ./desk { Team }
 
@@ -148,5 +149,108 @@ test "only an agent reweighs, with a proper weight and reason, a piece that exis
     for weight in ["0.001", "1000000.000"] {
       expect desk.reweigh(team.agent, p, weight).json_at("weight_kg") == weight
     }
+  })
+}
+
+fn manifest_weights(team: Team, version: Int) -> List<Text> {
+  shown = team.agent.get("/flights/{flight_a}/manifests/{version}")
+  List.filled_by(shown.int_at("pieces.size"), at => shown.json_at("pieces.{at}.weight_kg"))
+}
+
+test "a new weight shows in its flight's load, and in the manifest" {
+  with_shipment(team => {
+    _ = desk.assign(team.agent, flight_a, [p, q, r])
+    expect desk.reweigh(team.agent, r, "3").text_at("place.flight") == flight_a
+    expect load(team) == "33.000"
+    expect desk.reweigh(team.agent, q, "25.001").status() == 200
+    expect load(team) == "38.001"
+    expect desk.offload(team.agent, flight_a, [r]).json_at("load_kg") == "35.001"
+    expect desk.close(team.supervisor, flight_a).status() == 200
+    expect manifest_weights(team, 1) == ["10.000", "25.001"]
+  })
+}
+
+test "a new weight can fill a flight, but one that overloads it needs an offload first" {
+  with_shipment(team => {
+    _ = desk.assign(team.agent, flight_a, [p, q, r])
+    expect expect_refused(team, r, "70.001", "overweight").text_at("message")
+      == "the load would be 100.001 kg, and the limit is 100.000 kg"
+    expect desk.reweigh(team.agent, r, "70").status() == 200
+    expect load(team) == "100.000"
+
+    _ = desk.offload(team.agent, flight_a, [r])
+    expect desk.reweigh(team.agent, r, "70.001").status() == 200
+    expect load(team) == "30.000"
+  })
+}
+
+test "on a closed flight a weight can be confirmed, but it's changed only after a reopening" {
+  with_shipment(team => {
+    _ = desk.assign(team.agent, flight_a, [p, q, r])
+    _ = desk.close(team.supervisor, flight_a)
+    for weight in ["9.999", "10.001", "950"] { _ = expect_refused(team, p, weight, "wrong_status") }
+
+    expect desk.reweigh(team.agent, p, "10").status() == 200
+    expect entries(team, p, "event")[3..] == [reweighed("10.000", "10.000")]
+    shown = team.agent.get("/flights/{flight_a}")
+    expect shown.text_at("status") == "closed" and shown.int_at("manifest_version") == 1
+
+    _ = desk.reopen(team.supervisor, flight_a)
+    expect desk.reweigh(team.agent, p, "11").status() == 200
+    desk.fly(team, flight_a)
+
+    // A manifest keeps the weights that it was issued with.
+    expect desk.reweigh(team.agent, p, "12").status() == 200
+    expect manifest_weights(team, 1) == ["10.000", "20.000", "30.000"]
+    expect manifest_weights(team, 2) == ["11.000", "20.000", "30.000"]
+    expect weight_of(team, "/flights/{flight_a}/manifests/2") == "61.000" and load(team) == "0.000"
+  })
+}
+
+test "of three agents who each take a flight's last room at once, just one succeeds" {
+  with_shipment(team => {
+    _ = desk.assign(team.agent, flight_a, [p, q])
+    (bo, cy) = (desk.hire("bo", "agent"), desk.hire("cy", "agent"))
+    statuses = simulate(only: [], () => {
+      tasks.all(
+        () => desk.reweigh(team.agent, p, "60").status(),
+        () => desk.reweigh(bo, q, "65").status(),
+        () => desk.assign(cy, flight_a, [r]).status(),
+      )
+    })
+
+    expect (statuses, load(team)) is ((200, 409, 409), "80.000")
+      | ((409, 200, 409), "75.000")
+      | ((409, 409, 200), "60.000")
+  })
+}
+
+test "when two agents reweigh a piece at once, the second entry starts from the first one's weight" {
+  with_shipment(team => {
+    _ = desk.assign(team.agent, flight_a, [p])
+    (agents, weights) = ([team.agent, desk.hire("bo", "agent")], ["11.000", "12.000"])
+    replies =
+      simulate(only: [], () => tasks.map_index(2, i => desk.reweigh(agents[i], p, weights[i])))
+    expect replies.all(reply => reply.status() == 200)
+
+    last = weights.find(load(team)) else panic("the load is neither weight")
+    expect entries(team, p, "event")[3..]
+      == [reweighed("10.000", weights[1 - last]), reweighed(weights[1 - last], weights[last])]
+  })
+}
+
+test "a reweighing that races a closure is either in the manifest or refused" {
+  with_shipment(team => {
+    _ = desk.assign(team.agent, flight_a, [p])
+    (closed, status) = simulate(only: [], () => {
+      tasks.all(
+        () => desk.close(team.supervisor, flight_a).status(),
+        () => desk.reweigh(team.agent, p, "11").status(),
+      )
+    })
+
+    weight = weight_of(team, "/pieces/{p}")
+    expect closed == 200 and (status, weight) is (200, "11.000") | (409, "10.000")
+    expect manifest_weights(team, 1) == [weight]
   })
 }

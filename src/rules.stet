@@ -45,8 +45,8 @@ fn schedules_are_fixed(before: State, after: State) -> Bool {
 fn loads_are_within_limits(before: State, after: State) -> Bool {
   after.pieces.all_new_values(
     before.pieces,
-    piece => piece.place.flight(),
-    flight_id => {
+    piece => (piece.place.flight(), piece.weight),
+    ((flight_id, _)) => {
       id = flight_id else return true
       after.flights.get(id) is some(flight) and after.load(id) <= flight.schedule.capacity_kg
     },
@@ -158,7 +158,9 @@ fn State.manifest_matches(self, flight_id: Str) -> Bool {
 fn closed_loads_are_sealed(before: State, after: State) -> Bool {
   after.pieces.all_changes(before.pieces, (_, was, now) => {
     is_failed_in_air = now?.screening == some(:failed) and now?.place is some(:in_air(_))
-    is_harmless = was?.place == now?.place and (now?.screening == some(:passed) or is_failed_in_air)
+    is_harmless = was?.place == now?.place
+      and was?.weight == now?.weight
+      and (now?.screening == some(:passed) or is_failed_in_air)
     is_harmless or not (is_sealed(before, after, was) or is_sealed(before, after, now))
   })
 }

@@ -131,6 +131,8 @@ test "only an agent reweighs a piece, even if its weight stays as it was" {
 test "a flight can't be overloaded" {
   expect not breaks("", :agent, state => place(edit state, 4, :assigned("empty")))
   expect breaks("past its weight", :agent, state => place(edit state, 4, :assigned("open")))
+  expect not breaks("", :agent, state => reweigh(edit state, 3, 7.999, 4, 7.999))
+  expect breaks("past its weight", :agent, state => reweigh(edit state, 3, 8, 4, 8))
   expect breaks("limit are fixed", :supervisor, state => {
     _ = state.flights.update("open", flight => flight.schedule.capacity_kg = 1)
   })
@@ -261,6 +263,7 @@ test "a manifest can't be unsafe or out of date" {
 
   expect breaks("under it", :agent, state => place(edit state, 4, :assigned("closed")))
   expect breaks("under it", :agent, state => place(edit state, 1, :warehouse("AMS")))
+  expect breaks("under it", :agent, state => reweigh(edit state, 1, 3, 4, 3))
   expect breaks(
     "under it",
     :screener,
