@@ -254,3 +254,18 @@ test "a reweighing that races a closure is either in the manifest or refused" {
     expect manifest_weights(team, 1) == [weight]
   })
 }
+
+// The last release without reweighing saved this, with all three assigned to flight A, which is
+// open. The journal's unused end has been cut off.
+const saved_assigned = embed "assigned_data/"
+
+test "a piece that an earlier release assigned can be reweighed" {
+  desk.with_saved_desk(saved_assigned, team => {
+    expect desk.reweigh(team.agent, r, "35").status() == 200
+    expect load(team) == "65.000" and weight_of(team, "/waybills/{waybill}") == "65.000"
+    kill()
+    start([])
+    expect load(team) == "65.000" and weight_of(team, "/waybills/{waybill}") == "65.000"
+    expect entries(team, r, "event")[3..] == [reweighed("30.000", "35.000")]
+  })
+}

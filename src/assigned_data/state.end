@@ -1,0 +1,2 @@
+
+4001938994 5384 14 2 3620
