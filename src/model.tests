@@ -47,7 +47,8 @@ data Parcel {
   history: List<Record> = [],
 }
 
-data Issue { stamp: Stamp, listed: List<Int>, withdrawn: Record? = none }
+// It lists its parcels as they were when it was issued.
+data Issue { stamp: Stamp, listed: List<Parcel>, withdrawn: Record? = none }
 data Leg { status: Text = "open", manifests: List<Issue> = [] }
 
 data Model {
@@ -144,7 +145,7 @@ fn Model.lose(edit self, at: Int, airport: Str, leg: Int?, reason: Str) {
 }
 
 fn Model.issue(edit self, leg: Int) {
-  loaded = @aboard(leg)
+  loaded = @aboard(leg).map(at => @parcels[at])
   @legs[leg].manifests.push(Issue { stamp: @stamp, listed: loaded })
   @legs[leg].status = "closed"
 }
@@ -171,18 +172,35 @@ type Action =
   | lose
   | arrive_short
   | find
+  | reweigh
 
-// A check is of the first chosen parcel, and a delivery, a loss or a find is under that one's
-// booking. A find is at the leg's destination, which can be any of the airports.
-data Step { action: Action, shift: Int = 0, leg: Int = 0, pair: Int = 0, chosen: List<Int> = [] }
+// A check or a reweighing is of the first chosen parcel, and a delivery, a loss or a find is under
+// that one's booking. A find is at the leg's destination, which can be any of the airports.
+data Step {
+  action: Action,
+  shift: Int = 0,
+  leg: Int = 0,
+  pair: Int = 0,
+  chosen: List<Int> = [],
+  weight: Int = 1,
+}
 
 // Each shift has its own agent, screener and supervisor.
 fn Step.person(self) -> Str {
   match @action {
-    :assign | :offload | :deliver | :lose | :find => ["ann", "al"][@shift]
+    :assign | :offload | :deliver | :lose | :find | :reweigh => ["ann", "al"][@shift]
     :pass | :pass_with_note | :reject => ["sam", "sid"][@shift]
     else => ["sue", "sol"][@shift]
   }
+}
+
+// The code that a reweighing is refused with.
+fn Model.objection(self, at: Int, weight: Int) -> Str? {
+  if @kind(at) is "in_air" | "missing" | "delivered" { return "out_of_reach" }
+  :aboard(leg) = @parcels[at].spot else return none
+  if @legs[leg].status == "closed" and weight != @parcels[at].weight { return "wrong_status" }
+  others = @aboard(leg).filter(other => other != at)
+  if @weight(others) + weight > capacity { "overweight" } else { none }
 }
 
 // Returns whether the step is allowed.
@@ -283,6 +301,12 @@ fn Model.act(edit self, step: Step) -> Bool {
       if not @share_a_booking(chosen) or chosen.any(at => @kind(at) != "missing") { return false }
       @move(chosen, :warehouse(to), tagged("found", [("airport", to)]))
     }
+    :reweigh => {
+      if @objection(chosen[0], step.weight) is not none { return false }
+      weights = "\"from_kg\":{@parcels[chosen[0]].weight}.000,\"to_kg\":{step.weight}.000"
+      @record(chosen[0], `{"type":"reweighed",` + weights + `,"reason":"On the scale"}`)
+      @parcels[chosen[0]].weight = step.weight
+    }
   }
 
   for each_leg in 0..@legs.size {
@@ -321,8 +345,11 @@ const tracing_actions: List<Action> = [
   :find,
 ]
 
+const weighing_actions: List<Action> = List.filled(6, Action.reweigh)
+const later_actions: List<Action> = tracing_actions + weighing_actions
+
 // Cargo gets further if it's passed and assigned more often than it's failed and offloaded.
-const actions: List<Action> = Action.all.filter(action => not tracing_actions.has(action)) + [
+const actions: List<Action> = Action.all.filter(action => not later_actions.has(action)) + [
   :pass_with_note,
   :pass_with_note,
   :assign,
@@ -350,6 +377,7 @@ fn draw_step(edit rng: random.Rng, model: Model, action: Action) -> Step {
     pair: rng.below(pairs.size),
     chosen,
     shift: rng.below(2),
+    weight: if action is :reweigh { 1 + rng.below(6) } else { 1 },
   }
 }
 
@@ -376,6 +404,11 @@ fn near_miss(model: Model, step: Step) -> Str? {
     :deliver
       if model.are_all_at(chosen, :warehouse("JFK"))
         and chosen.all(at => model.parcels[at].booking == 1) => "delivery on the way"
+    :reweigh => match model.objection(chosen[0], step.weight) {
+      some("overweight") => "reweighed too heavy"
+      some("wrong_status") => "reweighed after closure"
+      else => none
+    }
     else => none
   }
 }
@@ -404,7 +437,8 @@ fn draw(edit rng: random.Rng, model: Model, steps_so_far: Int, choices: [Action]
 
 // Cargo seldom gets far if it keeps going missing, so that only happens in the later walks.
 const walks_without_losses = 30
-const walks = 60
+const walks_without_reweighing = 60
+const walks = 75
 
 // It starts with a flight that's ready to close, which chance would seldom arrange.
 fn walk(seed: Int) -> List<Step> {
@@ -412,7 +446,9 @@ fn walk(seed: Int) -> List<Step> {
   var steps = [0, 1, 4, 5, 6, 7].map(at => Step { action: :pass, chosen: [at] })
   steps.push(Step { action: :assign, chosen: [0, 1, 4] })
   for step in steps { _ = model.act(step) }
-  choices = if seed < walks_without_losses { actions } else { actions + tracing_actions }
+  var choices = copy actions
+  if seed >= walks_without_losses { choices += tracing_actions }
+  if seed >= walks_without_reweighing { choices += weighing_actions }
   while steps.size < 100 {
     step = draw(edit rng, model, steps.size, choices)
     _ = model.act(step)
@@ -467,6 +503,7 @@ fn send(team: Team, model: Model, step: Step) -> Reply {
     :lose => desk.report_missing(team.agent, waybill, ids)
     :arrive_short => desk.arrive_short(team.supervisor, flight, ids)
     :find => desk.report_found(team.agent, waybill, ids, routes[step.leg].to)
+    :reweigh => desk.reweigh(team.agent, ids[0], "{step.weight}")
   }
 }
 
@@ -514,15 +551,15 @@ fn compare_history(team: Team, path: Str, records: [Record]) {
   }
 }
 
-fn compare_manifest(shown: Reply, model: Model, issue: Issue) {
-  lines = issue.listed.map(at => {
-    Parcel { id, weight, goods, .. } = model.parcels[at]
+fn compare_manifest(shown: Reply, issue: Issue) {
+  lines = issue.listed.map(parcel => {
+    Parcel { id, weight, goods, .. } = parcel
     "\{\"id\":\"{id}\",\"weight_kg\":{weight}.000,\"category\":\"{goods}\"}"
   })
 
   expect shown.json_at("pieces") == "[{lines.join(",")}]"
   expect shown.int_at("piece_count") == lines.size
-  expect shown.json_at("weight_kg") == "{model.weight(issue.listed)}.000"
+  expect shown.json_at("weight_kg") == "{issue.listed.sum(parcel => parcel.weight)}.000"
   compare_stamp(shown, "", issue.stamp)
   if issue.withdrawn is some(record) {
     expect shown.json_at("withdrawn.cause") == record.what
@@ -538,6 +575,7 @@ fn compare_waybill(team: Team, model: Model, booking: Int) {
     parcel = model.parcels[at]
     expect listed.json_at("items.{row}.place") == model.place_json(at)
     expect listed.text_at("items.{row}.screening") == parcel.screening
+    expect listed.json_at("items.{row}.weight_kg") == "{parcel.weight}.000"
     compare_history(team, "/pieces/{parcel.id}", parcel.history)
   }
 
@@ -564,7 +602,7 @@ fn compare_flight(team: Team, model: Model, leg: Int) {
   expect team.agent.get("{path}/blockers").body == model.blockers_json(leg)
   for at, issue in manifests {
     issued = team.agent.get("{path}/manifests/{at + 1}")
-    compare_manifest(issued, model, issue)
+    compare_manifest(issued, issue)
     is_current = at + 1 == manifests.size and status != "open"
     expect (issued.json_at("withdrawn") == "null") == is_current
   }
@@ -608,6 +646,10 @@ test "the server agrees with a plain model" with scenarios {
         is_on_ground = model.kind(step.chosen[0]) is "warehouse" | "assigned"
         expect reply.status() == 409
         expect reply.text_at("error") == if is_on_ground { "note_required" } else { "out_of_reach" }
+      } else if step.action is :reweigh {
+        expect reply.status() == 409
+        expect model.objection(step.chosen[0], step.weight) is some(code)
+          and reply.text_at("error") == code
       } else {
         expect reply.status() == if step.action is :allow { 404 } else { 409 }
       }
@@ -639,6 +681,12 @@ fn feat(before: Model, step: Step, after: Model) -> Str? {
       "flies again"
     :depart if loaded.any(parcel => parcel.booking != loaded[0].booking) => "mixed load"
     :deliver if before.parcels[step.chosen[0]].booking == 1 => "connection"
+    :reweigh if before.parcels[step.chosen[0]].spot is :aboard(leg) => if before.legs[leg].status
+        == "closed" {
+      "confirmed after closure"
+    } else {
+      "reweighed aboard"
+    }
     else => none
   }
 }
@@ -654,5 +702,5 @@ test "the model's walks meet each of the harder cases several times" {
     }
   }
 
-  expect met.size == 20 and met.values().all(times => times >= 3)
+  expect met.size == 24 and met.values().all(times => times >= 3)
 }
