@@ -126,3 +126,23 @@ test "whatever fails, a report of missing pieces is saved whole or not at all, a
     expect team.agent.get("/pieces/{ids[0]}/history").int_at("items.size") == 4
   })
 }
+
+test "whatever fails, a new weight is saved with its entry and its flight's load, and only once" {
+  set_time_limit(5m)
+  with_desk(team => {
+    (flight, ids) = desk.ready_flight(team)
+    agent = keyed(team.agent, "reweigh")
+    reply = simulate(() => desk.reweigh(agent, ids[0], "3"))
+
+    saved = (
+      team.agent.get("/pieces/{ids[0]}").json_at("weight_kg"),
+      team.agent.get("/flights/{flight}").json_at("load_kg"),
+      team.agent.get("/pieces/{ids[0]}/history").int_at("items.size"),
+    )
+    expect saved == ("3.000", "9.000", 4)
+      or (saved == ("1.000", "7.000", 3) and reply.end is not :status(200))
+
+    expect desk.reweigh(agent, ids[0], "3").json_at("weight_kg") == "3.000"
+    expect team.agent.get("/pieces/{ids[0]}/history").int_at("items.size") == 4
+  })
+}

@@ -84,8 +84,11 @@ fn main() {
   post(supervisor, "/flights/{flying}/depart")
   post(agent, "/waybills/074-00000003/missing", report("pieces", "074-00000003-3"))
 
-  // Reports are ordinary writes. So is a find, but the store may let one through, like an offload.
+  // Reports and reweighings are ordinary writes. So is a find, but the store may let one through,
+  // like an offload.
   fill(screener)
+  correction = json.object().put("weight_kg", 2).put("reason", usual_words)
+  post(agent, "/pieces/074-00000004-3/reweigh", correction.finish(), 507)
   post(agent, "/waybills/074-00000004/missing", report("pieces", "074-00000004-3"), 507)
   post(supervisor, "/flights/{flying}/arrive", report("missing", "074-00000004-2"), 507)
 

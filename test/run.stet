@@ -117,6 +117,16 @@ fn pass_all(screener: web.Client, ids: [Text]) {
   _ = tasks.map(ids, max_tasks: 16, id => post(screener, "/pieces/{id}/checks", pass, 201))
 }
 
+// Every piece is on this open flight, and their new weights fill it exactly.
+fn reweigh_all(agent: web.Client, flight: Str, ids: [Text], longest: Str) {
+  correction = json.object().put("weight_kg", 200).put("reason", longest).finish()
+  _ = tasks.map(ids, max_tasks: 16, id => post(agent, "/pieces/{id}/reweigh", correction))
+  post(agent, "/pieces/{ids[0]}/reweigh", `{"weight_kg":200.001,"reason":"a gram more"}`, 409)
+  if call(agent, "GET", "/flights/{flight}", "", 200).at("load_kg").float() != 1_000_000.0 {
+    panic("the load is wrong")
+  }
+}
+
 fn main() {
   var server = start()
   (agent, screener, supervisor) = (hire("agent"), hire("screener"), hire("supervisor"))
@@ -148,6 +158,7 @@ fn main() {
   )
   post(supervisor, "/flights/{flight}/reopen", `{"reason":"load it again"}`)
   post(agent, "/flights/{flight}/assign", all)
+  reweigh_all(agent, flight, ids, longest)
   post(supervisor, "/flights/{flight}/close")
   post(supervisor, "/flights/{flight}/depart")
   failure =
