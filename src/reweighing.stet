@@ -6,7 +6,7 @@ import server/saved_state { Tx }
 import server/verbs { Verbs }
 import ./access { Agent }
 import ./cargo { Piece, PieceId, Weight }
-import ./history { Reweighing, add_entry }
+import ./history { Reweighing, add_entry, only_recorded }
 import ./pieces
 import ./state { database, State }
 import ./words { Words }
@@ -25,6 +25,43 @@ fn post_reweigh(agent: Agent, request: Request, id: PieceId, body: Correction) -
 }
 
 fn reweigh(edit state: State, tx: Tx, id: PieceId, weight: Weight, reason: Words) {
+  // A piece that's at hand is refused only a new weight that its flight can't take.
+  claim if (old state).is_valid() {
+    succeeds
+      == ((old state).pieces.row(id.key()) is some(was) and match was.place {
+        :warehouse(_) => true
+        :assigned(flight_id) => weight == was.weight
+          or ((old state).flights.row(flight_id) is some(flight)
+            and flight.status is :open
+            and (old state).grams_aboard(flight_id) - was.weight.units + weight.units
+              <= flight.schedule.capacity_kg.units)
+        :in_air(_) | :missing(_) | :delivered => false
+      })
+  }
+
+  // This piece alone changes, in its weight alone, and gets the one entry that says so.
+  claim if succeeds {
+    (old state).pieces.row(id.key()) is some(was)
+      and state.pieces.row(id.key()) == some(Piece { ..was, weight })
+      and state.pieces.differs_only_at((old state).pieces, id.key())
+      and only_recorded(
+        (old state).history,
+        state.history,
+        tx,
+        :reweighed(Reweighing { from_kg: was.weight, to_kg: weight, reason }),
+        key => key == id.key(),
+      )
+      and state.history.count_in(:under(id.key()))
+        == (old state).history.count_in(:under(id.key())) + 1
+  }
+
+  claim identical(state, State {
+    ..old state,
+    pieces: state.pieces,
+    history: state.history,
+    loads: state.loads,
+  })
+
   piece = state.piece(id.key())
   if piece.place is not :warehouse(_) | :assigned(_) {
     fail error.conflict(
