@@ -1,6 +1,6 @@
 # Air waybill acceptance desk
 
-An HTTP service for an air cargo desk. Agents accept shipments and assign their pieces to flights, screeners record security checks, and supervisors close each flight's manifest. It tracks every piece through splits, offloads and partial deliveries, traces those that go missing, and won't close a manifest that has unscreened or incompatible goods. NOTES.md has the open questions and the finer rules.
+An HTTP service for an air cargo desk. Agents accept shipments, correct their weights and assign their pieces to flights, screeners record security checks, and supervisors close each flight's manifest. It tracks every piece through splits, offloads and partial deliveries, traces those that go missing, and won't close a manifest that has unscreened or incompatible goods. NOTES.md has the open questions and the finer rules.
 
 ## Running it
 
@@ -52,6 +52,7 @@ A piece is in a `warehouse`, `assigned` to a flight, `in_air`, `delivered` or `m
 | Administrator | `POST /staff` | `name`, `role`. The reply has the token, just this once |
 | | `GET /staff`, `DELETE /staff/:name` | Deleting revokes the token |
 | Agent | `POST /waybills` | As above |
+| | `POST /pieces/:id/reweigh` | `weight_kg`, `reason`. The piece has to be in a warehouse or assigned. If it's assigned, a different weight has to fit its flight (or 409 `overweight`), which has to be open (or 409 `wrong_status`) |
 | | `POST /flights/:id/assign` | `pieces`. Name only some of a waybill's to split it |
 | | `POST /flights/:id/offload` | `pieces`, `reason` |
 | | `POST /waybills/:number/deliver` | `pieces`, `received_by` |
@@ -76,26 +77,28 @@ A piece is in a `warehouse`, `assigned` to a flight, `in_air`, `delivered` or `m
 
 A list is `{"items":[…],"next":…}`. Pass `next` as `?from=` for the following page, and `?limit=` for up to 500 items. A refusal has an `error` code and a `message`, and when a move is refused because of some of its pieces, `details.pieces` names them. A write that's repeated within a day under the same `Idempotency-Key` header is done only once.
 
-**Mistakes can't be corrected, for now.** An accepted waybill, a flight's schedule and weight limit, a departure, an arrival, a delivery, a report of a missing piece and a find can't be edited or undone. A piece loses its pass as it goes missing, so one that was reported by mistake has to be found, and passed again before it flies.
+**A piece's weight is the only mistake that can be corrected, for now.** Its category, the rest of an accepted waybill, a flight's schedule and weight limit, a departure, an arrival, a delivery, a report of a missing piece and a find can't be edited or undone. A piece loses its pass as it goes missing, so one that was reported by mistake has to be found, and passed again before it flies.
 
 ## What's proved, checked and tested
 The proofs trust Stet's store, which saves changes one at a time and undoes one that fails. Most of them show that a new store starts out valid, and that every change keeps it so (src/valid.stet). Nothing examines the rows that are already saved when the server starts.
 
 **Proved of every route:**
-- A waybill always has as many pieces as it declares, each in one place. No piece is removed, and its weight and category never change.
+- A waybill always has as many pieces as it declares, each in one place. No piece is removed, and its category never changes.
+- A piece's weight changes only when it's reweighed, in a warehouse or assigned, and its history then shows the old weight and the new one. A reweighing changes neither its place nor its screening, and no other piece.
 - The weights of the pieces on a flight add up to no more than its limit, which never changes. The running total that's shown as its load is that sum.
 - A piece starts in its origin's warehouse, and is assigned only to an open flight from the airport where it is. It gets to another airport only when its flight arrives there, or when it's found there after going missing. It never stays on a flight that has arrived. It's delivered only from its destination's warehouse, and then never changes.
 - A flight starts open, departs only when it's closed, and takes all of its pieces. After that it can only arrive.
 - Every piece on a closed flight has passed screening, and no two are in the table of incompatible goods, whatever checks and pairs have been recorded since it closed. The same holds as it departs.
 - From closure until arrival, a flight's latest manifest lists each piece aboard once, with its weight and category, and no others.
 - A flight's manifests are numbered from 1. All are marked as withdrawn, except for the latest one of a flight that isn't open.
-- No manifest, withdrawal or history entry is changed or removed. Each change to a piece adds to its history, and each entry has the right event, flight, airport, result, user and time. The words that staff type into a piece's entry are only tested.
+- No manifest, withdrawal or history entry is changed or removed. Each change to a piece adds to its history, and each entry has the right event, flight, airport, result, weights, user and time. The words that staff type into a piece's entry are only tested.
 - Each addition to the table of goods, and each removal, puts one entry at the end of its history, with the right pair, reason, user and time. No other entry is added, and none is changed or removed. A pair's latest entry agrees with the table. Pairs that were saved before the table had a history have no entry until they're removed.
 - A failed piece stays failed until it's passed on the ground, with a note that's in its history, and doesn't take off meanwhile. No piece is passed in the air, or while it's missing.
 - A piece goes missing at the airport where it should have been, and loses any pass as it does. It then stays missing until it's found in a warehouse, which doesn't change its screening. It never takes off again until it has been passed on the ground since, by a check that's in its history.
 
 **Proved of the functions behind the routes.** That a route passes on what was asked, and sends the answer, is only tested.
 - Assigning, offloading, delivering, departing, arriving, reporting pieces missing and finding them each succeed exactly when their conditions are met, and move just the pieces concerned. On arrival, the pieces that were named go missing and the rest land. Refusing a piece that's named twice is only tested. An assignment is refused for weight or number only if those pieces would really take the flight over its limit, or over 5,000 pieces.
+- A reweighing succeeds exactly when the piece is in a warehouse, or is assigned and either has that weight already or would leave an open flight within its limit. The piece gets the weight that was given and one entry, and no flight's status or manifest changes.
 - A failure is recorded exactly when the piece exists and isn't delivered. A pass is recorded exactly when the piece is in a warehouse or assigned, and either isn't `failed` or the pass has a note. A check gives its result to that piece alone. It reopens a closed flight only if the piece failed and is on it, and changes no other flight.
 - An open flight can be closed exactly when its cargo may fly, and is then closed under its next version. The lists of pieces and pairs that stop it have those responsible and no others. Putting those lists in the refusal is only tested.
 - A version of a manifest reads back with just the lines that it was issued with, each once, and issuing it changes no earlier one. Their order, and converting the manifests of an earlier release, are only tested.
@@ -106,9 +109,9 @@ The proofs trust Stet's store, which saves changes one at a time and undoes one 
 - Each of a waybill's five counts is the number of its own pieces in that kind of place, and they add up to what it declares. Its `delivery` is `not_started` exactly when none is delivered, and `complete` exactly when all are.
 - Accepted pieces are stored with the weights and categories that were declared. Which shipments are accepted is only tested.
 
-**Checked on every change, and not proved:** only the right role moves cargo, reports it missing or finds it, records a check, schedules or closes a flight, issues or withdraws a manifest, or edits the table of goods or the staff. A change that would break that is refused. Most of the proved rules are checked then too (src/rules.stet).
+**Checked on every change, and not proved:** only the right role moves cargo, reweighs it, reports it missing or finds it, records a check, schedules or closes a flight, issues or withdraws a manifest, or edits the table of goods or the staff. A change that would break that is refused. Most of the proved rules are checked then too (src/rules.stet).
 
-**Only tested:** sign-in, who may use the other routes, the replies and their pages, what's on the tracing list, that a piece gets no more than one entry for each event, opening an earlier release's data, and what happens when requests race, the power fails or the disk or memory is full. So is how much room a manifest takes. The tests also compare the server with a plain model, over connections, mixed loads, missing pieces and every history entry, and take a 5,000-piece shipment through the built program.
+**Only tested:** sign-in, who may use the other routes, the replies and their pages, a waybill's total weight, what's on the tracing list, that a piece gets no more than one entry for each event, opening an earlier release's data, and what happens when requests race, the power fails or the disk or memory is full. So is how much room a manifest takes. The tests also compare the server with a plain model, over connections, mixed loads, missing pieces, corrected weights and every history entry, and take a 5,000-piece shipment through the built program.
 
 ## Size
 All data is kept in memory as well as on disk, and nothing is archived. On a four-core machine, each step of a 5,000-piece shipment took about 0.1 s or less, and reporting its pieces missing from 5,000 closed flights at once took 0.3 s. With 500,000 pieces accepted and assigned, the server used 250 MB and restarted in just over a second.
