@@ -82,6 +82,8 @@ A list is `{"items":[…],"next":…}`. Pass `next` as `?from=` for the followin
 ## What's proved, checked and tested
 The proofs trust Stet's store, which saves changes one at a time and undoes one that fails. Most of them show that a new store starts out valid, and that every change keeps it so (src/valid.stet). Nothing examines the rows that are already saved when the server starts.
 
+The rules go by what's on record. A reweighing that's refused, because its flight is closed or would be overweight, saves nothing and doesn't hold the flight, which can still leave with the old figure.
+
 **Proved of every route:**
 - A waybill always has as many pieces as it declares, each in one place. No piece is removed, and its category never changes.
 - A piece's weight changes only when it's reweighed, in a warehouse or assigned, and its history then shows the old weight and the new one. A reweighing changes neither its place nor its screening, and no other piece.
@@ -91,18 +93,19 @@ The proofs trust Stet's store, which saves changes one at a time and undoes one 
 - Every piece on a closed flight has passed screening, and no two are in the table of incompatible goods, whatever checks and pairs have been recorded since it closed. The same holds as it departs.
 - From closure until arrival, a flight's latest manifest lists each piece aboard once, with its weight and category, and no others.
 - A flight's manifests are numbered from 1. All are marked as withdrawn, except for the latest one of a flight that isn't open.
-- No manifest, withdrawal or history entry is changed or removed. Each change to a piece adds to its history, and each entry has the right event, flight, airport, result, weights, user and time. The words that staff type into a piece's entry are only tested.
+- No manifest, withdrawal or history entry is changed or removed.
+- Each change to a piece adds to its history, and each entry has the right event, flight, airport, result, weights, user and time. The words that staff type into a piece's entry are only tested.
 - Each addition to the table of goods, and each removal, puts one entry at the end of its history, with the right pair, reason, user and time. No other entry is added, and none is changed or removed. A pair's latest entry agrees with the table. Pairs that were saved before the table had a history have no entry until they're removed.
 - A failed piece stays failed until it's passed on the ground, with a note that's in its history, and doesn't take off meanwhile. No piece is passed in the air, or while it's missing.
-- A piece goes missing at the airport where it should have been, and loses any pass as it does. It then stays missing until it's found in a warehouse, which doesn't change its screening. It never takes off again until it has been passed on the ground since, by a check that's in its history.
+- A piece goes missing at the airport where it should have been, and loses any pass as it does. It then stays missing until it's found in a warehouse, which doesn't change its screening. It never takes off again without a new pass on the ground, which is in its history.
 
-**Proved of the functions behind the routes.** That a route passes on what was asked, and sends the answer, is only tested.
+**Proved of the functions behind the routes.** That a route passes on what was asked, and sends the answer, is only tested. A change that succeeds here can still get 507 if there's no room to save it, even a failed check or a new pair.
 - Assigning, offloading, delivering, departing, arriving, reporting pieces missing and finding them each succeed exactly when their conditions are met, and move just the pieces concerned. On arrival, the pieces that were named go missing and the rest land. Refusing a piece that's named twice is only tested. An assignment is refused for weight or number only if those pieces would really take the flight over its limit, or over 5,000 pieces.
-- A reweighing succeeds exactly when the piece is in a warehouse, or is assigned and either has that weight already or would leave an open flight within its limit. The piece gets the weight that was given and one entry, and no flight's status or manifest changes.
+- A piece in a warehouse can always be reweighed. An assigned piece can always have its weight confirmed, and can be given a different one exactly when its flight is open and would stay within its limit. No other piece can be reweighed. The piece gets the weight that was given and one entry, and no flight's status or manifest changes.
 - A failure is recorded exactly when the piece exists and isn't delivered. A pass is recorded exactly when the piece is in a warehouse or assigned, and either isn't `failed` or the pass has a note. A check gives its result to that piece alone. It reopens a closed flight only if the piece failed and is on it, and changes no other flight.
-- An open flight can be closed exactly when its cargo may fly, and is then closed under its next version. The lists of pieces and pairs that stop it have those responsible and no others. Putting those lists in the refusal is only tested.
+- An open flight can be closed exactly when all of its pieces have passed screening and no two are incompatible. It then gets the next version of its manifest. The lists of pieces and pairs that stop it closing have those responsible and no others. Putting those lists in the refusal is only tested.
 - A version of a manifest reads back with just the lines that it was issued with, each once, and issuing it changes no earlier one. Their order, and converting the manifests of an earlier release, are only tested.
-- A flight can be reopened exactly when it's closed, and its manifest is then withdrawn with the cause. An offload after closure does that and issues the next version.
+- A flight can be reopened exactly when it's closed, and its manifest is then withdrawn with the cause. An offload after closure withdraws the manifest too, but issues the next version, so the flight stays closed.
 - A report of pieces missing on the ground reopens just the closed flights that had one of them, and withdraws each one's manifest with its reason.
 - The flights that are reopened for a new pair are just the closed ones that hold both goods. What those withdrawals say is only tested.
 - Adding or removing a pair changes just that row of the table, in whichever order it's named, and a new pair has the reason that was given. A removal succeeds exactly when the pair is there. Which additions are accepted is only tested.
