@@ -32,3 +32,29 @@ The owner has settled these before, and they're unchanged:
 - **Races:** twelve callers reweighing, assigning, offloading, closing and reopening, with the server killed five times. Each acknowledged reweighing was saved once, and the loads added up.
 - **Size:** 5,000 pieces with the longest words, each reweighed, then 300 late offloads, and 250 categories with all 31,125 pairs. The largest requests took 0.3 s or less.
 - **Storage:** data from three earlier releases, and a linked folder, open. A journal that's cut in half, damaged or gone is refused at the start, and so is a second server on the same folder. A full disk wasn't tried.
+
+## 2027-01-07, a second review, at a000cd1
+No new bug. The code is the same as above, and this looked where that review didn't. Everything below was seen on the built server.
+
+### The bug above is still there, and is wider
+Both of these use its input.
+- **With an `Idempotency-Key`, six flights are enough.** Under a 36-character key, the pair gets 201 with five closed flights, and 507 with six to nine.
+- **A full disk does the same as full memory.** With no key, the pair gets 201 with nine flights, and 507 with ten, though a short failed check then goes through. README.md promises nothing for a full disk.
+
+### For the owner to decide
+None of these breaks a stated rule, but each could hurt a user.
+1. **A departure ignores its body.** Sending it `{"missing":["074-00000300-1"],"reason":"left"}`, as for an arrival, gets 200. The piece is then `in_air` and on the final manifest, and the report isn't saved. README.md says "No body", but an arrival refuses a field that it doesn't know. Should a departure, which can't be undone?
+2. **`/healthz` says `ok` while nothing can be saved.** With the data folder removed under the server, every try at a failed check got 503, and the piece still read as `passed`. It also says `ok` when the disk or memory is full, so a monitor wouldn't notice.
+3. **Moving the data folder under a running server can drop a failed check without warning.** After `mv data old; cp -a old data`, a failed check gets 201, but isn't saved in `data`. After a restart, the piece is `passed` again. With no copy, the restart makes an empty desk. README.md doesn't say how to move the data or back it up.
+4. **With a small memory limit nearly full, large records can't be read.** At `STET_MEMORY=64M`, a 3,000-piece waybill, and its flight's manifest and blockers, get 503. With 5,000 pieces they still do after a restart. 2,000 pieces read, and so do 5,000 at 256M. README.md only says that writes are refused.
+5. **A mistyped waybill number leaves cargo that doesn't exist.** Any check digit is accepted, as NOTES.md says, so the same shipment can be accepted under the wrong number and then the right one. The first can't be cancelled, and its pieces can still be assigned and flown.
+
+### Tried, with nothing found
+- **A full or failing disk,** by making the server's system calls fail: nothing that was acknowledged was lost, it restarts while full, and writes resume when there's room. A failed sync gets 503 `unsure`, and a retry under the same key is saved once. A journal that's overwritten while in use gets 503, and one that's cut short is refused at the next start.
+- **Upgrades:** 36,000 random steps on builds of df8f1bf, ee9547e, 7921890 and this one, upgrading in turn and straight from the first, with kills during startup. Every piece, history, manifest, cursor and stored reply read the same afterwards. Older builds refuse the newer data, and leave it intact.
+- **Size on the first release's data:** eight flights of 5,000 pieces with different weights and 250 categories, one of them from 5,000 waybills. Departing, arriving short, offloading and reporting them missing each took under 0.2 s.
+- **Races,** 240 of each: a departure against a failed check, a new pair and a missing piece, a delivery against a missing piece, and two requests under one key. Each ended as if one had come first.
+- **Memory filled by ordinary waybills,** from eight callers, and restarts under the same limit. Short failed checks still go through, also under a key, during large reads and after 2,500 offloads. The reserve ran out after about 1,660 of them at 64M.
+- **Input:** an arrival's body sent in chunks, cut off, compressed or with a repeated field, 6,400 cursors that were damaged or from another list, odd staff names and category codes, and a repeated hiring.
+
+Setting the clock back wasn't tried.
