@@ -26,6 +26,11 @@ fn with_shipment(scene: fn(Team)) {
 fn weight_of(team: Team, path: Str) -> Text { team.agent.get(path).json_at("weight_kg") }
 fn load(team: Team) -> Text { team.agent.get("/flights/{flight_a}").json_at("load_kg") }
 
+fn status_and_version(team: Team) -> (Text, Int) {
+  shown = team.agent.get("/flights/{flight_a}")
+  (shown.text_at("status"), shown.int_at("manifest_version"))
+}
+
 // One field of each entry in a piece's history, as JSON.
 fn entries(team: Team, id: Str, field: Str) -> List<Text> {
   shown = team.agent.get("/pieces/{id}/history")
@@ -170,17 +175,57 @@ test "a new weight shows in its flight's load, and in the manifest" {
   })
 }
 
+const advice = "so the weight wasn't recorded: offload the piece and then reweigh it"
+
+fn expect_overweight(team: Team, id: Str, weight: Str, would_be: Str) {
+  expect expect_refused(team, id, weight, "overweight").text_at("message")
+    == "the load would be {would_be} kg, and the limit is 100.000 kg, {advice}"
+}
+
 test "a new weight can fill a flight, but one that overloads it needs an offload first" {
   with_shipment(team => {
     _ = desk.assign(team.agent, flight_a, [p, q, r])
-    expect expect_refused(team, r, "70.001", "overweight").text_at("message")
-      == "the load would be 100.001 kg, and the limit is 100.000 kg"
+    expect_overweight(team, r, "300", "330.000")
+    expect_overweight(team, r, "70.001", "100.001")
+    expect weight_of(team, "/pieces/{r}") == "30.000" and entries(team, r, "event").size == 3
     expect desk.reweigh(team.agent, r, "70").status() == 200
     expect load(team) == "100.000"
 
     _ = desk.offload(team.agent, flight_a, [r])
-    expect desk.reweigh(team.agent, r, "70.001").status() == 200
+    for weight in ["70.001", "300"] { expect desk.reweigh(team.agent, r, weight).status() == 200 }
     expect load(team) == "30.000"
+  })
+}
+
+test "an agent is told of an overload on a closed flight too, and how to record the weight" {
+  with_shipment(team => {
+    _ = desk.assign(team.agent, flight_a, [p, q, r])
+    _ = desk.close(team.supervisor, flight_a)
+    expect_overweight(team, r, "300", "330.000")
+    expect_overweight(team, r, "70.001", "100.001")
+    for weight in ["70", "25"] {
+      expect expect_refused(team, r, weight, "wrong_status").text_at("message")
+        == "the flight has to be open, but is closed, {advice}"
+    }
+
+    expect desk.reweigh(team.agent, r, "30").status() == 200
+    expect status_and_version(team) == ("closed", 1)
+
+    expect desk.offload(team.agent, flight_a, [r]).status() == 200
+    expect desk.reweigh(team.agent, r, "300").status() == 200
+    expect status_and_version(team) == ("closed", 2)
+    expect manifest_weights(team, 2) == ["10.000", "20.000"]
+  })
+}
+
+test "an assignment's refusals say nothing of reweighing, and a closed flight's comes first" {
+  with_shipment(team => {
+    crate = desk.accept(team, "074-00000002", [("300", "MAIL")])
+    expect desk.assign(team.agent, flight_a, crate).text_at("message")
+      == "the load would be 300.000 kg, and the limit is 100.000 kg"
+    _ = desk.close(team.supervisor, flight_a)
+    expect desk.assign(team.agent, flight_a, crate).text_at("message")
+      == "the flight has to be open, but is closed"
   })
 }
 
@@ -188,12 +233,12 @@ test "on a closed flight a weight can be confirmed, but it's changed only after 
   with_shipment(team => {
     _ = desk.assign(team.agent, flight_a, [p, q, r])
     _ = desk.close(team.supervisor, flight_a)
-    for weight in ["9.999", "10.001", "950"] { _ = expect_refused(team, p, weight, "wrong_status") }
+    for weight in ["9.999", "10.001"] { _ = expect_refused(team, p, weight, "wrong_status") }
+    _ = expect_refused(team, p, "950", "overweight")
 
     expect desk.reweigh(team.agent, p, "10").status() == 200
     expect entries(team, p, "event")[3..] == [reweighed("10.000", "10.000")]
-    shown = team.agent.get("/flights/{flight_a}")
-    expect shown.text_at("status") == "closed" and shown.int_at("manifest_version") == 1
+    expect status_and_version(team) == ("closed", 1)
 
     _ = desk.reopen(team.supervisor, flight_a)
     expect desk.reweigh(team.agent, p, "11").status() == 200
