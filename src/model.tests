@@ -194,13 +194,21 @@ fn Step.person(self) -> Str {
   }
 }
 
+// What its flight would carry if the parcel had this weight, or 0 if it isn't on one.
+fn Model.true_load(self, at: Int, weight: Int) -> Int {
+  :aboard(leg) = @parcels[at].spot else return 0
+  @weight(@aboard(leg).filter(other => other != at)) + weight
+}
+
+fn Model.is_on_closed_leg(self, at: Int) -> Bool {
+  @parcels[at].spot is :aboard(leg) and @legs[leg].status == "closed"
+}
+
 // The code that a reweighing is refused with.
 fn Model.objection(self, at: Int, weight: Int) -> Str? {
   if @kind(at) is "in_air" | "missing" | "delivered" { return "out_of_reach" }
-  :aboard(leg) = @parcels[at].spot else return none
-  if @legs[leg].status == "closed" and weight != @parcels[at].weight { return "wrong_status" }
-  others = @aboard(leg).filter(other => other != at)
-  if @weight(others) + weight > capacity { "overweight" } else { none }
+  if @true_load(at, weight) > capacity { return "overweight" }
+  if @is_on_closed_leg(at) and weight != @parcels[at].weight { "wrong_status" } else { none }
 }
 
 // Returns whether the step is allowed.
@@ -363,7 +371,7 @@ const actions: List<Action> = Action.all.filter(action => not later_actions.has(
   :deliver,
 ]
 
-fn draw_step(edit rng: random.Rng, model: Model, action: Action) -> Step {
+fn draw_step(edit rng: random.Rng, model: Model, action: Action, heaviest: Int) -> Step {
   first = rng.below(model.parcels.size)
   var chosen: List<Int> = [first]
   for at, parcel in model.parcels {
@@ -377,7 +385,7 @@ fn draw_step(edit rng: random.Rng, model: Model, action: Action) -> Step {
     pair: rng.below(pairs.size),
     chosen,
     shift: rng.below(2),
-    weight: if action is :reweigh { 1 + rng.below(6) } else { 1 },
+    weight: if action is :reweigh { 1 + rng.below(heaviest) } else { 1 },
   }
 }
 
@@ -405,6 +413,7 @@ fn near_miss(model: Model, step: Step) -> Str? {
       if model.are_all_at(chosen, :warehouse("JFK"))
         and chosen.all(at => model.parcels[at].booking == 1) => "delivery on the way"
     :reweigh => match model.objection(chosen[0], step.weight) {
+      some("overweight") if model.is_on_closed_leg(chosen[0]) => "too heavy after closure"
       some("overweight") => "reweighed too heavy"
       some("wrong_status") => "reweighed after closure"
       else => none
@@ -416,12 +425,18 @@ fn near_miss(model: Model, step: Step) -> Str? {
 // Most steps would be refused, so this usually draws again until the model allows one that's of
 // some use. It also holds each flight back for a while, since little can happen to one that has
 // left.
-fn draw(edit rng: random.Rng, model: Model, steps_so_far: Int, choices: [Action]) -> Step {
+fn draw(
+  edit rng: random.Rng,
+  model: Model,
+  steps_so_far: Int,
+  choices: [Action],
+  heaviest: Int,
+) -> Step {
   (takes_any, takes_near_miss) = (rng.below(4) == 0, rng.below(2) == 0)
   loop {
     action = choices[rng.below(choices.size)]
     for _ in 0..20 {
-      step = draw_step(edit rng, model, action)
+      step = draw_step(edit rng, model, action, heaviest)
       if action is :depart and steps_so_far < 20 + 15 * step.leg { continue }
       if takes_any or (takes_near_miss and near_miss(model, step) is not none) { return step }
       if action is :close and model.aboard(step.leg).is_empty() { continue }
@@ -438,7 +453,8 @@ fn draw(edit rng: random.Rng, model: Model, steps_so_far: Int, choices: [Action]
 // Cargo seldom gets far if it keeps going missing, so that only happens in the later walks.
 const walks_without_losses = 30
 const walks_without_reweighing = 60
-const walks = 75
+const walks_with_light_weights = 75
+const walks = 85
 
 // It starts with a flight that's ready to close, which chance would seldom arrange.
 fn walk(seed: Int) -> List<Step> {
@@ -449,8 +465,9 @@ fn walk(seed: Int) -> List<Step> {
   var choices = copy actions
   if seed >= walks_without_losses { choices += tracing_actions }
   if seed >= walks_without_reweighing { choices += weighing_actions }
+  heaviest = if seed < walks_with_light_weights { 6 } else { 2 * capacity }
   while steps.size < 100 {
-    step = draw(edit rng, model, steps.size, choices)
+    step = draw(edit rng, model, steps.size, choices, heaviest)
     _ = model.act(step)
     steps.push(step)
   }
@@ -608,6 +625,20 @@ fn compare_flight(team: Team, model: Model, leg: Int) {
   }
 }
 
+// An agent who could still get the weight on record is told how, and always hears of an overload.
+fn compare_refused_weight(reply: Reply, model: Model, step: Step) {
+  expect reply.status() == 409
+  expect model.objection(step.chosen[0], step.weight) is some(code)
+    and reply.text_at("error") == code
+  if model.kind(step.chosen[0]) != "assigned" { return }
+
+  (message, load) = (reply.text_at("message"), model.true_load(step.chosen[0], step.weight))
+  expect message.contains("wasn't recorded")
+    and message.contains("offload the piece and then reweigh")
+  expect (message.contains("{load}.000 kg") and message.contains("limit is {capacity}.000 kg"))
+    == (load > capacity)
+}
+
 fn compare_all(team: Team, model: Model) {
   for booking in 0..bookings.size { compare_waybill(team, model, booking) }
   for leg in 0..routes.size { compare_flight(team, model, leg) }
@@ -647,9 +678,7 @@ test "the server agrees with a plain model" with scenarios {
         expect reply.status() == 409
         expect reply.text_at("error") == if is_on_ground { "note_required" } else { "out_of_reach" }
       } else if step.action is :reweigh {
-        expect reply.status() == 409
-        expect model.objection(step.chosen[0], step.weight) is some(code)
-          and reply.text_at("error") == code
+        compare_refused_weight(reply, model, step)
       } else {
         expect reply.status() == if step.action is :allow { 404 } else { 409 }
       }
@@ -702,5 +731,5 @@ test "the model's walks meet each of the harder cases several times" {
     }
   }
 
-  expect met.size == 24 and met.values().all(times => times >= 3)
+  expect met.size == 25 and met.values().all(times => times >= 3)
 }
