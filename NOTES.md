@@ -1,9 +1,7 @@
 # Notes
 
 ## Open questions
-The ticket on correcting a weight lets any assigned piece be reweighed. In two cases that clashes with rules below, which it doesn't name, so the desk keeps the rules and refuses.
-- **Should a new weight on a closed flight withdraw its manifest?** The manifest lists each piece's weight, so it would be wrong (rule 4). It can't be edited (rule 5), and reweighing isn't one of the ways to withdraw it (rule 6). For now that gets 409 `wrong_status`: a supervisor reopens the flight first, or an agent offloads the piece.
-- **What should happen when the true weight takes a flight over its limit?** That would break rule 2, and the ticket says that the piece keeps its place. For now it gets 409 `overweight`, and an agent offloads that piece or another first. Nothing records the refused weight or holds the flight meanwhile.
+None.
 
 ## Rules that must always hold
 1. No piece is lost or counted twice. Every accepted piece is in exactly one place, and the five counts add up to its waybill, even when two agents report, find or move it at once.
@@ -31,7 +29,7 @@ The ticket on correcting a weight lets any assigned piece be reweighed. In two c
 - A pair that was saved before the table had a history is in force, and has no entry until it's removed.
 - Weights are in kilograms, exact to the gram, above 0 and up to 1,000,000. A load may equal its flight's limit.
 - A piece can be reweighed any number of times, while it's in a warehouse at any airport or assigned. One that's in the air, missing or delivered gets 409 `out_of_reach`. It keeps its place, its category and its screening, and the manifests that were issued earlier keep its old weight.
-- Giving the weight that a piece already has is recorded too, even on a closed flight, whose manifest stays in force. Any other weight there gets `wrong_status`, whether or not it would fit.
+- Giving the weight that a piece already has is recorded too, even on a closed flight, whose manifest stays in force. Any other weight there gets `overweight` if it would take the flight over its limit, and otherwise `wrong_status`. An assignment to a closed flight gets `wrong_status`, whatever it weighs.
 - A flight is one leg, and its id is its number, date and origin. The date isn't compared with the clock.
 - A piece can be assigned to any open flight from the airport where it is, wherever that goes, so connections work. To change its flight, offload it first.
 - Unscreened and incompatible pieces may be assigned. It's closing that refuses them.

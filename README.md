@@ -52,7 +52,7 @@ A piece is in a `warehouse`, `assigned` to a flight, `in_air`, `delivered` or `m
 | Administrator | `POST /staff` | `name`, `role`. The reply has the token, just this once |
 | | `GET /staff`, `DELETE /staff/:name` | Deleting revokes the token |
 | Agent | `POST /waybills` | As above |
-| | `POST /pieces/:id/reweigh` | `weight_kg`, `reason`. The piece has to be in a warehouse or assigned. If it's assigned, a different weight has to fit its flight (or 409 `overweight`), which has to be open (or 409 `wrong_status`) |
+| | `POST /pieces/:id/reweigh` | `weight_kg`, `reason`. The piece has to be in a warehouse or assigned. If it's assigned, a different weight may be refused, as below |
 | | `POST /flights/:id/assign` | `pieces`. Name only some of a waybill's to split it |
 | | `POST /flights/:id/offload` | `pieces`, `reason` |
 | | `POST /waybills/:number/deliver` | `pieces`, `received_by` |
@@ -76,6 +76,8 @@ A piece is in a `warehouse`, `assigned` to a flight, `in_air`, `delivered` or `m
 | Anyone | `GET /healthz` | |
 
 A list is `{"items":[…],"next":…}`. Pass `next` as `?from=` for the following page, and `?limit=` for up to 500 items. A refusal has an `error` code and a `message`, and when a move is refused because of some of its pieces, `details.pieces` names them. A write that's repeated within a day under the same `Idempotency-Key` header is done only once.
+
+**If an assigned piece's new weight is refused, offload the piece and then reweigh it.** A weight that would take its flight over the limit gets 409 `overweight`, with the load and the limit, whether the flight is open or closed. A different weight that would fit a closed flight gets 409 `wrong_status`. Neither is recorded, and neither holds the flight, so until you offload the piece it can still leave with the old figure. An offload needs no supervisor, and a closed flight stays closed under a new manifest. To put the piece back, have the flight reopened if it's closed, and assign it again.
 
 **A piece's weight is the only mistake that can be corrected, for now.** Its category, the rest of an accepted waybill, a flight's schedule and weight limit, a departure, an arrival, a delivery, a report of a missing piece and a find can't be edited or undone. A piece loses its pass as it goes missing, so one that was reported by mistake has to be found, and passed again before it flies.
 

@@ -5,7 +5,8 @@ import server/http { Request, Response }
 import server/saved_state { Tx }
 import server/verbs { Verbs }
 import ./access { Agent }
-import ./cargo { Piece, PieceId, Weight }
+import ./cargo { Kilograms, Piece, PieceId, Weight }
+import ./flight { Flight }
 import ./history { Reweighing, add_entry, only_recorded }
 import ./pieces
 import ./state { database, State }
@@ -71,16 +72,33 @@ fn reweigh(edit state: State, tx: Tx, id: PieceId, weight: Weight, reason: Words
   }
 
   if piece.place is :assigned(flight_id) and weight != piece.weight {
-    flight = state.flight(flight_id)
-
-    // A manifest lists each piece's weight, and reweighing isn't a way to withdraw one.
-    flight.expect_status(:open)
     load = state.load(flight_id) - piece.weight + weight
-    flight.expect_room_for(load)
+    check_new_load(state.flight(flight_id), load)
     state.loads.put(flight_id, load)
   }
 
   state.pieces.put(id.key(), Piece { ..piece, weight })
   reweighing = Reweighing { from_kg: piece.weight, to_kg: weight, reason }
   add_entry(edit state.history, tx, id.key(), :reweighed(reweighing))
+}
+
+const way_out: error.Sentence = "the weight wasn't recorded: offload the piece and then reweigh it"
+
+// An overload comes first, so that the agent hears of it even if the flight is closed.
+fn check_new_load(flight: Flight, load: Kilograms) {
+  limit = flight.schedule.capacity_kg
+  if load > limit {
+    fail error.conflict(
+      "the load would be {load} kg, and the limit is {limit} kg, so {way_out}",
+      code: "overweight",
+    )
+  }
+
+  // A manifest lists each piece's weight, and reweighing isn't a way to withdraw one.
+  if flight.status is not :open {
+    fail error.conflict(
+      "the flight has to be open, but is {flight.status}, so {way_out}",
+      code: "wrong_status",
+    )
+  }
 }
