@@ -61,3 +61,20 @@ test "an unscreened piece that's assigned during closing never gets on the manif
     expect not team.agent.get("/flights/{flight}/manifests/1").contains(late[0])
   })
 }
+
+test "closing takes no body but an empty one, which is checked after the role" {
+  with_desk(team => {
+    (flight, _) = ready_flight(team)
+    path = "/flights/{flight}"
+    for body in [`{"reason":"Done"}`, "junk", "null", "[]"] {
+      expect team.supervisor.post("{path}/close", body).status() == 400
+      expect team.agent.post("{path}/close", body).status() == 403
+    }
+
+    expect team.agent.get(path).text_at("status") == "open"
+    expect team.agent.get("{path}/manifests").int_at("items.size") == 0
+
+    expect team.supervisor.post("{path}/close", each("", `{}`, " \{ }\n")).status() == 200
+    expect team.supervisor.post("{path}/close", "junk").status() == 400
+  })
+}

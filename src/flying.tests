@@ -77,3 +77,21 @@ test "a failed check that races an arrival is never lost" {
     expect team.agent.get("/warehouses/JFK/pieces").text_at("items.0.screening") == "failed"
   })
 }
+
+test "a departure that's told of a missing piece is refused, whatever the flight's status" {
+  with_desk(team => {
+    (flight, ids) = ready_flight(team)
+    (path, report) = ("/flights/{flight}/depart", `{"missing":["074-00000001-1"],"reason":"left"}`)
+    expect team.supervisor.post(path, report).status() == 400
+    expect desk.close(team.supervisor, flight).status() == 200
+    expect team.supervisor.post(path, report).status() == 400
+    expect team.agent.post(path, report).status() == 403
+
+    expect team.agent.get("/flights/{flight}").text_at("status") == "closed"
+    expect team.agent.get("/pieces/{ids[0]}").text_at("place.type") == "assigned"
+    expect team.agent.get("/pieces/{ids[0]}/history").int_at("items.size") == 3
+
+    marked_as_json = team.supervisor.with_header("content-type", "application/json")
+    expect marked_as_json.post(path, each("", `{}`)).text_at("status") == "departed"
+  })
+}

@@ -96,3 +96,16 @@ test "whatever fails while two supervisors edit it, the table's history has just
     expect summaries(team.agent.get(path)).sorted() == expected.sorted()
   })
 }
+
+test "a removal that gives a reason is refused, since its entry would show another" {
+  with_desk(team => {
+    _ = forbid(team.supervisor, "ACID", "FOOD", "Leak")
+    (pair, body) = ("/incompatibilities/ACID/FOOD", `{"reason":"Mistake"}`)
+    expect team.supervisor.call("DELETE", pair, body).status() == 400
+    expect team.agent.call("DELETE", pair, body).status() == 403
+    expect team.agent.get("/incompatibilities").int_at("items.size") == 1
+    expect summaries(team.agent.get(path)) == ["sue added ACID FOOD Leak"]
+
+    expect team.supervisor.call("DELETE", pair, each("", `{}`)).status() == 204
+  })
+}

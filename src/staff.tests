@@ -72,3 +72,11 @@ test "a write saves nothing if its token is revoked while it's being sent" {
     expect hire("ann", "agent").get("/categories").int_at("items.size") == 0
   })
 }
+
+test "a revocation isn't refused for its body" {
+  with_server(() => {
+    sam = hire("sam", "screener")
+    expect admin().call("DELETE", "/staff/sam", each(`{"reason":"Left"}`, "junk")).status() == 204
+    expect sam.get("/categories").status() == 401
+  })
+}
