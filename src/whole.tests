@@ -2,7 +2,7 @@
 import tasks
 import server/access_test { Customer }
 import server/request_search
-import server/scenarios { Reply, TestClient }
+import server/scenarios { Reply, TestClient, fill_in_path, served_routes }
 import ./desk { Team, hire, with_desk, with_server }
 
 with scenarios
@@ -69,6 +69,30 @@ test "each role is refused the routes that aren't its own" {
 test "no sequence of requests breaks a rule, or causes a panic" (seed: request_search.Seed) {
   set_time_limit(5m)
   request_search.run(with_server, seed, set_up)
+}
+
+// This takes its routes from the server, so it covers those that are added later.
+test "every write but a revocation refuses a body that it can't act on" {
+  body = each(`{"unheard_of":1}`, `{}{"unheard_of":1}`, "junk", "null", "[]", `""`, "0", " ")
+  with_desk(team => {
+    (flight, ids) = desk.ready_flight(team)
+    names: List<Text> = [flight, ids[0], "074-00000001", "ACID"]
+    var heedless = List<Text>()
+    for (method, pattern) in served_routes() {
+      if method is "GET" | "HEAD" { continue }
+      statuses = fill_in_path(pattern, names).flat_map(path => {
+        [team.agent, team.screener, team.supervisor, desk.admin()].map(
+          client => client.call(method, path, body).status()
+        )
+      })
+
+      // The others have the wrong role, or the wrong kind of name in the path.
+      is_refused = statuses.has(400) and statuses.all(status => status is 400 | 403 | 404)
+      if not is_refused { heedless.push("{method} {pattern}") }
+    }
+
+    expect heedless == ["DELETE /staff/:name"]
+  })
 }
 
 fn keyed(client: TestClient, key: Str) -> TestClient { client.with_header("idempotency-key", key) }
