@@ -16,6 +16,7 @@ None.
 10. A piece that has gone missing never flies again until it has been found, and a screener has passed it since.
 11. A piece's weight changes only when an agent reweighs it, and its history then shows the old weight and the new one.
 12. Reweighing a piece changes no other piece.
+13. A flight never closes or departs on a request whose body the desk ignored.
 
 ## Other rules
 - Each person has one role, and no role includes another. The administrator can't read cargo records.
@@ -42,6 +43,7 @@ None.
 - An agent may offload after closure, without a supervisor. The flight stays closed, under a new version of its manifest.
 - A closed flight that stops being safe, because a piece aboard fails a check or a new incompatibility covers its goods, reopens by itself. It can't depart until a supervisor closes it again.
 - Arrival puts a flight's pieces in the destination's warehouse, except for those that it names as missing. Its load is then 0, and its last manifest stays in force and shows what departed.
+- Closing, departing and removing a pair check their body after the role (403), and before the flight or the pair is looked up. Revoking a token ignores its body, but like any request it gets 413 for one of over 1 MiB.
 - An arrival's `reason` isn't saved if no piece is missing. Its body is checked first (400), then the flight's status, and then the pieces.
 - A missing piece is at the airport where it should have been: its warehouse's, its flight's origin if it was assigned, or its flight's destination if it didn't arrive. It can't be assigned, offloaded, delivered or reported again until it's found.
 - A closed flight reopens when a piece on it is reported missing, and its manifest is withdrawn once, however many are. Finding the piece doesn't put it back on the flight.

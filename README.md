@@ -60,7 +60,7 @@ A piece is in a `warehouse`, `assigned` to a flight, `in_air`, `delivered` or `m
 | | `POST /waybills/:number/found` | `pieces`, `airport`, which can be any airport |
 | Screener | `POST /pieces/:id/checks` | `result` (`passed` or `failed`), `method`, and `note`, which is only needed to pass a piece that's `failed`. A piece that's in the air or missing can be failed, but not passed |
 | Supervisor | `POST /categories`, `POST /incompatibilities`, `POST /flights` | As above |
-| | `DELETE /incompatibilities/:first/:second` | |
+| | `DELETE /incompatibilities/:first/:second` | No body |
 | | `POST /flights/:id/close`, `/depart` | No body |
 | | `POST /flights/:id/arrive` | No body, or `missing`, the pieces that didn't arrive, and `reason` |
 | | `POST /flights/:id/reopen` | `reason` |
@@ -74,6 +74,8 @@ A piece is in a `warehouse`, `assigned` to a flight, `in_air`, `delivered` or `m
 | | `GET /flights/:id/blockers` | What would stop it closing |
 | | `GET /flights/:id/manifests`, `GET /flights/:id/manifests/:version` | An earlier one says why it was `withdrawn` |
 | Anyone | `GET /healthz` | |
+
+Closing, departing and removing a pair take no body, an empty one or `{}`. Anything else gets 400 and changes nothing. So if a piece is left behind, offload it or report it missing before the flight departs.
 
 A list is `{"items":[…],"next":…}`. Pass `next` as `?from=` for the following page, and `?limit=` for up to 500 items. A refusal has an `error` code and a `message`, and when a move is refused because of some of its pieces, `details.pieces` names them. A write that's repeated within a day under the same `Idempotency-Key` header is done only once.
 
@@ -116,7 +118,7 @@ The rules go by what's on record. A reweighing that's refused, because its fligh
 
 **Checked on every change, and not proved:** only the right role moves cargo, reweighs it, reports it missing or finds it, records a check, schedules or closes a flight, issues or withdraws a manifest, or edits the table of goods or the staff. A change that would break that is refused. Most of the proved rules are checked then too (src/rules.stet).
 
-**Only tested:** sign-in, who may use the other routes, the replies and their pages, a waybill's total weight, what's on the tracing list, that a piece gets no more than one entry for each event, opening an earlier release's data, and what happens when requests race, the power fails or the disk or memory is full. So is how much room a manifest takes. The tests also compare the server with a plain model, over connections, mixed loads, missing pieces, corrected weights and every history entry, and take a 5,000-piece shipment through the built program.
+**Only tested:** sign-in, who may use the other routes, that every write but a revocation refuses a body that it can't act on, the replies and their pages, a waybill's total weight, what's on the tracing list, that a piece gets no more than one entry for each event, opening an earlier release's data, and what happens when requests race, the power fails or the disk or memory is full. So is how much room a manifest takes. The tests also compare the server with a plain model, over connections, mixed loads, missing pieces, corrected weights and every history entry, and take a 5,000-piece shipment through the built program.
 
 ## Size
 All data is kept in memory as well as on disk, and nothing is archived. On a four-core machine, each step of a 5,000-piece shipment took about 0.1 s or less, and reporting its pieces missing from 5,000 closed flights at once took 0.3 s. With 500,000 pieces accepted and assigned, the server used 250 MB and restarted in just over a second.

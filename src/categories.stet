@@ -7,6 +7,7 @@ import server/http { Request, Response }
 import server/saved_state { Tx }
 import server/verbs { Verbs }
 import ./access { AnyStaff, Supervisor }
+import ./bodies
 import ./goods { Category, Incompatibility, Pair }
 import ./paging { Page, PageQuery }
 import ./pair_history { PairEntry }
@@ -102,7 +103,9 @@ fn delete_pair(
   request: Request,
   first: Category,
   second: Category,
+  body: http.Body,
 ) -> Response {
+  bodies.expect_empty(body)
   database.write(request, supervisor.caller, (state, tx) => {
     remove_pair(edit state, tx, first, second)
     http.empty(204)

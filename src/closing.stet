@@ -4,6 +4,7 @@ import server/http { Request, Response }
 import server/saved_state { Tx }
 import server/verbs { Verbs }
 import ./access { AnyStaff, Supervisor }
+import ./bodies
 import ./clearance { Blockers }
 import ./flight { Flight }
 import ./flights
@@ -23,7 +24,8 @@ fn show_blockers(_: AnyStaff, request: Request, id: Str) -> Blockers {
   })
 }
 
-fn post_close(supervisor: Supervisor, request: Request, id: Str) -> Response {
+fn post_close(supervisor: Supervisor, request: Request, id: Str, body: http.Body) -> Response {
+  bodies.expect_empty(body)
   database.write(request, supervisor.caller, (state, tx) => {
     close(edit state, tx, id)
     http.json_of(200, flights.view(state, id))

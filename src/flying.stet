@@ -5,6 +5,7 @@ import server/http { Request, Response }
 import server/saved_state { Tx }
 import server/verbs { Verbs }
 import ./access { Supervisor }
+import ./bodies
 import ./cargo { PieceId, PieceKey }
 import ./closing
 import ./flight { Flight }
@@ -19,7 +20,8 @@ pub fn add_routes(edit router: http.Router<Text>) {
   router.write("POST /flights/:id/arrive", post_arrive)
 }
 
-fn post_depart(supervisor: Supervisor, request: Request, id: Str) -> Response {
+fn post_depart(supervisor: Supervisor, request: Request, id: Str, body: http.Body) -> Response {
+  bodies.expect_empty(body)
   database.write(request, supervisor.caller, (state, tx) => {
     depart(edit state, tx, id)
     http.json_of(200, flights.view(state, id))

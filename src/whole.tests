@@ -20,6 +20,8 @@ fn set_up(name: Str) -> Customer {
   (food, acid, waybill) = ("FOOD{serial}", "ACID{serial}", "074-0000000{serial}")
   for code in [food, acid] { _ = desk.add_category(team.supervisor, code) }
   _ = desk.forbid(team.supervisor, food, acid)
+  _ = team.supervisor.delete("/incompatibilities/{food}/{acid}")
+  _ = desk.forbid(team.supervisor, food, acid)
   ids = desk.accept(team, waybill, List.filled(16, ("1", food[..])) + [("1", acid[..])])
   for id in ids { _ = desk.check_piece(team.screener, id, "passed") }
 
