@@ -2,81 +2,17 @@
 // person who mustn't work. None of them can wait for room.
 import exec
 import json
-import web
+import ./filling { check, closed_flight, fill, usual_words }
 import ./live { call, hire, post }
-
-// The store's reserve is only for small changes, so their words have to be short.
-const usual_words = "The second view shows a battery that wasn't declared"
-
-fn check(result: Str, words: Str = usual_words) -> Text {
-  json.object().put("result", result).put("method", words).put("note", words).finish()
-}
 
 fn report(field: Str, id: Text) -> Text {
   json.object().put(field, [id]).put("reason", usual_words).finish()
 }
 
-// Records long passes and then usual ones, until the server has no room for another.
-fn fill(screener: web.Client) {
-  pass_until_refused(screener, "📦".repeat(500))
-  pass_until_refused(screener, usual_words)
-}
-
-fn pass_until_refused(screener: web.Client, words: Str) {
-  request = web.Request { method: "POST", body: :bytes("application/json", check("passed", words)) }
-  for _ in 0..50_000 {
-    :response(reply) =
-      screener.send("/pieces/074-00000001-3/checks", request) else panic("no reply")
-    if reply.status == 507 { return }
-    if reply.status != 201 { panic("a pass got {reply.status}") }
-  }
-
-  panic("the memory never filled")
-}
-
-// Returns a closed flight with the first two pieces of a new waybill: FOOD, and the other goods.
-fn closed_flight(
-  agent: web.Client,
-  screener: web.Client,
-  supervisor: web.Client,
-  serial: Int,
-  other: Str,
-) -> Text {
-  number = "074-{serial.zero_pad(8)}"
-  post(
-    agent,
-    "/waybills",
-    """
-      \{"number":"{number}","shipper":"a","consignee":"b","description":"c","origin":"AMS",
-      "destination":"JFK","piece_count":3,"pieces":[\{"weight_kg":1,"category":"FOOD"},
-      \{"weight_kg":1,"category":"{other}"},\{"weight_kg":1,"category":"FOOD"}]}
-      """,
-    201,
-  )
-
-  schedule = """
-    \{"number":"KL{serial}","date":"2027-03-02","origin":"AMS","destination":"JFK","capacity_kg":9}
-    """
-  flight = call(supervisor, "POST", "/flights", schedule, 201).at("id").text()
-  ids: List<Text> = ["{number}-1", "{number}-2"]
-  for id in ids { post(screener, "/pieces/{id}/checks", check("passed"), 201) }
-  post(agent, "/flights/{flight}/assign", json.object().put("pieces", ids).finish())
-  post(supervisor, "/flights/{flight}/close")
-  flight
-}
-
 fn main() {
   server = live.start([exec.Variable { name: "STET_MEMORY", value: "64M" }])
   (agent, screener, supervisor) = (hire("agent"), hire("screener"), hire("supervisor"))
-  for code in ["ACID", "FOOD"] {
-    post(
-      supervisor,
-      "/categories",
-      json.object().put("code", code).put("description", "goods").finish(),
-      201,
-    )
-  }
-
+  filling.add_categories(supervisor)
   failed = closed_flight(agent, screener, supervisor, 1, "FOOD")
   mixed = closed_flight(agent, screener, supervisor, 2, "ACID")
   held = closed_flight(agent, screener, supervisor, 3, "FOOD")
