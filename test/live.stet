@@ -29,16 +29,32 @@ fn client(token: Str) -> web.Client {
 
 pub fn admin() -> web.Client { client(admin_token) }
 
-// Returns the reply's body, and panics unless it has this status.
-pub fn call(by: web.Client, method: Str, path: Url, body: Str, status: Int) -> json.Doc {
+// Returns the reply's status and its body.
+pub fn send(by: web.Client, method: Str, path: Url, body: Str) -> (Int, json.Doc) {
   request = web.Request {
     method,
     body: if body.is_empty() { :empty } else { :bytes("application/json", body) },
   }
 
   :response(reply) = by.send(path, request) else panic("no reply to {method} {path}")
-  if reply.status != status { panic("{method} {path} got {reply.status}") }
-  json.parse(if reply.body.is_empty() { "null" } else { reply.body.utf8_lossy() })
+  (reply.status, json.parse(if reply.body.is_empty() { "null" } else { reply.body.utf8_lossy() }))
+}
+
+// Returns the reply's body, and panics unless it has this status.
+pub fn call(by: web.Client, method: Str, path: Url, body: Str, status: Int) -> json.Doc {
+  (got, reply) = send(by, method, path, body)
+  if got != status { panic("{method} {path} got {got}") }
+  reply
+}
+
+// Returns this field of each item, from all the pages of a list. `path` has to have a query.
+pub fn listed(by: web.Client, path: Url, field: Str) -> List<Text> {
+  var cursor = "", found = List<Text>()
+  loop {
+    page = call(by, "GET", "{path}&from={cursor}", "", 200)
+    for item in page.at("items").items() { found.push(item.at(field).text()) }
+    cursor = page.at("next").opt_text() else return found
+  }
 }
 
 pub fn post(by: web.Client, path: Url, body: Str = "", status: Int = 200) {

@@ -94,21 +94,15 @@ fn lose_and_find(
       post(agent, "/waybills/{number}/missing", report.put("pieces", ids).finish())
     }
 
-    if tracing_list(agent) != ids { panic("the tracing list is wrong") }
+    if live.listed(agent, "/missing/pieces?limit=500", "id") != ids {
+      panic("the tracing list is wrong")
+    }
+
     post(
       agent,
       "/waybills/{number}/found",
       json.object().put("pieces", ids).put("airport", "AMS").finish(),
     )
-  }
-}
-
-fn tracing_list(agent: web.Client) -> List<Text> {
-  var cursor = "", ids = List<Text>()
-  loop {
-    page = call(agent, "GET", "/missing/pieces?limit=500&from={cursor}", "", 200)
-    for piece in page.at("items").items() { ids.push(piece.at("id").text()) }
-    cursor = page.at("next").opt_text() else return ids
   }
 }
 
