@@ -1,0 +1,94 @@
+// What a supervisor can still do about a new pair when the disk is full. The scripts in test/ fill
+// the memory, which a scene can't.
+import json
+import server/scenarios { TestClient, kill, main_host, start }
+import ./desk { Team, with_desk }
+
+with scenarios
+
+fn closed_flight(team: Team, serial: Int, first: Str, second: Str) -> Text {
+  ids = desk.accept(team, "074-{serial.zero_pad(8)}", [("1", first), ("1", second)])
+  flight = desk.add_flight(team, "KL{serial.zero_pad(6)}", "9")
+  for id in ids {
+    expect desk.check_piece(team.screener, id, "passed").status() == 201
+  }
+
+  expect desk.assign(team.agent, flight, ids).status() == 200
+  expect desk.close(team.supervisor, flight).status() == 200
+  flight
+}
+
+// The journal has some room set aside, so this passes a spare piece until that's used up too.
+fn fill_disk(team: Team) {
+  spare = desk.accept(team, "074-99999999", [("1", "MAIL")])[0]
+  main_host().edit_disk(disk => disk.free_bytes = 0)
+  for words in ["📦".repeat(500), "x-ray"] {
+    body = json.object().put("result", "passed").put("method", words).put("note", words).finish()
+    loop {
+      status = team.screener.post("/pieces/{spare}/checks", body).status()
+      if status == 507 { break }
+      expect status == 201
+    }
+  }
+}
+
+fn closed_flights(team: Team) -> List<Text> {
+  shown = team.agent.get("/flights?status=closed&limit=500")
+  List.filled_by(shown.int_at("items.size"), at => shown.text_at("items.{at}.id"))
+}
+
+fn records(team: Team) -> List<Text> {
+  ["/flights?limit=500", "/incompatibilities", "/incompatibilities/history"].map(
+    path => team.agent.get(path).body
+  )
+}
+
+fn keyed(client: TestClient, is_keyed: Bool, serial: Int) -> TestClient {
+  if is_keyed { client.with_header("idempotency-key", serial.zero_pad(36)) } else { client }
+}
+
+test "however many closed flights hold two goods, their pair gets in when the disk is full" {
+  set_time_limit(5m)
+  (count, is_keyed, is_long) = (each(0, 1, 3, 6, 10, 50), each(false, true), each(false, true))
+  with_desk(team => {
+    // The longest names leave the least room.
+    (first, second) =
+      ("A".repeat(if is_long { 32 } else { 1 }), "B".repeat(if is_long { 32 } else { 1 }))
+    sue = desk.hire("s".repeat(if is_long { 64 } else { 1 }), "supervisor")
+    reason = "x".repeat(if is_long { 100 } else { 1 })
+    for code in [first, second] { expect desk.add_category(sue, code).status() == 201 }
+    mixed = List.filled_by(count, at => closed_flight(team, at, first, second))
+    others: List<Text> = [
+      closed_flight(team, 100, first, "MAIL"),
+      closed_flight(team, 101, second, second),
+    ]
+    if count > 0 {
+      _ = desk.reopen(sue, closed_flight(team, 102, first, second))
+    }
+
+    fill_disk(team)
+
+    (before, sender) = (records(team), keyed(sue, is_keyed, count))
+    reply = desk.forbid(sender, second, first, reason)
+    if reply.status() != 201 {
+      expect reply.status() == 507 and reply.text_at("error") == "full"
+      expect reply.text_at("message").contains("reopen these flights, and try again")
+      expect count > 0 and reply.json_at("details.flights") == json.encode(mixed)
+      expect records(team) == before
+
+      why = json.object().put("reason", reason).finish()
+      for at, flight in mixed {
+        expect keyed(sue, is_keyed, at).post("/flights/{flight}/reopen", why).status() == 200
+      }
+
+      expect desk.forbid(sender, second, first, reason).status() == 201
+    }
+
+    expect closed_flights(team) == others
+    expect team.agent.get("/incompatibilities/history").int_at("items.size") == 1
+    after = records(team)
+    kill()
+    start([])
+    expect records(team) == after
+  })
+}
