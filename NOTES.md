@@ -17,6 +17,7 @@ None.
 11. A piece's weight changes only when an agent reweighs it, and its history then shows the old weight and the new one.
 12. Reweighing a piece changes no other piece.
 13. A flight never closes or departs on a request whose body the desk ignored.
+14. However many closed flights hold two goods, a supervisor can get that pair into the table with a short reason while the reserve lasts.
 
 ## Other rules
 - Each person has one role, and no role includes another. The administrator can't read cargo records.
@@ -53,5 +54,6 @@ None.
 - A piece's weight is the only mistake that can be corrected, for now. Its category, the rest of an accepted waybill, a flight's schedule and weight limit, a departure, an arrival, a delivery, a report of a missing piece and a find can't be edited or undone. A piece that was reported by mistake has to be found, and passed again before it flies.
 - Only whitespace is blank, so a zero-width space passes as a reason, a note or a recipient.
 - There's no quota, and no archiving.
-- When memory is nearly full, writes get 507, but a failed check (on the ground, in the air or of a missing piece), an added or removed pair with its entry, a reopening and a revocation still go through while the store's reserve lasts. It only takes small changes, of about 1 KB, so their words have to be short: a longer one gets 507 and saves nothing. Reweighing a piece, reporting it missing, on the ground or on arrival, and finding it are ordinary writes. The store may still let a small find, offload or arrival through by itself, but nothing promises that.
+- When memory is nearly full or the disk is full, writes get 507, but a failed check (on the ground, in the air or of a missing piece), an added or removed pair with its entry, a reopening and a revocation still go through while the store's reserve lasts. It only takes small changes, of about 1 KB, so their words have to be short: a longer one gets 507 and saves nothing. A new pair's reopenings count toward that. Reweighing a piece, reporting it missing, on the ground or on arrival, and finding it are ordinary writes. The store may still let a small find, offload or arrival through by itself, but nothing promises that.
+- A new pair's 507 names the closed flights that hold both goods whenever there are any, even if it's the reason that's too long. Its `error` is `memory`, `full` for the disk, or `over_cpu` if there are too many flights to reopen in a second or so.
 - There are at most 5,000 pieces on a waybill, on a flight or in a request, 250 categories, and 500 characters in a text.

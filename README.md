@@ -123,4 +123,11 @@ The rules go by what's on record. A reweighing that's refused, because its fligh
 ## Size
 All data is kept in memory as well as on disk, and nothing is archived. On a four-core machine, each step of a 5,000-piece shipment took about 0.1 s or less, and reporting its pieces missing from 5,000 closed flights at once took 0.3 s. With 500,000 pieces accepted and assigned, the server used 250 MB and restarted in just over a second.
 
-A new version of a manifest is usually saved as its differences from the last, so offloading a closed flight's 5,000 pieces one at a time added about 3 MB. Nobody has a quota. The reason for an offload or a report of missing pieces is saved with each piece, so the largest one takes about 10 MB, or twice that if it reopens a flight for each. Set `STET_MEMORY` to the memory that the server may use: from three quarters of that, writes get 507. Short failed checks and new pairs still go through, as NOTES.md says.
+A new version of a manifest is usually saved as its differences from the last, so offloading a closed flight's 5,000 pieces one at a time added about 3 MB. Nobody has a quota. The reason for an offload or a report of missing pieces is saved with each piece, so the largest one takes about 10 MB, or twice that if it reopens a flight for each.
+
+## When there's no room
+Set `STET_MEMORY` to the memory that the server may use. From three quarters of that, or when the disk is full, writes get 507 and save nothing. The store keeps a reserve for a failed check, a reopening, a revocation and a new or removed pair. It takes only small changes, of about 1 KB, so keep their words short: 100 plain letters fit, even with the longest names and an `Idempotency-Key`. The reserve runs out too, after about 1,600 failed checks at 64M, so make room soon.
+
+**A new pair may have to wait until its flights are reopened.** It reopens the closed flights that hold both goods in the same change, and the reserve takes only a few: about nine, five under an `Idempotency-Key`, and fewer with long names. With more, it gets 507, nothing changes, and `details.flights` names just those flights. They aren't held meanwhile, so reopen each one at once, and send the same request again. With a short reason, it then goes through while the reserve lasts.
+
+If there are too many flights even to name, over about 8,000 at 64M, each refusal names 1,000 of them, so repeat those steps. A desk that has room refuses a pair in the same way if its flights can't be reopened in about a second, which was between 40,000 and 120,000 of them.

@@ -9,6 +9,7 @@ import server/verbs { Verbs }
 import ./access { AnyStaff, Supervisor }
 import ./bodies
 import ./goods { Category, Incompatibility, Pair }
+import ./no_room
 import ./paging { Page, PageQuery }
 import ./pair_history { PairEntry }
 import ./reopening
@@ -68,10 +69,12 @@ fn show_history(_: AnyStaff, request: Request, query: PageQuery) -> Page<PairEnt
 
 fn post_pair(supervisor: Supervisor, request: Request, pair: Pair) -> Response {
   error.check(pair.first != pair.second, "name two different categories", code: "same_category")
-  database.write(request, supervisor.caller, (state, tx) => {
-    tx.allow_when_full()
-    reopened = add_pair(edit state, tx, pair)
-    http.json_of(201, AddedPair { pair: format.Flat(pair), reopened_flights: reopened })
+  no_room.save_or_name_flights(request, pair, () => {
+    database.write(request, supervisor.caller, (state, tx) => {
+      tx.allow_when_full()
+      reopened = add_pair(edit state, tx, pair)
+      http.json_of(201, AddedPair { pair: format.Flat(pair), reopened_flights: reopened })
+    })
   })
 }
 

@@ -1,7 +1,7 @@
 // What a supervisor can still do about a new pair when the disk is full. The scripts in test/ fill
 // the memory, which a scene can't.
 import json
-import server/scenarios { TestClient, kill, main_host, start }
+import server/scenarios { TestClient, checkpoint, kill, main_host, start }
 import ./desk { Team, with_desk }
 
 with scenarios
@@ -90,5 +90,23 @@ test "however many closed flights hold two goods, their pair gets in when the di
     kill()
     start([])
     expect records(team) == after
+  })
+}
+
+test "a refusal names no flights unless they're in the way, and one that does is logged" {
+  with_desk(team => {
+    _ = closed_flight(team, 1, "FOOD", "ACID")
+    expect desk.forbid(team.supervisor, "FOOD", "MAIL").status() == 201
+    fill_disk(team)
+    long = "📦".repeat(500)
+    expect desk.forbid(team.supervisor, "FOOD", "MAIL", long).text_at("error") == "pair_exists"
+    expect desk.forbid(team.supervisor, "ACID", "MAIL", long).body
+      == `{"error":"full","message":"there's no room to save it"}`
+
+    since = checkpoint()
+    expect desk.forbid(team.supervisor, "ACID", "FOOD", long)
+      .text_at("message")
+      .contains("short reason")
+    expect since.was_logged("http: 507")
   })
 }

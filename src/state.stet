@@ -202,15 +202,25 @@ fn State.finds_goods(self, flight_id: Text, category: Category) -> Bool {
   @pieces.count_by(it => it.goods, (flight_id, category)) > 0
 }
 
-pub fn State.closed_flights_with(self, first: Category, second: Category) -> List<Text> {
-  claim every id: Text { result.has(id) == @is_closed_with(id, first, second) }
+// It stops once it has found `most`. The other closed flights take no memory, which may be short.
+pub fn State.closed_flights_with(
+  self,
+  first: Category,
+  second: Category,
+  most: Size? = none,
+) -> List<Text> {
+  claim every id in result { @is_closed_with(id, first, second) }
+  claim most == some(result.size)
+    or every id: Text { result.has(id) == @is_closed_with(id, first, second) }
 
-  closed = @flights.all_by(it => it.status_and_date).under(Status.closed.name).keys()
-  prove every id: Text {
-    closed.has(id) == (@flights.row(id)?.status is some(:closed))
+  var found = List<Text>()
+  for row in @flights.all_by(it => it.status_and_date).under(Status.closed.name) {
+    if most == some(found.size) { break }
+    id = row.key()
+    if @finds_goods(id, first) and @finds_goods(id, second) { found.push(id) }
   }
 
-  closed.filter(id => @finds_goods(id, first) and @finds_goods(id, second))
+  found
 }
 
 // Puts these pieces in a new place, and adds the event to each one's history.
