@@ -215,6 +215,11 @@ pub fn State.closed_flights_with(
 
   var found = List<Text>()
   for row in @flights.all_by(it => it.status_and_date).under(Status.closed.name) {
+    invariant every other in found { @is_closed_with(other, first, second) }
+    invariant every other: Text {
+      if @is_closed_with(other, first, second) { found.has(other) or _rest.rows_left().has(other) }
+    }
+
     if most == some(found.size) { break }
     id = row.key()
     if @finds_goods(id, first) and @finds_goods(id, second) { found.push(id) }
