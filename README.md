@@ -12,6 +12,33 @@ It listens on `HOST` (127.0.0.1) and `PORT` (8080), and saves each change in the
 
 **Give each newcomer a name that nobody has had,** including people who have been deleted. The desk takes a name that's used again for the same person: histories can't tell the two apart, and they share a day's idempotency keys.
 
+## Keeping the data
+**Never move, replace or remove the data folder while the desk is running,** even to put a copy back. The desk may go on acknowledging changes, such as a failed check, that are gone after a restart. Nothing warns you in time.
+
+**After the first start, always set `DATA_THERE=1`.** The desk then refuses to start, and exits with 2, if the folder is missing or has no data. Without it, a wrong path gives you an empty desk.
+
+```sh
+DATA_THERE=1 tmp/main
+```
+
+**To back the data up,** stop the desk with Ctrl-C or SIGTERM, and wait until it has exited. Run this, with `DATA` set as it was for the desk, and then start the desk again. Keep the file on another machine, and keep it private.
+
+```sh
+backup=desk-$(date -u +%Y%m%dT%H%M%SZ).tar.gz
+(umask 077 && tar -czf "$backup" -C "${DATA:-data}" .)
+```
+
+**To restore it,** stop the desk if it's running, and unpack a backup into a new folder, here `restored`. `backup` is the file's name, and `ADMIN_TOKEN` has to be set as usual. Give the desk that `DATA` from then on.
+
+```sh
+mkdir -m 700 restored && tar -xzf "$backup" -C restored &&
+  DATA=restored DATA_THERE=1 tmp/main
+```
+
+The staff's tokens still work. Whatever was saved after the backup is lost, so before any flight leaves, record the later failed checks and pairs again, and revoke the same tokens.
+
+**To move it,** back it up and restore it in the new place, without starting the desk in between. Then remove the old folder, so that nobody starts the desk on it.
+
 ## A first shipment
 Run this in another shell that has the same `ADMIN_TOKEN`.
 

@@ -1,0 +1,73 @@
+#!/bin/bash
+# Runs README.md's commands as they're written there, apart from the port.
+set -eu
+readme=$(dirname "$0")/../README.md
+export ADMIN_TOKEN=the-administrators-own-token
+unset DATA DATA_THERE
+mkdir tmp
+ln -s "$PROGRAM" tmp/main
+
+fail() { echo "$1" >&2; exit 1; }
+
+# Prints the nth block of commands under a heading.
+block() {
+  awk -v heading="## $1" -v wanted="$2" '
+    /^## / { is_under = $0 == heading }
+    /^```$/ { is_in = 0 }
+    is_in { gsub(/8080/, ENVIRON["PORT"]); print; is_found = 1 }
+    /^```sh$/ && is_under { is_in = ++count == wanted }
+    END { exit !is_found }' "$readme"
+}
+
+# Each desk has a process group of its own, so that a signal reaches it through its shell.
+set -m
+desk=
+trap '[ -z "$desk" ] || kill -KILL -- "-$desk"' EXIT
+
+start() {
+  rm -f ready && mkfifo ready
+  (trap : TERM; eval "$1") > ready 2> log &
+  desk=$!
+  read -r -t 60 < ready || fail "the desk didn't start: $(cat log)"
+}
+
+stop() {
+  kill -TERM -- "-$desk"
+  wait "$desk"
+  desk=
+}
+
+shows() {
+  [[ $(curl -s "$URL$1" -H "Authorization: Bearer $ann") == *"$2"* ]] || fail "$1 doesn't show $2"
+}
+
+later_start=$(block "Keeping the data" 1)
+back_up=$(block "Keeping the data" 2)
+restore=$(block "Keeping the data" 3)
+first_shipment=$(block "A first shipment" 1)
+
+mkdir empty
+for folder in nowhere empty; do
+  status=0
+  DATA=$folder timeout 60 bash -c "$later_start" 2> log || status=$?
+  [ $status = 2 ] && grep -q DATA_THERE log || fail "a start on $folder wasn't refused"
+done
+
+start tmp/main
+eval "$first_shipment" > /dev/null
+shows "$flight" '"status":"closed"'
+post "$sam" /pieces/074-12345675-1/checks '{"result":"failed","method":"x-ray"}' > /dev/null
+stop
+
+eval "$back_up"
+start "$later_start"
+shows /pieces/074-12345675-1 '"screening":"failed"'
+stop
+
+rm -r data
+start "$restore"
+shows /pieces/074-12345675-1 '"screening":"failed"'
+shows "$flight" '"status":"open"'
+shows "$flight/manifests/1" '"type":"failed_screening"'
+[[ $(post "$sue" "$flight/close") == *manifest_blocked* ]] || fail "sue's token doesn't work"
+stop
