@@ -39,6 +39,17 @@ The staff's tokens still work. Whatever was saved after the backup is lost, so b
 
 **To move it,** back it up and restore it in the new place, without starting the desk in between. Then remove the old folder, so that nobody starts the desk on it.
 
+## Monitoring it
+**`ok` from `/healthz` only means that the desk is running and answering.** It doesn't mean that anything can be saved: it's still `ok` when memory or the disk is full, or the data folder is gone. That keeps a desk that's short of room reachable for failed checks.
+
+To learn that writes are failing, watch for replies with a 5xx status. 507 means that there's no room. 503 usually means that the disk is failing or the folder is gone, and then not even a failed check is saved. The desk also logs these on standard error, though it may leave out repeats. If you keep that in `desk.log`, alert on each line that this finds:
+
+```sh
+grep -E 'http: (5[0-9][0-9] |.* was stopped )|store: (WARNING|a (write|sync) failed)' desk.log
+```
+
+That includes a warning once half of memory is used. The rest only appear when a write is tried, so a quiet log from an idle desk proves nothing.
+
 ## A first shipment
 Run this in another shell that has the same `ADMIN_TOKEN`.
 
@@ -100,7 +111,7 @@ A piece is in a `warehouse`, `assigned` to a flight, `in_air`, `delivered` or `m
 | | `GET /flights?status=`, `GET /flights/:id` | |
 | | `GET /flights/:id/blockers` | What would stop it closing |
 | | `GET /flights/:id/manifests`, `GET /flights/:id/manifests/:version` | An earlier one says why it was `withdrawn` |
-| Anyone | `GET /healthz` | |
+| Anyone | `GET /healthz` | `ok`, even while nothing can be saved |
 
 Closing, departing and removing a pair take no body, an empty one or `{}`. Anything else gets 400 and changes nothing. So if a piece is left behind, offload it or report it missing before the flight departs.
 
@@ -132,7 +143,7 @@ The rules go by what's on record. A reweighing that's refused, because its fligh
 
 **Proved of the functions behind the routes.** That a route passes on what was asked, and sends the answer, is only tested. A change that succeeds here can still get 507 if there's no room to save it, even a failed check or a new pair.
 - Assigning, offloading, delivering, departing, arriving, reporting pieces missing and finding them each succeed exactly when their conditions are met, and move just the pieces concerned. On arrival, the pieces that were named go missing and the rest land. Refusing a piece that's named twice is only tested. An assignment is refused for weight or number only if those pieces would really take the flight over its limit, or over 5,000 pieces.
-- A piece in a warehouse can always be reweighed. An assigned piece can always have its weight confirmed, and can be given a different one exactly when its flight is open and would stay within its limit. No other piece can be reweighed. The piece gets the weight that was given and one entry, and no flight's status or manifest changes.
+- A piece in a warehouse can always be reweighed. An assigned piece can always have its weight confirmed, and can be given a different one exactly when its flight is open and would stay within its limit. No other piece can be reweighed. Which refusal it gets, and what that says, is only tested. The piece gets the weight that was given and one entry, and no flight's status or manifest changes.
 - A failure is recorded exactly when the piece exists and isn't delivered. A pass is recorded exactly when the piece is in a warehouse or assigned, and either isn't `failed` or the pass has a note. A check gives its result to that piece alone. It reopens a closed flight only if the piece failed and is on it, and changes no other flight.
 - An open flight can be closed exactly when all of its pieces have passed screening and no two are incompatible. It then gets the next version of its manifest. The lists of pieces and pairs that stop it closing have those responsible and no others. Putting those lists in the refusal is only tested.
 - A version of a manifest reads back with just the lines that it was issued with, each once, and issuing it changes no earlier one. Their order, and converting the manifests of an earlier release, are only tested.
@@ -145,7 +156,7 @@ The rules go by what's on record. A reweighing that's refused, because its fligh
 
 **Checked on every change, and not proved:** only the right role moves cargo, reweighs it, reports it missing or finds it, records a check, schedules or closes a flight, issues or withdraws a manifest, or edits the table of goods or the staff. A change that would break that is refused. Most of the proved rules are checked then too (src/rules.stet).
 
-**Only tested:** sign-in, who may use the other routes, that every write but a revocation refuses a body that it can't act on, the replies and their pages, a waybill's total weight, what's on the tracing list, that a piece gets no more than one entry for each event, opening an earlier release's data, and what happens when requests race, the power fails or the disk or memory is full. So is how much room a manifest takes. The tests also compare the server with a plain model, over connections, mixed loads, missing pieces, corrected weights and every history entry, and take a 5,000-piece shipment through the built program.
+**Only tested:** sign-in, who may use the other routes, that every write but a revocation refuses a body that it can't act on, the replies and their pages, a waybill's total weight, what's on the tracing list, that a piece gets no more than one entry for each event, opening an earlier release's data, and what happens when requests race, the power fails or the disk or memory is full, including that a refused pair gets in once its flights are reopened. So is how much room a manifest takes. The tests also compare the server with a plain model, over connections, mixed loads, missing pieces, corrected weights and every history entry, take a 5,000-piece shipment through the built program, and run this page's commands for keeping the data and monitoring.
 
 ## Size
 All data is kept in memory as well as on disk, and nothing is archived. On a four-core machine, each step of a 5,000-piece shipment took about 0.1 s or less, and reporting its pieces missing from 5,000 closed flights at once took 0.3 s. With 500,000 pieces accepted and assigned, the server used 250 MB and restarted in just over a second.

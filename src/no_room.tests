@@ -1,7 +1,7 @@
-// What a supervisor can still do about a new pair when the disk is full. The scripts in test/ fill
-// the memory, which a scene can't.
+// What staff can still do when the disk is full. The scripts in test/ fill the memory, which a
+// scene can't.
 import json
-import server/scenarios { TestClient, checkpoint, kill, main_host, start }
+import server/scenarios { TestClient, anonymous, checkpoint, kill, main_host, start }
 import ./desk { Team, with_desk }
 
 with scenarios
@@ -108,5 +108,15 @@ test "a refusal names no flights unless they're in the way, and one that does is
       .text_at("message")
       .contains("short reason")
     expect since.was_logged("http: 507")
+  })
+}
+
+test "a desk whose disk is full logs that, and stays healthy so that a failed check can reach it" {
+  with_desk(team => {
+    since = checkpoint()
+    fill_disk(team)
+    expect since.was_logged("store: WARNING") and since.was_logged("http: 507")
+    expect anonymous().get("/healthz").body == "ok"
+    expect desk.check_piece(team.screener, "074-99999999-1", "failed").status() == 201
   })
 }

@@ -23,6 +23,7 @@ fn main() {
   // Reports and reweighings are ordinary writes. So is a find, but the store may let one through,
   // like an offload.
   fill(screener)
+  if agent.get("/healthz").status != 200 { panic("a full desk isn't reachable") }
   correction = json.object().put("weight_kg", 2).put("reason", usual_words)
   post(agent, "/pieces/074-00000004-3/reweigh", correction.finish(), 507)
   post(agent, "/waybills/074-00000004/missing", report("pieces", "074-00000004-3"), 507)

@@ -26,9 +26,9 @@ trap '[ -z "$desk" ] || kill -KILL -- "-$desk"' EXIT
 
 start() {
   rm -f ready && mkfifo ready
-  (trap : TERM; eval "$1") > ready 2> log &
+  (trap : TERM; eval "$1") > ready 2> desk.log &
   desk=$!
-  read -r -t 60 < ready || fail "the desk didn't start: $(cat log)"
+  read -r -t 60 < ready || fail "the desk didn't start: $(cat desk.log)"
 }
 
 stop() {
@@ -44,13 +44,14 @@ shows() {
 later_start=$(block "Keeping the data" 1)
 back_up=$(block "Keeping the data" 2)
 restore=$(block "Keeping the data" 3)
+find_alerts=$(block "Monitoring it" 1)
 first_shipment=$(block "A first shipment" 1)
 
 mkdir empty
 for folder in nowhere empty; do
   status=0
-  DATA=$folder timeout 60 bash -c "$later_start" 2> log || status=$?
-  [ $status = 2 ] && grep -q DATA_THERE log || fail "a start on $folder wasn't refused"
+  DATA=$folder timeout 60 bash -c "$later_start" 2> desk.log || status=$?
+  [ $status = 2 ] && grep -q DATA_THERE desk.log || fail "a start on $folder wasn't refused"
 done
 
 start tmp/main
@@ -70,4 +71,13 @@ shows /pieces/074-12345675-1 '"screening":"failed"'
 shows "$flight" '"status":"open"'
 shows "$flight/manifests/1" '"type":"failed_screening"'
 [[ $(post "$sue" "$flight/close") == *manifest_blocked* ]] || fail "sue's token doesn't work"
-stop
+if eval "$find_alerts"; then fail "a sound desk raised an alert"; fi
+
+rm -r restored
+post "$sam" /pieces/074-12345675-2/checks '{"result":"failed","method":"x-ray"}' > /dev/null
+shows /healthz ok
+for _ in {1..100}; do
+  if eval "$find_alerts" | grep -q 'http: 503'; then exit 0; fi
+  sleep 0.1
+done
+fail "a write that failed raised no alert"
