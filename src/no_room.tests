@@ -120,3 +120,15 @@ test "a desk whose disk is full logs that, and stays healthy so that a failed ch
     expect desk.check_piece(team.screener, "074-99999999-1", "failed").status() == 201
   })
 }
+
+test "a pair can be removed and a token revoked when the disk is full" {
+  with_desk(team => {
+    sue = desk.hire("s".repeat(64), "supervisor")
+    (first, second) = ("A".repeat(32), "B".repeat(32))
+    for code in [first, second] { _ = desk.add_category(sue, code) }
+    _ = desk.forbid(sue, first, second, "x".repeat(100))
+    fill_disk(team)
+    expect keyed(sue, true, 1).delete("/incompatibilities/{first}/{second}").status() == 204
+    expect desk.admin().delete("/staff/sam").status() == 204
+  })
+}
