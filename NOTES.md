@@ -1,9 +1,5 @@
 # Notes
 
-## Open questions
-- **May a refused pair name its flights in several batches?** The ticket asks for all of them in one 507. With memory full at 64M, a request has no room for more than about 8,000 ids. For now each refusal then names 1,000, and the pair goes in after several rounds (rule 14).
-- **Should a revocation take a body of any size?** The ticket says that it's never refused for its body, but the server refuses any request of over 1 MiB with 413. For now that limit stays, since such a body would be held in memory.
-
 ## Rules that must always hold
 1. No piece is lost or counted twice. Every accepted piece is in exactly one place, and the five counts add up to its waybill, even when two agents report, find or move it at once.
 2. No flight carries more than its weight limit, and its load is the sum of the weights of the pieces aboard.
@@ -45,7 +41,7 @@
 - An agent may offload after closure, without a supervisor. The flight stays closed, under a new version of its manifest.
 - A closed flight that stops being safe, because a piece aboard fails a check or a new incompatibility covers its goods, reopens by itself. It can't depart until a supervisor closes it again.
 - Arrival puts a flight's pieces in the destination's warehouse, except for those that it names as missing. Its load is then 0, and its last manifest stays in force and shows what departed.
-- Closing, departing and removing a pair check their body after the role (403), and before the flight or the pair is looked up. Revoking a token ignores its body.
+- Closing, departing and removing a pair check their body after the role (403), and before the flight or the pair is looked up.
 - An arrival's `reason` isn't saved if no piece is missing. Its body is checked first (400), then the flight's status, and then the pieces.
 - A missing piece is at the airport where it should have been: its warehouse's, its flight's origin if it was assigned, or its flight's destination if it didn't arrive. It can't be assigned, offloaded, delivered or reported again until it's found.
 - A closed flight reopens when a piece on it is reported missing, and its manifest is withdrawn once, however many are. Finding the piece doesn't put it back on the flight.

@@ -1,6 +1,6 @@
 # Air waybill acceptance desk
 
-An HTTP service for an air cargo desk. Agents accept shipments, correct their weights and assign their pieces to flights, screeners record security checks, and supervisors close each flight's manifest. It tracks every piece through splits, offloads and partial deliveries, traces those that go missing, and won't close a manifest that has unscreened or incompatible goods. NOTES.md has the open questions and the finer rules.
+An HTTP service for an air cargo desk. Agents accept shipments, correct their weights and assign their pieces to flights, screeners record security checks, and supervisors close each flight's manifest. It tracks every piece through splits, offloads and partial deliveries, traces those that go missing, and won't close a manifest that has unscreened or incompatible goods. NOTES.md has the finer rules.
 
 ## Running it
 
@@ -113,7 +113,7 @@ A piece is in a `warehouse`, `assigned` to a flight, `in_air`, `delivered` or `m
 | | `GET /flights/:id/manifests`, `GET /flights/:id/manifests/:version` | An earlier one says why it was `withdrawn` |
 | Anyone | `GET /healthz` | `ok`, even while nothing can be saved |
 
-Closing, departing and removing a pair take no body, an empty one or `{}`. Anything else gets 400 and changes nothing. So if a piece is left behind, offload it or report it missing before the flight departs.
+Closing, departing and removing a pair take no body, an empty one or `{}`. Anything else gets 400 and changes nothing. So if a piece is left behind, offload it or report it missing before the flight departs. A body of over 1 MiB gets 413 on any route, even a revocation, which otherwise ignores its body.
 
 A list is `{"items":[…],"next":…}`. Pass `next` as `?from=` for the following page, and `?limit=` for up to 500 items. A refusal has an `error` code and a `message`, and when a move is refused because of some of its pieces, `details.pieces` names them. A write that's repeated within a day under the same `Idempotency-Key` header is done only once.
 
