@@ -65,19 +65,25 @@ pub fn with_saved_desk(saved: [(Str, [u8])], scene: fn(Team)) {
   })
 }
 
-// A waybill from AMS to JFK, given each piece's weight and category.
-pub fn shipment(number: Str, pieces: [(Str, Str)]) -> Text {
+// A waybill, given each piece's weight and category.
+pub fn shipment(number: Str, pieces: [(Str, Str)], from: Str = "AMS", to: Str = "JFK") -> Text {
   listed =
     pieces.map(((weight, category)) => "\{\"weight_kg\":{weight},\"category\":\"{category}\"}")
   """
     \{"number":"{number}","shipper":"Acme","consignee":"Bolt","description":"samples",
-    "origin":"AMS","destination":"JFK","piece_count":{pieces.size},"pieces":[{listed.join(",")}]}
+    "origin":"{from}","destination":"{to}","piece_count":{pieces.size},"pieces":[{listed.join(",")}]}
     """
 }
 
 // Accepts such a waybill, and returns its pieces' ids.
-pub fn accept(team: Team, number: Str, pieces: [(Str, Str)]) -> List<Text> {
-  expect team.agent.post("/waybills", shipment(number, pieces)).status() == 201
+pub fn accept(
+  team: Team,
+  number: Str,
+  pieces: [(Str, Str)],
+  from: Str = "AMS",
+  to: Str = "JFK",
+) -> List<Text> {
+  expect team.agent.post("/waybills", shipment(number, pieces, from, to)).status() == 201
   List.filled_by(pieces.size, at => "{number}-{at + 1}")
 }
 
@@ -97,17 +103,31 @@ pub fn reweigh(client: TestClient, id: Str, weight: Str) -> Reply {
   client.post("/pieces/{id}/reweigh", "\{\"weight_kg\":{weight},\"reason\":\"On the scale\"}")
 }
 
-// A flight from AMS to JFK.
-pub fn schedule(number: Str, capacity: Str) -> Text {
+pub fn schedule(
+  number: Str,
+  capacity: Str,
+  from: Str = "AMS",
+  to: Str = "JFK",
+  date: Str = "2027-03-02",
+) -> Text {
   """
-    \{"number":"{number}","date":"2027-03-02","origin":"AMS","destination":"JFK",
+    \{"number":"{number}","date":"{date}","origin":"{from}","destination":"{to}",
     "capacity_kg":{capacity}}
     """
 }
 
-// Schedules such a flight, and returns its id.
-pub fn add_flight(team: Team, number: Str, capacity: Str) -> Text {
-  team.supervisor.post("/flights", schedule(number, capacity)).text_at("id")
+// Schedules a flight, and returns its id.
+pub fn add_flight(
+  team: Team,
+  number: Str,
+  capacity: Str,
+  from: Str = "AMS",
+  to: Str = "JFK",
+  date: Str = "2027-03-02",
+) -> Text {
+  reply = team.supervisor.post("/flights", schedule(number, capacity, from, to, date))
+  expect reply.status() == 201
+  reply.text_at("id")
 }
 
 pub fn assign(client: TestClient, flight: Str, ids: [Text]) -> Reply {

@@ -9,10 +9,11 @@ test "a supervisor schedules each leg once" {
     expect team.agent.post("/flights", body).status() == 403
     expect team.supervisor.post("/flights", body).text_at("id") == "KL641-2027-03-02-AMS"
     expect team.supervisor.post("/flights", body).text_at("error") == "flight_exists"
-    expect team.supervisor.post("/flights", body.replace("AMS", "LHR")).status() == 201
-    expect team.supervisor.post("/flights", body.replace("AMS", "JFK")).text_at("error")
+    expect team.supervisor.post("/flights", schedule("KL641", "100", from: "LHR")).status() == 201
+    expect team.supervisor.post("/flights", schedule("KL641", "100", from: "JFK")).text_at("error")
       == "same_airport"
-    expect team.supervisor.post("/flights", body.replace("03-02", "02-30")).status() == 400
+    expect team.supervisor.post("/flights", schedule("KL641", "100", date: "2027-02-30")).status()
+      == 400
     expect team.agent.get("/flights/KL641-2027-03-02-AMS").text_at("status") == "open"
     expect team.agent.get("/flights/KL641").status() == 404
   })
@@ -21,8 +22,7 @@ test "a supervisor schedules each leg once" {
 test "flights are listed by date, and can be narrowed by status" {
   with_desk(team => {
     later = add_flight(team, "AA100", "100")
-    earlier = team.supervisor.post("/flights", schedule("KL641", "1").replace("03-02", "03-01"))
-      .text_at("id")
+    earlier = add_flight(team, "KL641", "1", date: "2027-03-01")
     for path in ["/flights", "/flights?status=open"] {
       listed = team.agent.get(path)
       expect listed.text_at("items.0.id") == earlier and listed.text_at("items.1.id") == later

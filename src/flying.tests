@@ -35,10 +35,8 @@ test "pieces arrive in the next warehouse, and can take a connecting flight" {
     expect history.json_at("items.4.event")
       == `{"type":"arrived","flight":"KL641-2027-03-02-AMS","airport":"JFK"}`
 
-    onward = desk.schedule("DL100", "9").replace("JFK", "LAX").replace("AMS", "JFK")
-    expect desk.assign(team.agent, team.supervisor.post("/flights", onward).text_at("id"), ids)
-        .status()
-      == 200
+    onward = desk.add_flight(team, "DL100", "9", from: "JFK", to: "LAX")
+    expect desk.assign(team.agent, onward, ids).status() == 200
   })
 }
 

@@ -46,9 +46,8 @@ test "if one piece can't be assigned none is, and the refusal names it" {
     expect desk.assign(team.agent, second, [ids[0], ids[0]]).status() == 400
     expect desk.assign(team.agent, second, []).status() == 400
 
-    elsewhere = team.supervisor.post("/flights", desk.schedule("BA117", "9").replace("AMS", "LHR"))
-    expect desk.assign(team.agent, elsewhere.text_at("id"), ids[..1]).text_at("error")
-      == "not_available"
+    elsewhere = add_flight(team, "BA117", "9", from: "LHR")
+    expect desk.assign(team.agent, elsewhere, ids[..1]).text_at("error") == "not_available"
     expect team.agent.get("/pieces/{ids[0]}").text_at("place.type") == "warehouse"
   })
 }

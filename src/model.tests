@@ -475,29 +475,17 @@ fn walk(seed: Int) -> List<Step> {
   steps
 }
 
-// The desk's helpers write AMS to JFK.
-fn rerouted(body: Str, route: Route) -> Text {
-  body.replace(
-    `"origin":"AMS","destination":"JFK"`,
-    "\"origin\":\"{route.from}\",\"destination\":\"{route.to}\"",
-  )
-}
-
 fn set_up(team: Team, model: Model) {
   expect desk.add_category(team.supervisor, "FUEL").status() == 201
   for at, booking in bookings {
     own = model.parcels.filter(parcel => parcel.booking == at)
     weights = own.map(parcel => "{parcel.weight}")
-    body = desk.shipment(
-      booking.number,
-      List.filled_by(own.size, i => (weights[i][..], own[i].goods[..])),
-    )
-    expect team.agent.post("/waybills", rerouted(body, booking)).status() == 201
+    pieces = List.filled_by(own.size, i => (weights[i][..], own[i].goods[..]))
+    _ = desk.accept(team, booking.number, pieces, booking.from, booking.to)
   }
 
   for route in routes {
-    body = desk.schedule(route.number, "{capacity}")
-    expect team.supervisor.post("/flights", rerouted(body, route)).status() == 201
+    _ = desk.add_flight(team, route.number, "{capacity}", route.from, route.to)
   }
 }
 

@@ -84,15 +84,12 @@ fn send_off(team: Team, flight: Str, ids: [Text]) {
 // Returns a flight from AMS to JFK, one from there to LAX, and two pieces for LAX that have passed
 // and left on the first.
 fn connection_in_air(team: Team) -> (Text, Text, List<Text>) {
-  shipment = desk.shipment("074-00000001", [("1", "FOOD"), ("1", "FOOD")]).replace("JFK", "LAX")
-  expect team.agent.post("/waybills", shipment).status() == 201
-  ids: List<Text> = ["074-00000001-1", "074-00000001-2"]
+  ids = accept(team, "074-00000001", [("1", "FOOD"), ("1", "FOOD")], to: "LAX")
   for id in ids { _ = check_piece(team.screener, id, "passed") }
 
   first = desk.add_flight(team, "KL641", "9")
   send_off(team, first, ids)
-  onward = desk.schedule("DL100", "9").replace("JFK", "LAX").replace("AMS", "JFK")
-  (first, team.supervisor.post("/flights", onward).text_at("id"), ids)
+  (first, desk.add_flight(team, "DL100", "9", from: "JFK", to: "LAX"), ids)
 }
 
 test "a piece that's failed in the air lands as failed, and stops its onward flight" {

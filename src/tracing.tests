@@ -16,16 +16,18 @@ const flight_c = "KL643-2027-03-02-AMS"
 // Flights A and C go from AMS to JFK, and B from there to LAX.
 fn with_shipment(scene: fn(Team)) {
   desk.with_desk(team => {
-    shipment = desk.shipment(waybill, [("10", "FOOD"), ("20", "FOOD"), ("30", "FOOD")])
-    expect team.agent.post("/waybills", shipment.replace("JFK", "LAX")).status() == 201
-    for id in [p, q, r] {
+    for id in desk.accept(
+      team,
+      waybill,
+      [("10", "FOOD"), ("20", "FOOD"), ("30", "FOOD")],
+      to: "LAX",
+    ) {
       expect check_piece(team.screener, id, "passed").status() == 201
     }
 
     expect desk.add_flight(team, "KL641", "100") == flight_a
     expect desk.add_flight(team, "KL643", "100") == flight_c
-    onward = desk.schedule("DL100", "100").replace("JFK", "LAX").replace("AMS", "JFK")
-    expect team.supervisor.post("/flights", onward).text_at("id") == flight_b
+    expect desk.add_flight(team, "DL100", "100", from: "JFK", to: "LAX") == flight_b
     scene(team)
   })
 }
