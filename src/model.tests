@@ -5,6 +5,7 @@ import random
 import time
 import server/scenarios { Reply, kill, start, wait }
 import ./desk { Team, with_desk }
+import ./replies { column }
 
 // ## The model
 // Bookings, legs and parcels are known by their positions in these lists.
@@ -514,10 +515,6 @@ fn send(team: Team, model: Model, step: Step) -> Reply {
 
 // ## The comparison
 
-fn ids_in(reply: Reply, list: Str) -> List<Text> {
-  List.filled_by(reply.int_at("{list}.size"), at => reply.text_at("{list}.{at}.id"))
-}
-
 fn Model.blockers_json(self, leg: Int) -> Text {
   json.object()
     .put("unscreened", @ids(@screened_as(leg, "unscreened")))
@@ -575,7 +572,7 @@ fn compare_manifest(shown: Reply, issue: Issue) {
 fn compare_waybill(team: Team, model: Model, booking: Int) {
   own = model.those(parcel => parcel.booking == booking)
   listed = team.agent.get("/waybills/{bookings[booking].number}/pieces")
-  expect ids_in(listed, "items") == model.ids(own)
+  expect column(listed, "id") == model.ids(own)
   for row, at in own {
     parcel = model.parcels[at]
     expect listed.json_at("items.{row}.place") == model.place_json(at)
@@ -603,7 +600,7 @@ fn compare_flight(team: Team, model: Model, leg: Int) {
   expect shown.json_at("load_kg") == "{model.weight(loaded)}.000"
   expect shown.int_at("piece_count") == loaded.size
   expect shown.int_at("manifest_version") == manifests.size
-  expect ids_in(team.agent.get("{path}/pieces"), "items") == model.ids(loaded)
+  expect column(team.agent.get("{path}/pieces"), "id") == model.ids(loaded)
   expect team.agent.get("{path}/blockers").body == model.blockers_json(leg)
   for at, issue in manifests {
     issued = team.agent.get("{path}/manifests/{at + 1}")
@@ -632,13 +629,13 @@ fn compare_all(team: Team, model: Model) {
   for leg in 0..routes.size { compare_flight(team, model, leg) }
   compare_history(team, "/incompatibilities", model.ban_history)
   for airport in ["AMS", "JFK", "LAX"] {
-    expect ids_in(team.agent.get("/warehouses/{airport}/pieces"), "items")
+    expect column(team.agent.get("/warehouses/{airport}/pieces"), "id")
       == model.ids(model.those(parcel => parcel.spot == :warehouse(airport)))
-    expect ids_in(team.agent.get("/missing/pieces?airport={airport}"), "items")
+    expect column(team.agent.get("/missing/pieces?airport={airport}"), "id")
       == model.ids(model.those(parcel => parcel.spot == :missing(airport)))
   }
 
-  expect ids_in(team.agent.get("/missing/pieces"), "items")
+  expect column(team.agent.get("/missing/pieces"), "id")
     == model.ids(model.those(parcel => parcel.spot is :missing(_)))
 }
 

@@ -3,6 +3,7 @@
 import json
 import server/scenarios { TestClient, anonymous, checkpoint, kill, main_host, start }
 import ./desk { Team, with_desk }
+import ./replies
 
 with scenarios
 
@@ -33,8 +34,7 @@ fn fill_disk(team: Team) {
 }
 
 fn closed_flights(team: Team) -> List<Text> {
-  shown = team.agent.get("/flights?status=closed&limit=500")
-  List.filled_by(shown.int_at("items.size"), at => shown.text_at("items.{at}.id"))
+  replies.column(team.agent.get("/flights?status=closed&limit=500"), "id")
 }
 
 fn records(team: Team) -> List<Text> {

@@ -1,6 +1,7 @@
 import tasks
 import server/scenarios { Reply, kill, move_clock, start, wait }
 import ./desk { forbid, hire, with_desk }
+import ./replies
 
 with scenarios
 
@@ -8,9 +9,7 @@ const path = "/incompatibilities/history"
 
 fn summaries(page: Reply) -> List<Text> {
   fields = ["by", "event.type", "event.first", "event.second", "event.reason"]
-  List.filled_by(page.int_at("items.size"), at => {
-    fields.map(field => page.text_at("items.{at}.{field}")).join(" ")
-  })
+  replies.items(page).map(entry => fields.map(field => entry.text_at(field)).join(" "))
 }
 
 test "the table's history lists each addition and removal, in pages, and outlasts a restart" {

@@ -1,6 +1,7 @@
 import tasks
 import server/scenarios { Reply, kill, start }
 import ./desk { Team }
+import ./replies { expect_refusal, json_column }
 
 with scenarios
 
@@ -33,8 +34,7 @@ fn status_and_version(team: Team) -> (Text, Int) {
 
 // One field of each entry in a piece's history, as JSON.
 fn entries(team: Team, id: Str, field: Str) -> List<Text> {
-  shown = team.agent.get("/pieces/{id}/history")
-  List.filled_by(shown.int_at("items.size"), at => shown.json_at("items.{at}.{field}"))
+  json_column(team.agent.get("/pieces/{id}/history"), field)
 }
 
 fn reweighed(from: Str, to: Str) -> Text {
@@ -52,7 +52,7 @@ fn records(team: Team) -> List<Text> {
 fn expect_refused(team: Team, id: Str, weight: Str, code: Str) -> Reply {
   before = records(team)
   reply = desk.reweigh(team.agent, id, weight)
-  expect reply.status() == 409 and reply.text_at("error") == code
+  expect_refusal(reply, code)
   expect records(team) == before
   reply
 }
@@ -158,8 +158,11 @@ test "only an agent reweighs, with a proper weight and reason, a piece that exis
 }
 
 fn manifest_weights(team: Team, version: Int) -> List<Text> {
-  shown = team.agent.get("/flights/{flight_a}/manifests/{version}")
-  List.filled_by(shown.int_at("pieces.size"), at => shown.json_at("pieces.{at}.weight_kg"))
+  json_column(
+    team.agent.get("/flights/{flight_a}/manifests/{version}"),
+    "weight_kg",
+    list: "pieces",
+  )
 }
 
 test "a new weight shows in its flight's load, and in the manifest" {

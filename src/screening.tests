@@ -1,6 +1,7 @@
 import tasks
 import server/scenarios { wait }
 import ./desk { Team, accept, check_piece, with_desk }
+import ./replies { column, expect_refusal }
 
 with scenarios
 
@@ -43,7 +44,7 @@ test "passing a failed piece takes a note, and no other check does" {
     null_note = `{"result":"passed","method":"x-ray","note":null}`
     for body in [`{"result":"passed","method":"x-ray"}`, null_note] {
       refused = team.screener.post("{path}/checks", body)
-      expect refused.status() == 409 and refused.text_at("error") == "note_required"
+      expect_refusal(refused, "note_required")
     }
 
     expect team.screener.post("{path}/checks", null_note.replace("null", `" "`)).status() == 400
@@ -106,13 +107,11 @@ test "a piece that's failed in the air lands as failed, and stops its onward fli
     expect desk.arrive(team.supervisor, first).status() == 200
     expect desk.assign(team.agent, onward, ids).status() == 200
     refused = desk.close(team.supervisor, onward)
-    expect refused.status() == 409 and refused.text_at("error") == "manifest_blocked"
+    expect_refusal(refused, "manifest_blocked")
     expect refused.json_at("details")
       == `{"unscreened":[],"failed_screening":["074-00000001-1"],"incompatible":[],"pairs":[]}`
 
-    history = team.agent.get("/pieces/{ids[0]}/history")
-    events =
-      List.filled_by(history.int_at("items.size"), at => history.text_at("items.{at}.event.type"))
+    events = column(team.agent.get("/pieces/{ids[0]}/history"), "event.type")
     expect events.join(" ") == "accepted screened assigned departed screened arrived assigned"
   })
 }
@@ -122,10 +121,8 @@ test "no piece can be passed in the air, even with a note" {
     (_, _, ids) = connection_in_air(team)
     _ = check_piece(team.screener, ids[0], "failed")
     for id in ids {
-      replies = [desk.pass_with_note(team.screener, id), check_piece(team.screener, id, "passed")]
-      for reply in replies {
-        expect reply.status() == 409 and reply.text_at("error") == "out_of_reach"
-      }
+      expect_refusal(desk.pass_with_note(team.screener, id), "out_of_reach")
+      expect_refusal(check_piece(team.screener, id, "passed"), "out_of_reach")
     }
 
     expect team.agent.get("/pieces/{ids[0]}").text_at("screening") == "failed"
@@ -143,6 +140,6 @@ test "a piece that's failed on its last flight can be delivered, and none can be
     expect team.agent.get("/pieces/{ids[0]}").text_at("screening") == "failed"
 
     refused = check_piece(team.screener, ids[1], "failed")
-    expect refused.status() == 409 and refused.text_at("error") == "out_of_reach"
+    expect_refusal(refused, "out_of_reach")
   })
 }

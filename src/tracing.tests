@@ -1,6 +1,7 @@
 import tasks
-import server/scenarios { Reply, kill, start }
+import server/scenarios { kill, start }
 import ./desk { Team, check_piece }
+import ./replies { column, expect_refusal, json_column }
 
 with scenarios
 
@@ -37,31 +38,20 @@ fn close_with(team: Team, flight: Str, ids: [Text]) {
   expect desk.close(team.supervisor, flight).status() == 200
 }
 
-fn expect_refusal(reply: Reply, code: Str, ids: [Text] = []) {
-  expect reply.status() == 409 and reply.text_at("error") == code
-  if not ids.is_empty() { expect reply.json_at("details.pieces") == json.encode(ids) }
-}
-
 fn expect_piece(team: Team, id: Str, kind: Str, airport: Str, screening: Str) {
   shown = team.agent.get("/pieces/{id}")
   expect shown.json_at("place") == json.object().put("type", kind).put("airport", airport).finish()
   expect shown.text_at("screening") == screening
 }
 
-// One field of each item in a reply's list.
-fn column(reply: Reply, list: Str, field: Str) -> List<Text> {
-  List.filled_by(reply.int_at("{list}.size"), at => reply.text_at("{list}.{at}.{field}"))
-}
-
-fn listed(team: Team, path: Str) -> List<Text> { column(team.agent.get(path), "items", "id") }
+fn listed(team: Team, path: Str) -> List<Text> { column(team.agent.get(path), "id") }
 
 fn events(team: Team, id: Str) -> Text {
-  column(team.agent.get("/pieces/{id}/history"), "items", "event.type").join(" ")
+  column(team.agent.get("/pieces/{id}/history"), "event.type").join(" ")
 }
 
 fn last_event(team: Team, id: Str) -> Text {
-  entries = team.agent.get("/pieces/{id}/history")
-  entries.json_at("items.{entries.int_at("items.size") - 1}.event")
+  json_column(team.agent.get("/pieces/{id}/history"), "event").last() else panic("no entry")
 }
 
 test "one report takes pieces off two closed flights, and reopens both" {
@@ -80,14 +70,14 @@ test "one report takes pieces off two closed flights, and reopens both" {
       shown = team.agent.get("/flights/{flight}")
       expect shown.text_at("status") == "open" and shown.json_at("load_kg") == load
       manifests = team.agent.get("/flights/{flight}/manifests")
-      expect column(manifests, "items", "withdrawn.by") == ["ann"]
+      expect column(manifests, "withdrawn.by") == ["ann"]
       expect manifests.json_at("items.0.withdrawn.cause")
         == `{"type":"missing","reason":"Not at the ramp"}`
     }
 
     expect_refusal(desk.depart(team.supervisor, flight_a), "wrong_status")
     expect desk.close(team.supervisor, flight_a).status() == 200
-    expect column(team.agent.get("/flights/{flight_a}/manifests/2"), "pieces", "id") == [q]
+    expect column(team.agent.get("/flights/{flight_a}/manifests/2"), "id", list: "pieces") == [q]
     expect team.agent.get("/pieces/{q}").text_at("screening") == "passed"
   })
 }
@@ -102,7 +92,7 @@ test "each piece is missing where it should have been, and a manifest is withdra
     expect_piece(team, q, "missing", "AMS", "unscreened")
     expect events(team, q) == "accepted screened missing"
     manifests = team.agent.get("/flights/{flight_b}/manifests")
-    expect column(manifests, "items", "withdrawn.cause.type") == ["missing"]
+    expect column(manifests, "withdrawn.cause.type") == ["missing"]
 
     expect listed(team, "/warehouses/AMS/pieces").is_empty()
     expect listed(team, "/flights/{flight_b}/pieces").is_empty()
@@ -255,11 +245,11 @@ test "the tracing list has the pieces that are missing now, in pages and in the 
     _ = desk.report_missing(team.agent, waybill, [r, q, p])
 
     first = team.screener.get("/missing/pieces?limit=2")
-    expect column(first, "items", "id") == [p, q]
+    expect column(first, "id") == [p, q]
     expect first.json_at("items.1") == team.agent.get("/pieces/{q}").body
     expect listed(team, "/missing/pieces?from={first.text_at("next")}") == [r] + later
     at_origin = team.supervisor.get("/missing/pieces?airport=AMS&limit=2")
-    expect column(at_origin, "items", "id") == [p, r]
+    expect column(at_origin, "id") == [p, r]
     expect listed(team, "/missing/pieces?airport=AMS&from={at_origin.text_at("next")}") == later
     expect listed(team, "/missing/pieces?airport=JFK") == [q]
 
@@ -300,7 +290,8 @@ fn expect_r_missing_at_jfk(team: Team) {
   expect team.agent.get("/flights/{flight_a}").json_at("load_kg") == "0.000"
   expect team.agent.get("/flights/{flight_a}/manifests").int_at("items.size") == 1
   manifest = team.agent.get("/flights/{flight_a}/manifests/1")
-  expect column(manifest, "pieces", "id") == [p, q, r] and manifest.json_at("withdrawn") == "null"
+  expect column(manifest, "id", list: "pieces") == [p, q, r]
+    and manifest.json_at("withdrawn") == "null"
   expect_refusal(desk.assign(team.agent, flight_b, [p, q, r]), "not_available", [r])
 }
 
