@@ -4,17 +4,9 @@ import ./desk { Team, with_desk }
 
 with scenarios
 
-fn closed_flight(team: Team, piece_count: Int) -> (Text, List<Text>) {
-  pieces = List.filled_by(piece_count, at => ("1", if at == 0 { "ACID" } else { "FOOD" }))
-  ids = desk.accept(team, "074-{piece_count.zero_pad(8)}", pieces)
-  flight = desk.add_flight(team, "KL{piece_count}", "1000")
-  for id in ids {
-    expect desk.check_piece(team.screener, id, "passed").status() == 201
-  }
-
-  expect desk.assign(team.agent, flight, ids).status() == 200
-  expect desk.close(team.supervisor, flight).status() == 200
-  (flight, ids)
+// One piece is ACID and the rest are FOOD, so that a new pair can reopen their flight.
+fn mixed_goods(piece_count: Int) -> List<Str> {
+  List.filled_by(piece_count, at => if at == 0 { "ACID" } else { "FOOD" })
 }
 
 fn bytes_added(work: fn()) -> Int {
@@ -26,7 +18,7 @@ fn bytes_added(work: fn()) -> Int {
 test "emptying a closed flight a piece at a time saves about as much for each, whatever its size" {
   with_desk(team => {
     [small, large] = [10, 100].map(piece_count => {
-      (flight, ids) = closed_flight(team, piece_count)
+      (flight, ids) = desk.closed_flight(team, piece_count, mixed_goods(piece_count))
       added = bytes_added(() => {
         for id in ids {
           expect desk.offload(team.agent, flight, [id]).status() == 200
@@ -69,7 +61,7 @@ test "any run of small changes to a closed flight saves about as much, whatever 
   upset = each(Upset.all)
   with_desk(team => {
     [small, large] = [10, 100].map(piece_count => {
-      (flight, ids) = closed_flight(team, piece_count)
+      (flight, ids) = desk.closed_flight(team, piece_count, mixed_goods(piece_count))
       added = bytes_added(() => {
         for round in 0..20 {
           upset_and_close(team, upset, flight, ids[round % piece_count])

@@ -1,23 +1,14 @@
 // What staff can still do when the disk is full. The scripts in test/ fill the memory, which a
 // scene can't.
 import json
-import server/scenarios { TestClient, anonymous, checkpoint, kill, main_host, start }
-import ./desk { Team, with_desk }
+import server/scenarios { anonymous, checkpoint, kill, main_host, start }
+import ./desk { Team, closed_flight, keyed, with_desk }
 import ./replies
 
 with scenarios
 
-fn closed_flight(team: Team, serial: Int, first: Str, second: Str) -> Text {
-  ids = desk.accept(team, "074-{serial.zero_pad(8)}", [("1", first), ("1", second)])
-  flight = desk.add_flight(team, "KL{serial.zero_pad(6)}", "9")
-  for id in ids {
-    expect desk.check_piece(team.screener, id, "passed").status() == 201
-  }
-
-  expect desk.assign(team.agent, flight, ids).status() == 200
-  expect desk.close(team.supervisor, flight).status() == 200
-  flight
-}
+// Flights from this serial on have the longest numbers.
+const long_serial = 100_000
 
 // The journal has some room set aside, so this passes a spare piece until that's used up too.
 fn fill_disk(team: Team) {
@@ -43,8 +34,9 @@ fn records(team: Team) -> List<Text> {
   )
 }
 
-fn keyed(client: TestClient, is_keyed: Bool, serial: Int) -> TestClient {
-  if is_keyed { client.with_header("idempotency-key", serial.zero_pad(36)) } else { client }
+// A key as long as a UUID, or none.
+fn key(is_keyed: Bool, serial: Int) -> Text? {
+  if is_keyed { serial.zero_pad(36) } else { none }
 }
 
 test "however many closed flights hold two goods, their pair gets in when the disk is full" {
@@ -57,18 +49,18 @@ test "however many closed flights hold two goods, their pair gets in when the di
     sue = desk.hire("s".repeat(if is_long { 64 } else { 1 }), "supervisor")
     reason = "x".repeat(if is_long { 100 } else { 1 })
     for code in [first, second] { expect desk.add_category(sue, code).status() == 201 }
-    mixed = List.filled_by(count, at => closed_flight(team, at, first, second))
+    mixed = List.filled_by(count, at => closed_flight(team, long_serial + at, [first, second]).0)
     others: List<Text> = [
-      closed_flight(team, 100, first, "MAIL"),
-      closed_flight(team, 101, second, second),
+      closed_flight(team, long_serial + 100, [first, "MAIL"]).0,
+      closed_flight(team, long_serial + 101, [second, second]).0,
     ]
     if count > 0 {
-      _ = desk.reopen(sue, closed_flight(team, 102, first, second))
+      _ = desk.reopen(sue, closed_flight(team, long_serial + 102, [first, second]).0)
     }
 
     fill_disk(team)
 
-    (before, sender) = (records(team), keyed(sue, is_keyed, count))
+    (before, sender) = (records(team), keyed(sue, key(is_keyed, count)))
     reply = desk.forbid(sender, second, first, reason)
     if reply.status() != 201 {
       expect reply.status() == 507 and reply.text_at("error") == "full"
@@ -78,7 +70,7 @@ test "however many closed flights hold two goods, their pair gets in when the di
 
       why = json.object().put("reason", reason).finish()
       for at, flight in mixed {
-        expect keyed(sue, is_keyed, at).post("/flights/{flight}/reopen", why).status() == 200
+        expect keyed(sue, key(is_keyed, at)).post("/flights/{flight}/reopen", why).status() == 200
       }
 
       expect desk.forbid(sender, second, first, reason).status() == 201
@@ -95,7 +87,7 @@ test "however many closed flights hold two goods, their pair gets in when the di
 
 test "a refusal names no flights unless they're in the way, and one that does is logged" {
   with_desk(team => {
-    _ = closed_flight(team, 1, "FOOD", "ACID")
+    _ = closed_flight(team, long_serial + 1, ["FOOD", "ACID"])
     expect desk.forbid(team.supervisor, "FOOD", "MAIL").status() == 201
     fill_disk(team)
     long = "📦".repeat(500)
@@ -128,7 +120,7 @@ test "a pair can be removed and a token revoked when the disk is full" {
     for code in [first, second] { _ = desk.add_category(sue, code) }
     _ = desk.forbid(sue, first, second, "x".repeat(100))
     fill_disk(team)
-    expect keyed(sue, true, 1).delete("/incompatibilities/{first}/{second}").status() == 204
+    expect keyed(sue, key(true, 1)).delete("/incompatibilities/{first}/{second}").status() == 204
     expect desk.admin().delete("/staff/sam").status() == 204
   })
 }

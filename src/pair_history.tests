@@ -42,7 +42,7 @@ test "the table's history lists each addition and removal, in pages, and outlast
 
 test "the table's history has nothing for a repeat or a refusal, and only staff may read it" {
   with_desk(team => {
-    keyed = team.supervisor.with_header("idempotency-key", "pair")
+    keyed = desk.keyed(team.supervisor, "pair")
     for _ in 0..2 {
       expect forbid(keyed, "ACID", "FOOD", "Taints").status() == 201
     }

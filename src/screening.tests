@@ -1,6 +1,6 @@
 import tasks
 import server/scenarios { wait }
-import ./desk { Team, accept, check_piece, with_desk }
+import ./desk { Team, accept, check_piece, send_off, with_desk }
 import ./replies { column, expect_refusal }
 
 with scenarios
@@ -76,18 +76,11 @@ test "a routine pass that races a failure never clears it" {
   })
 }
 
-fn send_off(team: Team, flight: Str, ids: [Text]) {
-  expect desk.assign(team.agent, flight, ids).status() == 200
-  expect desk.close(team.supervisor, flight).status() == 200
-  expect desk.depart(team.supervisor, flight).status() == 200
-}
-
 // Returns a flight from AMS to JFK, one from there to LAX, and two pieces for LAX that have passed
 // and left on the first.
 fn connection_in_air(team: Team) -> (Text, Text, List<Text>) {
   ids = accept(team, "074-00000001", [("1", "FOOD"), ("1", "FOOD")], to: "LAX")
-  for id in ids { _ = check_piece(team.screener, id, "passed") }
-
+  desk.pass_all(team, ids)
   first = desk.add_flight(team, "KL641", "9")
   send_off(team, first, ids)
   (first, desk.add_flight(team, "DL100", "9", from: "JFK", to: "LAX"), ids)

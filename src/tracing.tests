@@ -1,6 +1,6 @@
 import tasks
 import server/scenarios { kill, start }
-import ./desk { Team, check_piece }
+import ./desk { Team, check_piece, close_with, send_off }
 import ./replies { column, expect_refusal, json_column }
 
 with scenarios
@@ -31,11 +31,6 @@ fn with_shipment(scene: fn(Team)) {
     expect desk.add_flight(team, "DL100", "100", from: "JFK", to: "LAX") == flight_b
     scene(team)
   })
-}
-
-fn close_with(team: Team, flight: Str, ids: [Text]) {
-  expect desk.assign(team.agent, flight, ids).status() == 200
-  expect desk.close(team.supervisor, flight).status() == 200
 }
 
 fn expect_piece(team: Team, id: Str, kind: Str, airport: Str, screening: Str) {
@@ -262,11 +257,6 @@ test "the tracing list has the pieces that are missing now, in pages and in the 
 
     expect desk.admin().get("/missing/pieces").status() == 403
   })
-}
-
-fn send_off(team: Team, flight: Str, ids: [Text]) {
-  close_with(team, flight, ids)
-  expect desk.depart(team.supervisor, flight).status() == 200
 }
 
 // Flight A is in the air with all three pieces. It lands without r, and that outlasts a crash.

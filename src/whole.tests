@@ -2,8 +2,8 @@
 import tasks
 import server/access_test { Customer }
 import server/request_search
-import server/scenarios { Reply, TestClient, fill_in_path, served_routes }
-import ./desk { Team, hire, with_desk, with_server }
+import server/scenarios { fill_in_path, served_routes }
+import ./desk { Team, hire, keyed, with_desk, with_server }
 
 with scenarios
 
@@ -23,23 +23,18 @@ fn set_up(name: Str) -> Customer {
   _ = team.supervisor.delete("/incompatibilities/{food}/{acid}")
   _ = desk.forbid(team.supervisor, food, acid)
   ids = desk.accept(team, waybill, List.filled(16, ("1", food[..])) + [("1", acid[..])])
-  for id in ids { _ = desk.check_piece(team.screener, id, "passed") }
+  desk.pass_all(team, ids)
 
   [flown, flying, closed, open, short] = [1, 2, 3, 4, 5].map(
     leg => desk.add_flight(team, "KL{serial}{leg}", "4")
   ) else panic("five flights")
   _ = desk.assign(team.agent, flown, ids[..4])
   desk.fly(team, flown)
-  _ = desk.assign(team.agent, short, ids[14..16])
-  _ = desk.close(team.supervisor, short)
-  _ = desk.depart(team.supervisor, short)
+  desk.send_off(team, short, ids[14..16])
   _ = desk.arrive_short(team.supervisor, short, ids[14..16])
   _ = desk.deliver(team.agent, waybill, ids[..2])
-  _ = desk.assign(team.agent, flying, ids[4..5])
-  _ = desk.close(team.supervisor, flying)
-  _ = desk.depart(team.supervisor, flying)
-  _ = desk.assign(team.agent, closed, ids[5..7])
-  _ = desk.close(team.supervisor, closed)
+  desk.send_off(team, flying, ids[4..5])
+  desk.close_with(team, closed, ids[5..7])
   _ = desk.offload(team.agent, closed, ids[6..7])
   _ = desk.close(team.supervisor, open)
   _ = desk.reopen(team.supervisor, open)
@@ -96,8 +91,6 @@ test "every write but a revocation refuses a body that it can't act on" {
     expect heedless == ["DELETE /staff/:name"]
   })
 }
-
-fn keyed(client: TestClient, key: Str) -> TestClient { client.with_header("idempotency-key", key) }
 
 // The fault is a crash, a power loss, a full disk or a failed sync, at each write in turn.
 test "whatever fails, an offload after closure is saved whole or not at all, and only once" {
