@@ -2,27 +2,9 @@ import tasks
 import server/scenarios { Reply, kill, start }
 import ./desk { Team }
 import ./replies { expect_refusal, json_column }
+import ./sample { flight_a, p, q, r, waybill, with_shipment }
 
 with scenarios
-
-const waybill = "074-00000001"
-const p: Text = "074-00000001-1"
-const q: Text = "074-00000001-2"
-const r: Text = "074-00000001-3"
-const flight_a = "KL641-2027-03-02-AMS"
-
-// The pieces p, q and r weigh 10, 20 and 30 kg, and have passed. They're bound from AMS to JFK, as
-// is flight A, which takes 100 kg.
-fn with_shipment(scene: fn(Team)) {
-  desk.with_desk(team => {
-    for id in desk.accept(team, waybill, [("10", "FOOD"), ("20", "FOOD"), ("30", "FOOD")]) {
-      expect desk.check_piece(team.screener, id, "passed").status() == 201
-    }
-
-    expect desk.add_flight(team, "KL641", "100") == flight_a
-    scene(team)
-  })
-}
 
 fn weight_of(team: Team, path: Str) -> Text { team.agent.get(path).json_at("weight_kg") }
 fn load(team: Team) -> Text { team.agent.get("/flights/{flight_a}").json_at("load_kg") }

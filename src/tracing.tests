@@ -2,31 +2,16 @@ import tasks
 import server/scenarios { kill, start }
 import ./desk { Team, check_piece, close_with, send_off }
 import ./replies { column, expect_refusal, json_column }
+import ./sample { flight_a, p, q, r, waybill }
 
 with scenarios
 
-const waybill = "074-00000001"
-const p: Text = "074-00000001-1"
-const q: Text = "074-00000001-2"
-const r: Text = "074-00000001-3"
-const flight_a = "KL641-2027-03-02-AMS"
 const flight_b = "DL100-2027-03-02-JFK"
 const flight_c = "KL643-2027-03-02-AMS"
 
-// The pieces p, q and r are bound from AMS to LAX. They weigh 10, 20 and 30 kg, and have passed.
-// Flights A and C go from AMS to JFK, and B from there to LAX.
-fn with_shipment(scene: fn(Team)) {
-  desk.with_desk(team => {
-    for id in desk.accept(
-      team,
-      waybill,
-      [("10", "FOOD"), ("20", "FOOD"), ("30", "FOOD")],
-      to: "LAX",
-    ) {
-      expect check_piece(team.screener, id, "passed").status() == 201
-    }
-
-    expect desk.add_flight(team, "KL641", "100") == flight_a
+// The sample shipment is bound for LAX. Flight C goes to JFK like A, and B goes on from there.
+fn with_connection(scene: fn(Team)) {
+  sample.with_shipment(to: "LAX", team => {
     expect desk.add_flight(team, "KL643", "100") == flight_c
     expect desk.add_flight(team, "DL100", "100", from: "JFK", to: "LAX") == flight_b
     scene(team)
@@ -50,7 +35,7 @@ fn last_event(team: Team, id: Str) -> Text {
 }
 
 test "one report takes pieces off two closed flights, and reopens both" {
-  with_shipment(team => {
+  with_connection(team => {
     close_with(team, flight_a, [p, q])
     close_with(team, flight_c, [r])
     reported = desk.report_missing(team.agent, waybill, [p, r])
@@ -78,7 +63,7 @@ test "one report takes pieces off two closed flights, and reopens both" {
 }
 
 test "each piece is missing where it should have been, and a manifest is withdrawn only once" {
-  with_shipment(team => {
+  with_connection(team => {
     _ = desk.assign(team.agent, flight_a, [p, r])
     desk.fly(team, flight_a)
     close_with(team, flight_b, [p, r])
@@ -97,7 +82,7 @@ test "each piece is missing where it should have been, and a manifest is withdra
 }
 
 test "a report that races a departure either stops it or is refused" {
-  with_shipment(team => {
+  with_connection(team => {
     close_with(team, flight_a, [p, q])
     statuses = simulate(only: [], () => {
       tasks.all(
@@ -116,7 +101,7 @@ test "a report that races a departure either stops it or is refused" {
 }
 
 test "a missing piece keeps a failure, and can be failed but not passed" {
-  with_shipment(team => {
+  with_connection(team => {
     _ = check_piece(team.screener, p, "failed")
     expect desk.report_missing(team.agent, waybill, [p, q]).status() == 200
     for (id, screening) in [(p, "failed"), (q, "unscreened")] {
@@ -139,7 +124,7 @@ test "a missing piece keeps a failure, and can be failed but not passed" {
 }
 
 test "only an agent reports or finds a piece, and of two who find it at once just one succeeds" {
-  with_shipment(team => {
+  with_connection(team => {
     others = [team.screener, team.supervisor]
     for other in others {
       expect desk.report_missing(other, waybill, [p]).status() == 403
@@ -169,7 +154,7 @@ test "only an agent reports or finds a piece, and of two who find it at once jus
 }
 
 test "when two agents report a piece while a third assigns it, it goes missing once" {
-  with_shipment(team => {
+  with_connection(team => {
     (bo, cy) = (desk.hire("bo", "agent"), desk.hire("cy", "agent"))
     (first, second, assigned) = simulate(only: [], () => {
       tasks.all(
@@ -189,7 +174,7 @@ test "when two agents report a piece while a third assigns it, it goes missing o
 }
 
 test "a piece can go missing again, and needs a new pass each time" {
-  with_shipment(team => {
+  with_connection(team => {
     for _ in 0..2 {
       expect desk.report_missing(team.agent, waybill, [p]).status() == 200
       expect desk.report_found(team.agent, waybill, [p], "AMS").status() == 200
@@ -205,7 +190,7 @@ test "a piece can go missing again, and needs a new pass each time" {
 
 test "a report or a find that names the wrong waybill or pieces is refused whole" {
   (route, field) = each(("missing", "reason"), ("found", "airport"))
-  with_shipment(team => {
+  with_connection(team => {
     foreign = desk.accept(team, "074-00000002", [("1", "MAIL")])[0]
     if route == "found" { _ = desk.report_missing(team.agent, waybill, [p]) }
     (path, before) = ("/waybills/{waybill}/{route}", events(team, p))
@@ -232,7 +217,7 @@ test "a report or a find that names the wrong waybill or pieces is refused whole
 }
 
 test "the tracing list has the pieces that are missing now, in pages and in the order of their ids" {
-  with_shipment(team => {
+  with_connection(team => {
     later = desk.accept(team, "074-00000002", List.filled(10, ("1", "MAIL")))
     _ = desk.assign(team.agent, flight_a, [q])
     desk.fly(team, flight_a)
@@ -286,7 +271,7 @@ fn expect_r_missing_at_jfk(team: Team) {
 }
 
 test "a piece that didn't arrive is found at the origin, and flies once it's passed again" {
-  with_shipment(team => {
+  with_connection(team => {
     send_off(team, flight_a, [p, q, r])
     land_without_r(team)
 
@@ -311,7 +296,7 @@ test "a piece that didn't arrive is found at the origin, and flies once it's pas
 }
 
 test "a refused arrival or report changes nothing" {
-  with_shipment(team => {
+  with_connection(team => {
     send_off(team, flight_a, [p, q])
     expect_refusal(desk.arrive_short(team.supervisor, flight_a, [q, r]), "not_aboard", [r])
     unknown = "{waybill}-4"
@@ -342,7 +327,7 @@ test "a refused arrival or report changes nothing" {
 
 test "a flight arrives whole if no piece is named" {
   body = each("", `{}`, `{"reason":"All there"}`, `{"missing":[],"reason":"All there"}`)
-  with_shipment(team => {
+  with_connection(team => {
     send_off(team, flight_a, [p, q])
     expect team.supervisor.post("/flights/{flight_a}/arrive", body).status() == 200
     for id in [p, q] { expect_piece(team, id, "warehouse", "JFK", "passed") }
@@ -350,7 +335,7 @@ test "a flight arrives whole if no piece is named" {
 }
 
 test "a flight can arrive with none of its pieces, and one that failed in the air stays failed" {
-  with_shipment(team => {
+  with_connection(team => {
     send_off(team, flight_a, [p, q])
     _ = check_piece(team.screener, p, "failed")
     expect desk.arrive_short(team.supervisor, flight_a, [p, q]).text_at("status") == "arrived"
@@ -360,7 +345,7 @@ test "a flight can arrive with none of its pieces, and one that failed in the ai
 }
 
 test "a delivery isn't complete until the missing piece is found, and it then needs no check" {
-  with_shipment(team => {
+  with_connection(team => {
     _ = desk.assign(team.agent, flight_a, [p, q, r])
     desk.fly(team, flight_a)
     send_off(team, flight_b, [p, q, r])
