@@ -40,19 +40,6 @@ pub fn with_desk(scene: fn(Team)) {
   })
 }
 
-// Runs a scene on these files of saved data, with a newly hired person in each role.
-pub fn with_saved_desk(saved: [(Str, [u8])], scene: fn(Team)) {
-  paths = saved.map(((name, _)) => "data/{name}")
-  files = List.filled_by(saved.size, at => (paths[at][..], saved[at].1))
-  with_server(files, () => {
-    scene(Team {
-      agent: hire("al", "agent"),
-      screener: hire("sid", "screener"),
-      supervisor: hire("sol", "supervisor"),
-    })
-  })
-}
-
 // The same client, sending an idempotency key if there is one.
 pub fn keyed(client: TestClient, key: Str?) -> TestClient {
   client.with_header("idempotency-key", key else return client)

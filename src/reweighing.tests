@@ -1,26 +1,14 @@
 import tasks
 import server/scenarios { Reply, kill, start }
 import ./desk { Team }
-import ./replies { expect_refusal, json_column }
-import ./sample { flight_a, p, q, r, waybill, with_shipment }
+import ./replies { entries, expect_refusal, json_column, reweighed, weight_of }
+import ./sample { flight_a, load, p, q, r, waybill, with_shipment }
 
 with scenarios
-
-fn weight_of(team: Team, path: Str) -> Text { team.agent.get(path).json_at("weight_kg") }
-fn load(team: Team) -> Text { team.agent.get("/flights/{flight_a}").json_at("load_kg") }
 
 fn status_and_version(team: Team) -> (Text, Int) {
   shown = team.agent.get("/flights/{flight_a}")
   (shown.text_at("status"), shown.int_at("manifest_version"))
-}
-
-// One field of each entry in a piece's history, as JSON.
-fn entries(team: Team, id: Str, field: Str) -> List<Text> {
-  json_column(team.agent.get("/pieces/{id}/history"), field)
-}
-
-fn reweighed(from: Str, to: Str) -> Text {
-  `{"type":"reweighed","from_kg":` + from + `,"to_kg":` + to + `,"reason":"On the scale"}`
 }
 
 // All that a reweighing of the shipment could change.
@@ -282,20 +270,5 @@ test "a reweighing that races a closure is either in the manifest or refused" {
     weight = weight_of(team, "/pieces/{p}")
     expect closed == 200 and (status, weight) is (200, "11.000") | (409, "10.000")
     expect manifest_weights(team, 1) == [weight]
-  })
-}
-
-// The last release without reweighing saved this, with all three assigned to flight A, which is
-// open. The journal's unused end has been cut off.
-const saved_assigned = embed "assigned_data/"
-
-test "a piece that an earlier release assigned can be reweighed" {
-  desk.with_saved_desk(saved_assigned, team => {
-    expect desk.reweigh(team.agent, r, "35").status() == 200
-    expect load(team) == "65.000" and weight_of(team, "/waybills/{waybill}") == "65.000"
-    kill()
-    start([])
-    expect load(team) == "65.000" and weight_of(team, "/waybills/{waybill}") == "65.000"
-    expect entries(team, r, "event")[3..] == [reweighed("30.000", "35.000")]
   })
 }

@@ -1,37 +1,17 @@
 import tasks
-import server/scenarios { kill, start }
+import server/scenarios
 import ./desk { Team, check_piece, close_with, send_off }
-import ./replies { column, expect_refusal, json_column }
-import ./sample { flight_a, p, q, r, waybill }
+import ./replies { column, entries, expect_piece, expect_refusal, listed }
+import ./sample { flight_a, flight_b, flight_c, p, q, r, waybill, with_connection }
 
 with scenarios
-
-const flight_b = "DL100-2027-03-02-JFK"
-const flight_c = "KL643-2027-03-02-AMS"
-
-// The sample shipment is bound for LAX. Flight C goes to JFK like A, and B goes on from there.
-fn with_connection(scene: fn(Team)) {
-  sample.with_shipment(to: "LAX", team => {
-    expect desk.add_flight(team, "KL643", "100") == flight_c
-    expect desk.add_flight(team, "DL100", "100", from: "JFK", to: "LAX") == flight_b
-    scene(team)
-  })
-}
-
-fn expect_piece(team: Team, id: Str, kind: Str, airport: Str, screening: Str) {
-  shown = team.agent.get("/pieces/{id}")
-  expect shown.json_at("place") == json.object().put("type", kind).put("airport", airport).finish()
-  expect shown.text_at("screening") == screening
-}
-
-fn listed(team: Team, path: Str) -> List<Text> { column(team.agent.get(path), "id") }
 
 fn events(team: Team, id: Str) -> Text {
   column(team.agent.get("/pieces/{id}/history"), "event.type").join(" ")
 }
 
 fn last_event(team: Team, id: Str) -> Text {
-  json_column(team.agent.get("/pieces/{id}/history"), "event").last() else panic("no entry")
+  entries(team, id, "event").last() else panic("no entry")
 }
 
 test "one report takes pieces off two closed flights, and reopens both" {
@@ -244,36 +224,10 @@ test "the tracing list has the pieces that are missing now, in pages and in the 
   })
 }
 
-// Flight A is in the air with all three pieces. It lands without r, and that outlasts a crash.
-fn land_without_r(team: Team) {
-  arrived = desk.arrive_short(team.supervisor, flight_a, [r])
-  expect arrived.status() == 200 and arrived.text_at("status") == "arrived"
-  expect_r_missing_at_jfk(team)
-  kill()
-  start([])
-  expect_r_missing_at_jfk(team)
-}
-
-fn expect_r_missing_at_jfk(team: Team) {
-  expect team.agent.get("/waybills/{waybill}").json_at("counts")
-    == `{"warehouse":2,"assigned":0,"in_air":0,"delivered":0,"missing":1}`
-  expect_piece(team, r, "missing", "JFK", "unscreened")
-  expect listed(team, "/warehouses/JFK/pieces") == [p, q]
-  expect listed(team, "/missing/pieces") == [r]
-  expect listed(team, "/missing/pieces?airport=JFK") == [r]
-  expect listed(team, "/missing/pieces?airport=AMS").is_empty()
-  expect team.agent.get("/flights/{flight_a}").json_at("load_kg") == "0.000"
-  expect team.agent.get("/flights/{flight_a}/manifests").int_at("items.size") == 1
-  manifest = team.agent.get("/flights/{flight_a}/manifests/1")
-  expect column(manifest, "id", list: "pieces") == [p, q, r]
-    and manifest.json_at("withdrawn") == "null"
-  expect_refusal(desk.assign(team.agent, flight_b, [p, q, r]), "not_available", [r])
-}
-
 test "a piece that didn't arrive is found at the origin, and flies once it's passed again" {
   with_connection(team => {
     send_off(team, flight_a, [p, q, r])
-    land_without_r(team)
+    sample.land_without_r(team)
 
     expect desk.report_found(team.agent, waybill, [r], "AMS").status() == 200
     expect listed(team, "/missing/pieces").is_empty()
@@ -286,12 +240,12 @@ test "a piece that didn't arrive is found at the origin, and flies once it's pas
     expect desk.close(team.supervisor, flight_c).status() == 200
 
     expect events(team, r) == "accepted screened assigned departed missing found assigned screened"
-    entries = team.agent.get("/pieces/{r}/history")
-    expect entries.text_at("items.4.by") == "sue" and entries.text_at("items.5.by") == "ann"
-    expect entries.json_at("items.4.event")
+    history = team.agent.get("/pieces/{r}/history")
+    expect history.text_at("items.4.by") == "sue" and history.text_at("items.5.by") == "ann"
+    expect history.json_at("items.4.event")
       == `{"type":"missing","airport":"JFK","flight":"KL641-2027-03-02-AMS",`
         + `"reason":"Not on the pallet"}`
-    expect entries.json_at("items.5.event") == `{"type":"found","airport":"AMS"}`
+    expect history.json_at("items.5.event") == `{"type":"found","airport":"AMS"}`
   })
 }
 
@@ -359,18 +313,5 @@ test "a delivery isn't complete until the missing piece is found, and it then ne
     expect desk.report_found(team.agent, waybill, [q], "LAX").status() == 200
     expect_piece(team, q, "warehouse", "LAX", "unscreened")
     expect desk.deliver(team.agent, waybill, [q]).text_at("delivery") == "complete"
-  })
-}
-
-// The last release without missing pieces saved this, with all three in the air on flight A. The
-// journal's unused end has been cut off.
-const saved_in_air = embed "in_air_data/"
-
-test "a flight that left under an earlier release can arrive a piece short" {
-  desk.with_saved_desk(saved_in_air, team => {
-    expect team.agent.get("/waybills/{waybill}").json_at("counts")
-      == `{"warehouse":0,"assigned":0,"in_air":3,"delivered":0,"missing":0}`
-    expect listed(team, "/missing/pieces").is_empty()
-    land_without_r(team)
   })
 }
