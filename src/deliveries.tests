@@ -1,6 +1,8 @@
 import tasks
 import server/scenarios
 import ./desk { accept, ready_flight, with_desk }
+import ./replies { expect_refusal }
+import ./sample { p, r, waybill, with_loaded_flight }
 
 with scenarios
 
@@ -56,5 +58,17 @@ test "when two agents deliver the same piece at once, just one succeeds" {
     )
     expect statuses.sorted() == [200, 409]
     expect team.agent.get("/waybills/074-00000001").int_at("counts.delivered") == 2
+  })
+}
+
+test "a refusal names unknown pieces, or else another waybill's, or else those that aren't there" {
+  with_loaded_flight(team => {
+    foreign = accept(team, "074-00000002", [("1", "FOOD")])[0]
+    unknown = "{waybill}-4"
+    expect_refusal(desk.deliver(team.agent, waybill, [r, foreign, unknown, p]), "unknown_pieces", [
+      unknown,
+    ])
+    expect_refusal(desk.deliver(team.agent, waybill, [r, foreign, p]), "wrong_waybill", [foreign])
+    expect_refusal(desk.deliver(team.agent, waybill, [r, p]), "not_available", [r, p])
   })
 }

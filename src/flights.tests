@@ -1,5 +1,6 @@
 import server/scenarios
 import ./desk { add_flight, schedule, with_desk }
+import ./sample { flight_a, p, with_loaded_flight }
 
 with scenarios
 
@@ -30,5 +31,30 @@ test "flights are listed by date, and can be narrowed by status" {
 
     expect team.agent.get("/flights?status=closed").int_at("items.size") == 0
     expect team.agent.get("/flights?status=lost").status() == 400
+  })
+}
+
+test "a flight that isn't scheduled, or a manifest that wasn't issued, isn't found" {
+  with_loaded_flight(team => {
+    unknown = "KL999-2027-03-02-AMS"
+    reads = ["blockers", "pieces", "manifests", "manifests/1"].map(
+      part => team.agent.get("/flights/{unknown}/{part}")
+    )
+    for reply in reads + [
+      desk.assign(team.agent, unknown, [p]),
+      desk.offload(team.agent, unknown, [p]),
+      desk.close(team.supervisor, unknown),
+      desk.reopen(team.supervisor, unknown),
+      desk.depart(team.supervisor, unknown),
+      desk.arrive(team.supervisor, unknown),
+    ] {
+      expect reply.status() == 404 and reply.text_at("error") == "not_found"
+    }
+
+    expect team.supervisor.post("/flights/{unknown}/close", "junk").status() == 400
+    expect desk.close(team.supervisor, flight_a).status() == 200
+    for (version, status) in [(0, 404), (1, 200), (2, 404)] {
+      expect team.agent.get("/flights/{flight_a}/manifests/{version}").status() == status
+    }
   })
 }

@@ -1,5 +1,8 @@
+import json
 import server/scenarios
 import ./desk { accept, check_piece, ready_flight, with_desk }
+import ./replies { json_column, listed, refusal_of }
+import ./sample { flight_a, p, q, r, with_loaded_flight }
 
 with scenarios
 
@@ -77,5 +80,52 @@ test "a new incompatibility reopens just the closed flights that hold both goods
 
     _ = team.supervisor.delete("/incompatibilities/ACID/FOOD")
     expect desk.close(team.supervisor, mixed).status() == 200
+  })
+}
+
+test "a closed flight that's emptied stays closed under an empty manifest, and can fly" {
+  with_loaded_flight(team => {
+    _ = desk.close(team.supervisor, flight_a)
+    expect desk.offload(team.agent, flight_a, [p, q, r]).text_at("status") == "closed"
+    path = "/flights/{flight_a}/manifests"
+    latest = team.agent.get("{path}/2")
+    expect latest.text_at("by") == "ann" and latest.json_at("pieces") == "[]"
+    expect latest.json_at("weight_kg") == "0.000" and latest.json_at("withdrawn") == "null"
+
+    first = team.agent.get("{path}?limit=1")
+    second = team.agent.get("{path}?limit=1&from={first.text_at("next")}")
+    expect json_column(first, "version") == ["1"] and json_column(second, "version") == ["2"]
+    expect second.json_at("next") == "null"
+
+    for stage in ["depart", "arrive"] {
+      expect team.supervisor.post("/flights/{flight_a}/{stage}", "").status() == 200
+      expect refusal_of(desk.offload(team.agent, flight_a, [p, q, r]))
+        == (409, "wrong_status", "the flight has left")
+    }
+
+    expect listed(team, "/warehouses/AMS/pieces") == [p, q, r]
+  })
+}
+
+test "a new pair reopens its flights in the order in which they're listed, by date and then id" {
+  with_desk(team => {
+    for at, (number, date) in [
+      ("KL643", "2027-03-02"),
+      ("AA100", "2027-03-03"),
+      ("ZZ900", "2027-03-01"),
+      ("KL642", "2027-03-02"),
+    ] {
+      ids = accept(team, "074-0000000{at}", [("1", "FOOD"), ("1", "ACID")])
+      desk.pass_all(team, ids)
+      desk.close_with(team, desk.add_flight(team, number, "100", date: date), ids)
+    }
+
+    in_order: List<Text> = [
+      "ZZ900-2027-03-01-AMS", "KL642-2027-03-02-AMS", "KL643-2027-03-02-AMS",
+      "AA100-2027-03-03-AMS",
+    ]
+    expect desk.forbid(team.supervisor, "FOOD", "ACID").json_at("reopened_flights")
+      == json.encode(in_order)
+    expect listed(team, "/flights?status=") == in_order
   })
 }

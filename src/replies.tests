@@ -20,6 +20,11 @@ pub fn json_column(reply: Reply, field: Str, list: Str = "items") -> List<Text> 
   items(reply, list).map(item => item.json_at(field))
 }
 
+// A refusal's status, code and message.
+pub fn refusal_of(reply: Reply) -> (Int, Text, Text) {
+  (reply.status(), reply.text_at("error"), reply.text_at("message"))
+}
+
 // Expects a 409 with this code, which names just these pieces if any are given.
 pub fn expect_refusal(reply: Reply, code: Str, ids: [Text] = []) {
   expect reply.status() == 409 and reply.text_at("error") == code

@@ -2,7 +2,7 @@ import tasks
 import server/scenarios { Reply, kill, start }
 import ./desk { Team }
 import ./replies { entries, expect_refusal, json_column, reweighed, weight_of }
-import ./sample { flight_a, load, p, q, r, waybill, with_shipment }
+import ./sample { flight_a, load, p, q, r, waybill, with_loaded_flight, with_shipment }
 
 with scenarios
 
@@ -136,8 +136,7 @@ fn manifest_weights(team: Team, version: Int) -> List<Text> {
 }
 
 test "a new weight shows in its flight's load, and in the manifest" {
-  with_shipment(team => {
-    _ = desk.assign(team.agent, flight_a, [p, q, r])
+  with_loaded_flight(team => {
     expect desk.reweigh(team.agent, r, "3").text_at("place.flight") == flight_a
     expect load(team) == "33.000"
     expect desk.reweigh(team.agent, q, "25.001").status() == 200
@@ -156,8 +155,7 @@ fn expect_overweight(team: Team, id: Str, weight: Str, would_be: Str) {
 }
 
 test "a new weight can fill a flight, but one that overloads it needs an offload first" {
-  with_shipment(team => {
-    _ = desk.assign(team.agent, flight_a, [p, q, r])
+  with_loaded_flight(team => {
     expect_overweight(team, r, "300", "330.000")
     expect_overweight(team, r, "70.001", "100.001")
     expect weight_of(team, "/pieces/{r}") == "30.000" and entries(team, r, "event").size == 3
@@ -171,8 +169,7 @@ test "a new weight can fill a flight, but one that overloads it needs an offload
 }
 
 test "an agent is told of an overload on a closed flight too, and how to record the weight" {
-  with_shipment(team => {
-    _ = desk.assign(team.agent, flight_a, [p, q, r])
+  with_loaded_flight(team => {
     _ = desk.close(team.supervisor, flight_a)
     expect_overweight(team, r, "300", "330.000")
     expect_overweight(team, r, "70.001", "100.001")
@@ -203,8 +200,7 @@ test "an assignment's refusals say nothing of reweighing, and a closed flight's 
 }
 
 test "on a closed flight a weight can be confirmed, but it's changed only after a reopening" {
-  with_shipment(team => {
-    _ = desk.assign(team.agent, flight_a, [p, q, r])
+  with_loaded_flight(team => {
     _ = desk.close(team.supervisor, flight_a)
     for weight in ["9.999", "10.001"] { _ = expect_refused(team, p, weight, "wrong_status") }
     _ = expect_refused(team, p, "950", "overweight")
@@ -270,5 +266,14 @@ test "a reweighing that races a closure is either in the manifest or refused" {
     weight = weight_of(team, "/pieces/{p}")
     expect closed == 200 and (status, weight) is (200, "11.000") | (409, "10.000")
     expect manifest_weights(team, 1) == [weight]
+  })
+}
+
+test "a key that was used for one weight can't be used for another" {
+  with_loaded_flight(team => {
+    agent = desk.keyed(team.agent, "reweigh")
+    expect desk.reweigh(agent, p, "11").status() == 200
+    expect_refusal(desk.reweigh(agent, p, "12"), "key_reused")
+    expect weight_of(team, "/pieces/{p}") == "11.000"
   })
 }

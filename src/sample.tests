@@ -22,7 +22,15 @@ pub fn with_shipment(to: Str = "JFK", scene: fn(Team)) {
   })
 }
 
-// The same shipment is bound for LAX. Flight C goes to JFK like A, and B goes on from there.
+// The same, with all three assigned to flight A.
+pub fn with_loaded_flight(scene: fn(Team)) {
+  with_shipment(team => {
+    expect desk.assign(team.agent, flight_a, [p, q, r]).status() == 200
+    scene(team)
+  })
+}
+
+// The shipment is bound for LAX instead. Flight C goes to JFK like A, and B goes on from there.
 pub fn with_connection(scene: fn(Team)) {
   with_shipment(to: "LAX", team => {
     expect desk.add_flight(team, "KL643", "100") == flight_c

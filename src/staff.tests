@@ -1,6 +1,8 @@
 import tasks
-import server/scenarios { anonymous, count_writes_containing, kill, start, wait }
+import server/scenarios { anonymous, as_user, count_writes_containing, kill, start, wait }
 import ./desk { admin, hire, with_server }
+import ./replies { column, expect_refusal }
+import ./sample { flight_a, p, with_loaded_flight }
 
 with scenarios
 
@@ -78,5 +80,29 @@ test "a revocation isn't refused for its body" {
     sam = hire("sam", "screener")
     expect admin().call("DELETE", "/staff/sam", each(`{"reason":"Left"}`, "junk")).status() == 204
     expect sam.get("/categories").status() == 401
+  })
+}
+
+test "a revocation's body can be up to 1 MiB, and the checks that its holder recorded stand" {
+  with_loaded_flight(team => {
+    expect admin().call("DELETE", "/staff/sam", "x".repeat(1_048_577)).status() == 413
+    expect team.screener.get("/categories").status() == 200
+    expect admin().call("DELETE", "/staff/sam", "x".repeat(1_048_576)).status() == 204
+    expect team.screener.get("/categories").status() == 401
+
+    expect team.agent.get("/pieces/{p}").text_at("screening") == "passed"
+    expect column(team.agent.get("/pieces/{p}/history"), "by") == ["ann", "sam", "ann"]
+    expect desk.close(team.supervisor, flight_a).status() == 200
+  })
+}
+
+test "a hiring that's repeated under its key gets no token, and the first token still works" {
+  with_server(() => {
+    (sender, body) = (desk.keyed(admin(), "hire"), `{"name":"cy","role":"agent"}`)
+    hired = sender.post("/staff", body)
+    repeated = sender.post("/staff", body)
+    expect_refusal(repeated, "already_done")
+    expect not repeated.body.contains(`"token"`) and not repeated.contains(hired.text_at("token"))
+    expect as_user("cy").with_login(hired).get("/categories").status() == 200
   })
 }

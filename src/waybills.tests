@@ -1,5 +1,7 @@
 import server/scenarios { kill, start }
 import ./desk { shipment, with_desk }
+import ./replies { expect_refusal, refusal_of }
+import ./sample { waybill, with_loaded_flight }
 
 with scenarios
 
@@ -46,5 +48,21 @@ test "a shipment that doesn't match its waybill, or makes no sense, is refused w
 
     expect team.agent.post("/waybills", body.replace("074-", "074")).status() == 400
     expect team.agent.get("/waybills").int_at("items.size") == 0
+  })
+}
+
+test "a shipment is checked for its count, its airports, its number and its categories, in order" {
+  with_loaded_flight(team => {
+    pieces = [("1", "FOOD"), ("1", "FUEL"), ("1", "FUEL")]
+    circular = shipment(waybill, pieces, to: "AMS")
+    miscounted = circular.replace(`"piece_count":3`, `"piece_count":2`)
+    expect refusal_of(team.agent.post("/waybills", miscounted))
+      == (400, "count_mismatch", "the waybill has 2 pieces, but 3 are listed")
+    expect refusal_of(team.agent.post("/waybills", circular))
+      == (400, "same_airport", "the origin and the destination must differ")
+    expect_refusal(team.agent.post("/waybills", shipment(waybill, pieces)), "waybill_exists")
+    expect refusal_of(team.agent.post("/waybills", shipment("074-00000002", pieces)))
+      == (409, "unknown_category", "piece 2 has an unknown category")
+    expect team.agent.get("/waybills").int_at("items.size") == 1
   })
 }
