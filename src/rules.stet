@@ -1,7 +1,45 @@
-// The rules in NOTES.md, as tests of a change from `before` to `after`. `State.rules` applies them.
+// The rules in NOTES.md, as tests of a change from `before` to `after`. Each section starts with a
+// function that names its rules, and `State.rules` calls those.
+//
+// Every rule is tested as each change ends. They differ in how much is also proved, and a new rule
+// should take the first form that suits it:
+// 1. `keeps_rule`, then `proved require`. No route can break it, whatever rows are stored.
+// 2. `guard_rule`, then `proved require` given `before.is_valid()`. No route can break it, starting
+//    from valid data (valid.stet). `keeps_rule` won't do, since its proof can't assume that.
+// 3. `guard_rule` alone. This is for a rule about roles, since a proof doesn't know which role a
+//    handler lets in, and for one whose purpose is already proved as a part of `State.is_valid`.
+//
+// Only the tests that break a rule on purpose have `tx.skips_proof` set.
 part of state
 
 // ## Counts and weights
+
+fn keep_counts_and_weights(before: State, after: State, edit tx: Tx) {
+  kept_counts = tx.keeps_rule("a waybill keeps all of its pieces", counts_add_up(before, after))
+  proved require kept_counts
+
+  kept_categories =
+    tx.keeps_rule("a piece's category is fixed", categories_are_fixed(before, after))
+  proved require kept_categories
+
+  kept_weights = tx.keeps_rule(
+    "a weight changes only by a reweighing that records both weights",
+    weights_change_by_reweighing(before, after),
+  )
+  proved require kept_weights
+
+  kept_schedules = tx.keeps_rule(
+    "a flight's schedule and weight limit are fixed",
+    schedules_are_fixed(before, after),
+  )
+  proved require kept_schedules
+
+  kept_limits = tx.keeps_rule(
+    "no flight is loaded past its weight limit",
+    loads_are_within_limits(before, after),
+  )
+  proved require kept_limits
+}
 
 fn counts_add_up(before: State, after: State) -> Bool {
   waybills_add_up = after.waybills.all_changes(before.waybills, (number, was, _) => {
@@ -53,59 +91,25 @@ fn loads_are_within_limits(before: State, after: State) -> Bool {
   )
 }
 
-// ## Stages and moves
-
-fn stages_are_in_order(before: State, after: State) -> Bool {
-  after.flights.all_changes(before.flights, (_, was, now) => match was?.status {
-    none => now?.status is some(:open)
-    some(:open) => now?.status is some(:open | :closed)
-    some(:closed) => now?.status is some(:open | :closed | :departed)
-    some(:departed) => now?.status is some(:arrived)
-    some(:arrived) => false
-  })
-}
-
-fn moves_are_possible(before: State, after: State) -> Bool {
-  after.pieces.all_changes(before.pieces, ((number, _), was, now) => {
-    now is some(piece) and after.allows_move(number, was?.place, piece.place)
-  })
-}
-
-// Whether a piece of this waybill may have made this move, in the change that has just ended.
-fn State.allows_move(self, number: WaybillNumber, from: Place?, to: Place) -> Bool {
-  match (from, to) {
-    (none, :warehouse(airport)) => @waybills.get(number)?.origin == some(airport)
-    (some(:warehouse(airport)), :assigned(id)) => @flights.get(id) is some(flight)
-      and flight.status is :open
-      and flight.schedule.origin == airport
-    (some(:assigned(id)), :warehouse(airport)) => @flights.get(id) is some(flight)
-      and flight.status is :open | :closed
-      and flight.schedule.origin == airport
-    (some(:assigned(id)), :in_air(flown)) =>
-      flown == id and @flights.get(id)?.status is some(:departed)
-    (some(:in_air(id)), :warehouse(airport) | :missing(airport)) => @flights.get(id) is some(flight)
-      and flight.status is :arrived
-      and flight.schedule.destination == airport
-    (some(:warehouse(airport)), :delivered) => @waybills.get(number)?.destination == some(airport)
-    (some(:warehouse(airport)), :missing(expected_at)) => expected_at == airport
-    (some(:assigned(id)), :missing(airport)) => @flights.get(id) is some(flight)
-      and flight.status is :open
-      and flight.schedule.origin == airport
-    (some(:missing(_)), :warehouse(_)) => true
-    // It has been checked. `checks_are_in_reach` says which checks are possible there.
-    else => from == some(to) and to is not :delivered
-  }
-}
-
-fn flights_take_their_pieces(before: State, after: State) -> Bool {
-  after.flights.all_changes(before.flights, (id, _, now) => match now?.status {
-    some(:departed) => after.aboard(id).all(one => one.piece.place is :in_air(_))
-    some(:arrived) => after.aboard(id).is_empty()
-    else => true
-  })
-}
-
 // ## Checks
+
+fn keep_checks(before: State, after: State, edit tx: Tx) {
+  kept_reach = tx.keeps_rule(
+    "a piece isn't passed in the air or while it's missing, or checked once it's delivered",
+    checks_are_in_reach(before, after),
+  )
+  proved require kept_reach
+
+  kept_failures = tx.keeps_rule(
+    "only a pass with a note clears a failure",
+    failures_need_a_note_to_clear(before, after),
+  )
+  proved require kept_failures
+
+  kept_unpassed =
+    tx.keeps_rule("a missing piece has no pass", missing_pieces_have_no_pass(before, after))
+  proved require kept_unpassed
+}
 
 fn checks_are_in_reach(before: State, after: State) -> Bool {
   after.history.all_changes(before.history, ((waybill, number, _), _, now) => {
@@ -133,6 +137,25 @@ fn missing_pieces_have_no_pass(before: State, after: State) -> Bool {
 }
 
 // ## Manifests
+
+fn keep_manifests(before: State, after: State, edit tx: Tx) {
+  kept_safe = tx.keeps_rule(
+    "only screened and compatible goods are closed or flown",
+    closes_safely(before, after),
+  )
+  proved require kept_safe
+
+  // What these three protect is proved as `manifests_list_their_loads` and
+  // `closed_flights_may_fly`.
+  tx.guard_rule("a manifest lists exactly what is aboard", manifests_list_the_load(before, after))
+
+  tx.guard_rule(
+    "what a manifest lists doesn't change under it",
+    closed_loads_are_sealed(before, after),
+  )
+
+  tx.guard_rule("a new incompatibility applies to closed flights", new_pairs_apply(before, after))
+}
 
 fn closes_safely(before: State, after: State) -> Bool {
   after.flights.all_changes(before.flights, (id, _, now) => {
@@ -178,6 +201,30 @@ fn new_pairs_apply(before: State, after: State) -> Bool {
 }
 
 // ## The record
+
+fn keep_the_record(before: State, after: State, edit tx: Tx) {
+  kept_manifests = tx.keeps_rule("a manifest stays on record", manifests_are_fixed(before, after))
+  proved require kept_manifests
+
+  kept_history = tx.keeps_rule("history is never rewritten", history_is_fixed(before, after))
+  proved require kept_history
+
+  kept_recorded =
+    tx.keeps_rule("each change to a piece is in its history", changes_are_recorded(before, after))
+  proved require kept_recorded
+
+  kept_pairs = tx.keeps_rule(
+    "each change to the table of goods is in its history",
+    pair_changes_are_recorded(before, after),
+  )
+  proved require kept_pairs
+
+  kept_entries = tx.keeps_rule(
+    "no entry in the table's history is made up",
+    pair_entries_are_true(before, after, tx),
+  )
+  proved require kept_entries
+}
 
 fn manifests_are_fixed(before: State, after: State) -> Bool {
   after.manifests.all_old_rows(before.manifests, _ => false)
@@ -297,4 +344,72 @@ fn guard_authors(before: State, after: State, edit tx: Tx) {
   })
 
   tx.guard_rule("only a supervisor or a late offload issues a manifest", issued)
+}
+
+// ## Stages and moves
+
+fn keep_stages_and_moves(before: State, after: State, edit tx: Tx) {
+  kept_stages = tx.keeps_rule("a flight's stages come in order", stages_are_in_order(before, after))
+  proved require kept_stages
+
+  kept_together = tx.keeps_rule(
+    "a flight departs and arrives with all of its pieces",
+    flights_take_their_pieces(before, after),
+  )
+  proved require kept_together
+
+  // Its proof needs to know that each piece is with its flight, which only valid data promises.
+  are_moves_possible = moves_are_possible(before, after)
+  tx.guard_rule("a piece only makes a move that's possible", are_moves_possible)
+  proved require if not tx.skips_proof and before.is_valid() { are_moves_possible }
+}
+
+fn stages_are_in_order(before: State, after: State) -> Bool {
+  after.flights.all_changes(before.flights, (_, was, now) => match was?.status {
+    none => now?.status is some(:open)
+    some(:open) => now?.status is some(:open | :closed)
+    some(:closed) => now?.status is some(:open | :closed | :departed)
+    some(:departed) => now?.status is some(:arrived)
+    some(:arrived) => false
+  })
+}
+
+fn moves_are_possible(before: State, after: State) -> Bool {
+  after.pieces.all_changes(before.pieces, ((number, _), was, now) => {
+    now is some(piece) and after.allows_move(number, was?.place, piece.place)
+  })
+}
+
+// Whether a piece of this waybill may have made this move, in the change that has just ended.
+fn State.allows_move(self, number: WaybillNumber, from: Place?, to: Place) -> Bool {
+  match (from, to) {
+    (none, :warehouse(airport)) => @waybills.get(number)?.origin == some(airport)
+    (some(:warehouse(airport)), :assigned(id)) => @flights.get(id) is some(flight)
+      and flight.status is :open
+      and flight.schedule.origin == airport
+    (some(:assigned(id)), :warehouse(airport)) => @flights.get(id) is some(flight)
+      and flight.status is :open | :closed
+      and flight.schedule.origin == airport
+    (some(:assigned(id)), :in_air(flown)) =>
+      flown == id and @flights.get(id)?.status is some(:departed)
+    (some(:in_air(id)), :warehouse(airport) | :missing(airport)) => @flights.get(id) is some(flight)
+      and flight.status is :arrived
+      and flight.schedule.destination == airport
+    (some(:warehouse(airport)), :delivered) => @waybills.get(number)?.destination == some(airport)
+    (some(:warehouse(airport)), :missing(expected_at)) => expected_at == airport
+    (some(:assigned(id)), :missing(airport)) => @flights.get(id) is some(flight)
+      and flight.status is :open
+      and flight.schedule.origin == airport
+    (some(:missing(_)), :warehouse(_)) => true
+    // It has been checked. `checks_are_in_reach` says which checks are possible there.
+    else => from == some(to) and to is not :delivered
+  }
+}
+
+fn flights_take_their_pieces(before: State, after: State) -> Bool {
+  after.flights.all_changes(before.flights, (id, _, now) => match now?.status {
+    some(:departed) => after.aboard(id).all(one => one.piece.place is :in_air(_))
+    some(:arrived) => after.aboard(id).is_empty()
+    else => true
+  })
 }

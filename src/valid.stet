@@ -2,6 +2,8 @@
 // `State.rules` has every route prove that it stays so. None of this runs.
 part of state
 
+// ## Valid states
+
 pub spec fn State.is_valid(self) -> Bool {
   @waybills_are_whole()
     and @totals_are_right()
@@ -15,6 +17,20 @@ pub spec fn State.is_valid(self) -> Bool {
 }
 
 pub proof fn new_state_is_valid() { claim State {}.is_valid() }
+
+// `is_valid` is quicker to prove a part at a time.
+fn prove_each_part(before: State, after: State, tx: Tx) {
+  if tx.skips_proof { return }
+  proved require if before.is_valid() { after.waybills_are_whole() }
+  proved require if before.is_valid() { after.totals_are_right() }
+  proved require if before.is_valid() { after.no_flight_is_overweight() }
+  proved require if before.is_valid() { after.pieces_are_with_their_flights() }
+  proved require if before.is_valid() { after.only_latest_is_in_force() }
+  proved require if before.is_valid() { after.manifests_list_their_loads() }
+  proved require if before.is_valid() { after.closed_flights_may_fly() }
+  proved require if before.is_valid() { after.pair_history_has_no_gaps() }
+  proved require if before.is_valid() { after.pair_history_leads_to_the_table() }
+}
 
 // Each waybill has as many pieces as it declares.
 spec fn State.waybills_are_whole(self) -> Bool {
@@ -120,6 +136,16 @@ spec fn State.is_last_for(self, key: (Category, Category), position: Int) -> Boo
   every later: Int {
     if later > position and @pair_history.row(later) is some(entry) { entry.event.key() != key }
   }
+}
+
+// ## Harm that no change does
+
+fn prove_no_harm(before: State, after: State, tx: Tx) {
+  if tx.skips_proof { return }
+  proved require if before.is_valid() { journeys_are_real(before, after) }
+  proved require if before.is_valid() { alarms_are_heeded(before, after) }
+  proved require if before.is_valid() { missing_pieces_are_grounded(before, after) }
+  proved require if before.is_valid() { history_is_true(before, after, tx) }
 }
 
 // The harm that the rules on checks are there to stop, in other words: a failed piece takes off, or
