@@ -7,9 +7,9 @@ import ./access { AnyStaff, Supervisor }
 import ./bodies
 import ./clearance { Blockers }
 import ./flight { Flight }
-import ./flights
 import ./manifest
 import ./refusals
+import ./scheduling
 import ./state { database, State, has_issued }
 
 pub fn add_routes(edit router: http.Router<Text>) {
@@ -28,7 +28,7 @@ fn post_close(supervisor: Supervisor, request: Request, id: Str, body: http.Body
   bodies.expect_empty(body)
   database.write(request, supervisor.caller, (state, tx) => {
     close(edit state, tx, id)
-    http.json_of(200, flights.view(state, id))
+    http.json_of(200, scheduling.flight_view(state, id))
   })
 }
 

@@ -9,8 +9,8 @@ import ./bodies
 import ./cargo { PieceId, PieceKey }
 import ./closing
 import ./flight { Flight }
-import ./flights
 import ./history { Arrival, Departure, Loss }
+import ./scheduling
 import ./selection { SelectionOrEmpty }
 import ./state { database, State, moved_just }
 import ./words { Words }
@@ -24,7 +24,7 @@ fn post_depart(supervisor: Supervisor, request: Request, id: Str, body: http.Bod
   bodies.expect_empty(body)
   database.write(request, supervisor.caller, (state, tx) => {
     depart(edit state, tx, id)
-    http.json_of(200, flights.view(state, id))
+    http.json_of(200, scheduling.flight_view(state, id))
   })
 }
 
@@ -76,7 +76,7 @@ fn post_arrive(
   shortfall = if body.bytes.is_empty() { none } else { report.read().shortfall() }
   database.write(request, supervisor.caller, (state, tx) => {
     arrive(edit state, tx, id, shortfall)
-    http.json_of(200, flights.view(state, id))
+    http.json_of(200, scheduling.flight_view(state, id))
   })
 }
 

@@ -8,10 +8,10 @@ import server/verbs { Verbs }
 import ./access { Agent }
 import ./cargo { PieceId, max_pieces }
 import ./closing
-import ./flights
 import ./history { Assignment, Event, Offload }
 import ./manifest { Reason }
 import ./reopening
+import ./scheduling
 import ./selection { Selection }
 import ./state { database, State, has_issued, has_withdrawn, moved_just }
 import ./words { Words }
@@ -26,7 +26,7 @@ data AssignRequest is Json { pieces: Selection }
 fn post_assign(agent: Agent, request: Request, id: Str, body: AssignRequest) -> Response {
   database.write(request, agent.caller, (state, tx) => {
     assign(edit state, tx, id, body.pieces)
-    http.json_of(200, flights.view(state, id))
+    http.json_of(200, scheduling.flight_view(state, id))
   })
 }
 
@@ -89,7 +89,7 @@ data OffloadRequest is Json { pieces: Selection, reason: Words }
 fn post_offload(agent: Agent, request: Request, id: Str, body: OffloadRequest) -> Response {
   database.write(request, agent.caller, (state, tx) => {
     offload(edit state, tx, id, body.pieces, body.reason)
-    http.json_of(200, flights.view(state, id))
+    http.json_of(200, scheduling.flight_view(state, id))
   })
 }
 

@@ -10,14 +10,14 @@ import ./access
 import ./categories
 import ./closing
 import ./deliveries
-import ./flights
 import ./flying
 import ./loading
-import ./manifests
+import ./manifest_lookup
 import ./pieces
 import ./refusals
 import ./reopening
 import ./reweighing
+import ./scheduling
 import ./screening
 import ./staff
 import ./state { database }
@@ -31,11 +31,11 @@ fn add_routes(edit router: http.Router<Text>) {
   pieces.add_routes(edit router)
   reweighing.add_routes(edit router)
   screening.add_routes(edit router)
-  flights.add_routes(edit router)
+  scheduling.add_routes(edit router)
   loading.add_routes(edit router)
   closing.add_routes(edit router)
   reopening.add_routes(edit router)
-  manifests.add_routes(edit router)
+  manifest_lookup.add_routes(edit router)
   flying.add_routes(edit router)
   deliveries.add_routes(edit router)
   tracing.add_routes(edit router)

@@ -4,9 +4,9 @@ import server/saved_state { Tx }
 import server/verbs { Verbs }
 import ./access { Supervisor }
 import ./flight { Flight }
-import ./flights
 import ./goods { Category }
 import ./manifest { Cause, NewPair, Reason, Withdrawal }
+import ./scheduling
 import ./state { database, State, has_withdrawn }
 
 pub fn add_routes(edit router: http.Router<Text>) {
@@ -17,7 +17,7 @@ fn post_reopen(supervisor: Supervisor, request: Request, id: Str, reason: Reason
   database.write(request, supervisor.caller, (state, tx) => {
     tx.allow_when_full()
     reopen(edit state, tx, id, :reopened(reason))
-    http.json_of(200, flights.view(state, id))
+    http.json_of(200, scheduling.flight_view(state, id))
   })
 }
 

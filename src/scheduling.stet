@@ -25,7 +25,7 @@ pub data FlightView is Json {
   manifest_version: Int,
 }
 
-pub fn view(state: State, id: Str) -> FlightView {
+pub fn flight_view(state: State, id: Str) -> FlightView {
   claim if succeeds and state.is_valid() { result.load_kg.units == state.grams_aboard(id) }
 
   flight = state.flight(id)
@@ -47,17 +47,17 @@ fn list(_: AnyStaff, request: Request, filter: Filter, query: PageQuery) -> Page
     Page.of(match filter.status {
       none => state.flights
         .all_by(it => it.date)
-        .page(query.from, query.limit, (id, _) => view(state, id))
+        .page(query.from, query.limit, (id, _) => flight_view(state, id))
       some(status) => {
         rows = state.flights.all_by(it => it.status_and_date).under(status.name)
-        rows.page(query.from, query.limit, (id, _) => view(state, id))
+        rows.page(query.from, query.limit, (id, _) => flight_view(state, id))
       }
     })
   })
 }
 
 fn show(_: AnyStaff, request: Request, id: Str) -> FlightView {
-  database.read(request, state => view(state, id))
+  database.read(request, state => flight_view(state, id))
 }
 
 fn add(supervisor: Supervisor, request: Request, schedule: Schedule) -> Response {
@@ -74,6 +74,6 @@ fn add(supervisor: Supervisor, request: Request, schedule: Schedule) -> Response
     }
 
     state.flights.insert(id, Flight { schedule })
-    http.json_of(201, view(state, id))
+    http.json_of(201, flight_view(state, id))
   })
 }
