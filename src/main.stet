@@ -13,6 +13,7 @@ import ./deliveries
 import ./flying
 import ./loading
 import ./manifest_lookup
+import ./pairs
 import ./pieces
 import ./refusals
 import ./reopening
@@ -27,6 +28,7 @@ import ./waybills
 fn add_routes(edit router: http.Router<Text>) {
   staff.add_routes(edit router)
   categories.add_routes(edit router)
+  pairs.add_routes(edit router)
   waybills.add_routes(edit router)
   pieces.add_routes(edit router)
   reweighing.add_routes(edit router)

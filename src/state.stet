@@ -12,10 +12,9 @@ import ./cargo {
 }
 import ./clearance { Aboard, Blockers }
 import ./flight { Flight, Status }
-import ./goods { Category, Incompatibilities, Pair }
+import ./goods { Category, Incompatibilities, Pair, PairEvent, PairHistory }
 import ./history { EntryKey, Event, History, add_entry, only_grew, only_recorded }
 import ./manifest { Cause, Line, Manifests, Withdrawal, lists }
-import ./pair_history { PairEvent, PairHistory }
 import ./roles { Role }
 import ./words { Words }
 

@@ -2,10 +2,9 @@
 // rule were weakened.
 import ./cargo { PieceNumber, Weight }
 import ./flight { Schedule }
-import ./goods { Incompatibility }
+import ./goods { Incompatibility, PairEntry }
 import ./history { Acceptance, Reweighing }
 import ./manifest { Manifest }
-import ./pair_history { PairEntry }
 
 const waybill_number = "074-00000001"
 

@@ -1,11 +1,34 @@
 import tasks
 import server/scenarios { Reply, kill, move_clock, start, wait }
-import ./desk { forbid, hire, with_desk }
+import ./desk { add_category, forbid, hire, with_desk, with_server }
 import ./replies
 
 with scenarios
 
-const path = "/incompatibilities/history"
+test "a pair is the same in either order" {
+  with_server(() => {
+    sue = hire("sue", "supervisor")
+    for code in ["ACID", "FOOD"] { _ = add_category(sue, code) }
+    expect forbid(sue, "FOOD", "ACID").status() == 201
+    expect forbid(sue, "ACID", "FOOD").text_at("error") == "pair_exists"
+    expect sue.get("/incompatibilities").json_at("items")
+      == `[{"first":"ACID","second":"FOOD","reason":"unsafe together"}]`
+
+    expect sue.delete("/incompatibilities/FOOD/ACID").status() == 204
+    expect sue.delete("/incompatibilities/ACID/FOOD").status() == 404
+  })
+}
+
+test "a pair needs two different categories that exist" {
+  with_server(() => {
+    sue = hire("sue", "supervisor")
+    _ = add_category(sue, "ACID")
+    expect forbid(sue, "ACID", "ACID").text_at("error") == "same_category"
+    expect forbid(sue, "ACID", "FOOD").text_at("error") == "unknown_category"
+  })
+}
+
+const history = "/incompatibilities/history"
 
 fn summaries(page: Reply) -> List<Text> {
   fields = ["by", "event.type", "event.first", "event.second", "event.reason"]
@@ -20,7 +43,7 @@ test "the table's history lists each addition and removal, in pages, and outlast
     expect team.supervisor.delete("/incompatibilities/FOOD/ACID").status() == 204
     expect forbid(team.supervisor, "ACID", "FOOD", "Leaks").status() == 201
 
-    whole = team.agent.get(path)
+    whole = team.agent.get(history)
     entries = summaries(whole)
     expect entries
       == ["sue added ACID FOOD Taints", "sue removed ACID FOOD Taints", "sue added ACID FOOD Leaks"]
@@ -29,14 +52,14 @@ test "the table's history lists each addition and removal, in pages, and outlast
     expect whole.text_at("items.0.at").starts_with("2027-03-01T09:00")
     expect whole.text_at("items.1.at").starts_with("2027-03-01T09:01")
 
-    first = team.agent.get("{path}?limit=2")
-    second = team.agent.get("{path}?limit=2&from={first.text_at("next")}")
+    first = team.agent.get("{history}?limit=2")
+    second = team.agent.get("{history}?limit=2&from={first.text_at("next")}")
     expect summaries(first) == entries[..2] and summaries(second) == entries[2..]
     expect second.json_at("next") == "null"
 
     kill()
     start([])
-    expect team.agent.get(path).body == whole.body
+    expect team.agent.get(history).body == whole.body
   })
 }
 
@@ -54,11 +77,11 @@ test "the table's history has nothing for a repeat or a refusal, and only staff 
     expect forbid(team.supervisor, "ACID", "FUEL").status() == 409
 
     for reader in [team.agent, team.screener, team.supervisor] {
-      expect summaries(reader.get(path))
+      expect summaries(reader.get(history))
         == ["sue added ACID FOOD Taints", "sue removed ACID FOOD Taints"]
     }
 
-    expect desk.admin().get(path).status() == 403
+    expect desk.admin().get(history).status() == 403
   })
 }
 
@@ -67,7 +90,7 @@ test "the table's history stays in order when the clock is set back" {
     _ = forbid(team.supervisor, "FOOD", "MAIL", "Stains")
     move_clock(-1h)
     _ = forbid(team.supervisor, "ACID", "FOOD", "Taints")
-    expect summaries(team.agent.get(path))
+    expect summaries(team.agent.get(history))
       == ["sue added FOOD MAIL Stains", "sue added ACID FOOD Taints"]
   })
 }
@@ -92,7 +115,7 @@ test "whatever fails while two supervisors edit it, the table's history has just
     var expected: List<Text> = ["sue added ACID FOOD Taints"]
     if is_added { expected.push("sue added ACID MAIL Burns") }
     if is_removed { expected.push("sol removed ACID FOOD Taints") }
-    expect summaries(team.agent.get(path)).sorted() == expected.sorted()
+    expect summaries(team.agent.get(history)).sorted() == expected.sorted()
   })
 }
 
@@ -103,7 +126,7 @@ test "a removal that gives a reason is refused, since its entry would show anoth
     expect team.supervisor.call("DELETE", pair, body).status() == 400
     expect team.agent.call("DELETE", pair, body).status() == 403
     expect team.agent.get("/incompatibilities").int_at("items.size") == 1
-    expect summaries(team.agent.get(path)) == ["sue added ACID FOOD Leak"]
+    expect summaries(team.agent.get(history)) == ["sue added ACID FOOD Leak"]
 
     expect team.supervisor.call("DELETE", pair, each("", `{}`)).status() == 204
   })
