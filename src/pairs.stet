@@ -1,8 +1,10 @@
 // The table of goods, whose pairs of categories can't fly together. All of its routes are here, and
 // goods.stet has what they store.
-import error
+import error { Error }
 import format
 import json { Json }
+import runtime
+import tasks
 import server/http { Request, Response }
 import server/saved_state { Tx }
 import server/verbs { Verbs }
@@ -11,8 +13,8 @@ import ./bodies
 import ./flight { Flight }
 import ./goods { Category, Incompatibility, Pair, PairEntry }
 import ./manifest { NewPair }
-import ./no_room
 import ./paging { Page, PageQuery }
+import ./refusals
 import ./reopening
 import ./state { database, State }
 
@@ -41,14 +43,41 @@ fn show_history(_: AnyStaff, request: Request, query: PageQuery) -> Page<PairEnt
 
 data AddedPair is Json { pair: format.Flat<Pair>, reopened_flights: List<Text> }
 
+// A new pair reopens its flights in the same change, and there may be no room for one so large.
 fn post_pair(supervisor: Supervisor, request: Request, pair: Pair) -> Response {
   error.check(pair.first != pair.second, "name two different categories", code: "same_category")
-  no_room.save_or_name_flights(request, pair, () => {
-    database.write(request, supervisor.caller, (state, tx) => {
-      tx.allow_when_full()
-      reopened = add_pair(edit state, tx, pair)
-      http.json_of(201, AddedPair { pair: format.Flat(pair), reopened_flights: reopened })
-    })
+
+  // Running out of memory or time would otherwise end the whole request.
+  tasks.isolated(() => save_pair(supervisor, request, pair)) catch e {
+    match e {
+      Error(failure) => {
+        if failure.status != 507 { fail failure }
+        code = if failure.cause is :full { "full" } else { "memory" }
+        refuse_for_room(request, pair, code, failure)
+      }
+      tasks.StopReport(stop) if stop.had_side_effect =>
+        fail error.outcome_unknown("a new pair was stopped as it was saved", :unknown, :app)
+      tasks.StopReport(stop) => match stop.reason {
+        :memory => {
+          failure = error.new_with_cause(507, "a new pair ran out of memory", :no_memory)
+          refuse_for_room(request, pair, "memory", failure)
+        }
+        :cpu => {
+          failure = error.new_with_cause(507, "a new pair ran out of time", :slow)
+          refuse_for_room(request, pair, "over_cpu", failure)
+        }
+        :canceled | :shutdown => fail error.stopped("a new pair was canceled")
+        :panic => fail error.other("a new pair panicked: {runtime.last_stop()?.json() else ""}")
+      }
+    }
+  }
+}
+
+fn save_pair(supervisor: Supervisor, request: Request, pair: Pair) -> Response {
+  database.write(request, supervisor.caller, (state, tx) => {
+    tx.allow_when_full()
+    reopened = add_pair(edit state, tx, pair)
+    http.json_of(201, AddedPair { pair: format.Flat(pair), reopened_flights: reopened })
   })
 }
 
@@ -120,6 +149,39 @@ fn reopen_all_with(edit state: State, tx: Tx, first: Category, second: Category)
   }
 
   ids
+}
+
+// ## Refusing a pair for lack of room
+
+data ToReopen is Json { flights: List<Text> }
+
+const advice = "there's no room to save the pair along with the reopenings that it needs, so nothing was changed: reopen these flights, and try again with a short reason"
+
+// The flights are named this many at a time if there's no room to name them all.
+const batch_size = 1_000
+
+// Tells the supervisor which flights to reopen, since each of those changes is small. If no closed
+// flight holds both goods, it just fails with `failure`.
+fn refuse_for_room(request: Request, pair: Pair, code: Str, take failure: Error) -> Response {
+  refusal = tasks.isolated(
+    () => name_flights(request, pair, code, none)
+  ) catch tasks.StopReport(_) {
+    name_flights(request, pair, code, batch_size)
+  }
+
+  response = refusal else fail failure
+
+  // The server logs a 5xx that's a failure, but not one that's returned.
+  Log.line("http: 507 {failure} (POST /incompatibilities), and its flights were named")
+  response
+}
+
+fn name_flights(request: Request, pair: Pair, code: Str, most: Size?) -> Response? {
+  database.read(request, state => {
+    flights = state.closed_flights_with(pair.first, pair.second, most)
+    if flights.is_empty() { return none }
+    some(refusals.response(507, code, advice, ToReopen { flights }))
+  })
 }
 
 // ## Removing a pair
