@@ -1,4 +1,5 @@
 // Waybills, their pieces, and the places where a piece can be.
+import error
 import json { Json }
 import ./goods { Category }
 import ./words { Words }
@@ -12,6 +13,14 @@ pub type Weight = Kilograms where 0 < it <= 1_000_000
 
 pub type Airport = Text
   where it.size == 3 and it.bytes.all(c => c is 'A'..='Z'), "must be three capital letters"
+
+pub fn expect_different_airports(origin: Airport, destination: Airport) {
+  error.check(
+    origin != destination,
+    "the origin and the destination must differ",
+    code: "same_airport",
+  )
+}
 
 pub type WaybillNumber = Text where is_waybill_number(it), "must look like 074-12345675"
 

@@ -19,7 +19,7 @@ pub fn add_routes(edit router: http.Router<Text>) {
 
 fn show_blockers(_: AnyStaff, request: Request, id: Str) -> Blockers {
   database.read(request, state => {
-    if not state.flights.has(id) { fail error.not_found() }
+    state.expect_flight(id)
     state.blockers(id)
   })
 }

@@ -1,5 +1,5 @@
 // A flight is one leg, from one airport to the next.
-import error
+import error { Error, Sentence }
 import json { Json }
 import time
 import ./cargo { Airport, Kilograms, Weight }
@@ -27,17 +27,21 @@ pub data Flight {
   manifest_version: Int = 0,  // the latest, or 0 if it has never been closed
 }
 
-pub fn Flight.expect_status(self, wanted: Status) {
+// `advice`, here and below, is added to the refusal's message.
+pub fn Flight.expect_status(self, wanted: Status, advice: Sentence? = none) {
   if @status != wanted {
-    fail error.conflict("the flight has to be {wanted}, but is {@status}", code: "wrong_status")
+    fail refusal("wrong_status", "the flight has to be {wanted}, but is {@status}", advice)
   }
 }
 
-pub fn Flight.expect_room_for(self, load: Kilograms) {
-  if load > @schedule.capacity_kg {
-    fail error.conflict(
-      "the load would be {load} kg, and the limit is {@schedule.capacity_kg} kg",
-      code: "overweight",
-    )
+pub fn Flight.expect_room_for(self, load: Kilograms, advice: Sentence? = none) {
+  limit = @schedule.capacity_kg
+  if load > limit {
+    fail refusal("overweight", "the load would be {load} kg, and the limit is {limit} kg", advice)
   }
+}
+
+fn refusal(code: Sentence, take problem: Sentence, advice: Sentence?) -> Error {
+  way_out = advice else return error.conflict(problem, code: code)
+  error.conflict("{problem}, so {way_out}", code: code)
 }

@@ -111,13 +111,7 @@ pub fn arrive(edit state: State, tx: Tx, flight_id: Str, shortfall: Shortfall?) 
   flight.expect_status(:departed)
   airport = flight.schedule.destination
   if shortfall is some(Shortfall { pieces, reason }) {
-    selection.check(
-      state,
-      pieces,
-      error.conflict("these pieces aren't on the flight", code: "not_aboard"),
-      (_, piece) => piece.place == :in_air(flight_id),
-    )
-
+    selection.check_aboard(state, pieces, :in_air(flight_id))
     loss = Loss { airport, flight: flight_id, reason }
     state.move_pieces(tx, pieces.map(id => id.key()), :missing(airport), :missing(loss))
   }

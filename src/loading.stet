@@ -141,12 +141,7 @@ pub fn offload(edit state: State, tx: Tx, flight_id: Str, ids: [PieceId], reason
     fail error.conflict("the flight has left", code: "wrong_status")
   }
 
-  selection.check(
-    state,
-    ids,
-    error.conflict("these pieces aren't on the flight", code: "not_aboard"),
-    (_, piece) => piece.place == :assigned(flight_id),
-  )
+  selection.check_aboard(state, ids, :assigned(flight_id))
 
   // A closed flight stays closed, under a new manifest.
   was_closed = flight.status is :closed

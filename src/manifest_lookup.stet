@@ -42,7 +42,7 @@ fn summarize(state: State, flight_id: Str, version: Int, issued: Manifest) -> Su
 
 fn list(_: AnyStaff, request: Request, id: Str, query: PageQuery) -> Page<Summary> {
   database.read(request, state => {
-    if not state.flights.has(id) { fail error.not_found() }
+    state.expect_flight(id)
     rows = state.manifests.all().under(id)
     Page.of(
       rows.page(

@@ -75,7 +75,7 @@ fn list_on_waybill(
   query: PageQuery,
 ) -> Page<PieceView> {
   database.read(request, state => {
-    if not state.waybills.has(number) { fail error.not_found() }
+    state.expect_waybill(number)
     rows = state.pieces.all().under(number)
     Page.of(rows.page(query.from, query.limit, (key, piece) => view(PieceId.of(key), piece)))
   })
@@ -95,7 +95,7 @@ fn list_in_warehouse(
 
 fn list_on_flight(_: AnyStaff, request: Request, id: Str, query: PageQuery) -> Page<PieceView> {
   database.read(request, state => {
-    if not state.flights.has(id) { fail error.not_found() }
+    state.expect_flight(id)
     rows = state.pieces.all_with_key(it => it.flight, id)
     Page.of(rows.page(query.from, query.limit, (key, piece) => view(PieceId.of(key), piece)))
   })

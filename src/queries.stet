@@ -1,6 +1,16 @@
 // Reading the tables: a waybill's pieces, and what's aboard a flight and whether it may fly.
 part of state
 
+// These four fail with 404 if there's no such row.
+
+pub fn State.expect_flight(self, id: Str) {
+  if not @flights.has(id) { fail error.not_found() }
+}
+
+pub fn State.expect_waybill(self, number: WaybillNumber) {
+  if not @waybills.has(number) { fail error.not_found() }
+}
+
 pub fn State.flight(self, id: Str) -> Flight { error.found(@flights.get(id)) }
 
 pub fn State.piece(self, key: PieceKey) -> Piece { error.found(@pieces.get(key)) }

@@ -5,8 +5,7 @@ import server/http { Request, Response }
 import server/saved_state { Tx }
 import server/verbs { Verbs }
 import ./access { Agent }
-import ./cargo { Kilograms, Piece, PieceId, Weight }
-import ./flight { Flight }
+import ./cargo { Piece, PieceId, Weight }
 import ./history { Reweighing, add_entry, only_recorded }
 import ./pieces
 import ./state { database, State }
@@ -24,6 +23,8 @@ fn post_reweigh(agent: Agent, request: Request, id: PieceId, body: Correction) -
     http.json_of(200, pieces.view(id, state.piece(id.key())))
   })
 }
+
+const way_out: error.Sentence = "the weight wasn't recorded: offload the piece and then reweigh it"
 
 fn reweigh(edit state: State, tx: Tx, id: PieceId, weight: Weight, reason: Words) {
   // A piece that's at hand is refused only a new weight that its flight can't take.
@@ -73,32 +74,17 @@ fn reweigh(edit state: State, tx: Tx, id: PieceId, weight: Weight, reason: Words
 
   if piece.place is :assigned(flight_id) and weight != piece.weight {
     load = state.load(flight_id) - piece.weight + weight
-    check_new_load(state.flight(flight_id), load)
+    flight = state.flight(flight_id)
+
+    // An overload comes first, so that the agent hears of it even if the flight is closed.
+    flight.expect_room_for(load, way_out)
+
+    // A manifest lists each piece's weight, and reweighing isn't a way to withdraw one.
+    flight.expect_status(:open, way_out)
     state.loads.put(flight_id, load)
   }
 
   state.pieces.put(id.key(), Piece { ..piece, weight })
   reweighing = Reweighing { from_kg: piece.weight, to_kg: weight, reason }
   add_entry(edit state.history, tx, id.key(), :reweighed(reweighing))
-}
-
-const way_out: error.Sentence = "the weight wasn't recorded: offload the piece and then reweigh it"
-
-// An overload comes first, so that the agent hears of it even if the flight is closed.
-fn check_new_load(flight: Flight, load: Kilograms) {
-  limit = flight.schedule.capacity_kg
-  if load > limit {
-    fail error.conflict(
-      "the load would be {load} kg, and the limit is {limit} kg, so {way_out}",
-      code: "overweight",
-    )
-  }
-
-  // A manifest lists each piece's weight, and reweighing isn't a way to withdraw one.
-  if flight.status is not :open {
-    fail error.conflict(
-      "the flight has to be open, but is {flight.status}, so {way_out}",
-      code: "wrong_status",
-    )
-  }
 }

@@ -61,12 +61,7 @@ fn show(_: AnyStaff, request: Request, id: Str) -> FlightView {
 }
 
 fn add(supervisor: Supervisor, request: Request, schedule: Schedule) -> Response {
-  error.check(
-    schedule.origin != schedule.destination,
-    "the origin and the destination must differ",
-    code: "same_airport",
-  )
-
+  cargo.expect_different_airports(schedule.origin, schedule.destination)
   id = schedule.id()
   database.write(request, supervisor.caller, (state, _) => {
     if state.flights.has(id) {

@@ -1,7 +1,7 @@
 // The pieces that a request names. They move together, or not at all.
 import error
 import json { Json }
-import ./cargo { Piece, PieceId, WaybillNumber, max_pieces }
+import ./cargo { Piece, PieceId, Place, WaybillNumber, max_pieces }
 import ./refusals
 import ./state { State }
 
@@ -42,11 +42,23 @@ pub fn check(
 
 // Fails unless the waybill exists, and each piece is its own.
 pub fn check_waybill(state: State, number: WaybillNumber, ids: [PieceId]) {
-  if not state.waybills.has(number) { fail error.not_found() }
+  state.expect_waybill(number)
   check(
     state,
     ids,
     error.conflict("these pieces belong to another waybill", code: "wrong_waybill"),
     (id, _) => id.waybill == number,
+  )
+}
+
+// Fails unless each piece is in `place`, which is on a flight.
+pub fn check_aboard(state: State, ids: [PieceId], place: Place) {
+  claim succeeds == state.has_all_in(ids, place)
+
+  check(
+    state,
+    ids,
+    error.conflict("these pieces aren't on the flight", code: "not_aboard"),
+    (_, piece) => piece.place == place,
   )
 }

@@ -109,12 +109,7 @@ fn check_shipment(state: State, shipment: Shipment) {
     code: "count_mismatch",
   )
 
-  error.check(
-    shipment.origin != shipment.destination,
-    "the origin and the destination must differ",
-    code: "same_airport",
-  )
-
+  cargo.expect_different_airports(shipment.origin, shipment.destination)
   if state.waybills.has(shipment.number) {
     fail error.conflict("that waybill has already been accepted", code: "waybill_exists")
   }
