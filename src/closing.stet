@@ -32,7 +32,7 @@ fn post_close(supervisor: Supervisor, request: Request, id: Str, body: http.Body
   })
 }
 
-pub fn close(edit state: State, tx: Tx, flight_id: Str) {
+fn close(edit state: State, tx: Tx, flight_id: Str) {
   claim succeeds
     == ((old state).flights.row(flight_id)?.status == some(:open)
       and (old state).may_fly(flight_id))

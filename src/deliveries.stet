@@ -25,13 +25,7 @@ fn post_deliver(agent: Agent, request: Request, number: WaybillNumber, body: Han
   })
 }
 
-pub fn deliver(
-  edit state: State,
-  tx: Tx,
-  number: WaybillNumber,
-  ids: [PieceId],
-  received_by: Words,
-) {
+fn deliver(edit state: State, tx: Tx, number: WaybillNumber, ids: [PieceId], received_by: Words) {
   // Each piece is the waybill's own, and was waiting at its destination, so none is delivered
   // twice.
   claim succeeds

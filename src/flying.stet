@@ -28,7 +28,7 @@ fn post_depart(supervisor: Supervisor, request: Request, id: Str, body: http.Bod
   })
 }
 
-pub fn depart(edit state: State, tx: Tx, flight_id: Str) {
+fn depart(edit state: State, tx: Tx, flight_id: Str) {
   claim succeeds
     == ((old state).flights.row(flight_id)?.status is some(:closed)
       and (old state).may_fly(flight_id))
@@ -57,7 +57,7 @@ pub fn depart(edit state: State, tx: Tx, flight_id: Str) {
 data ArrivalReport is Json { missing: SelectionOrEmpty = [], reason: Words? }
 
 // The pieces that a flight arrived without.
-pub data Shortfall { pieces: List<PieceId>, reason: Words }
+data Shortfall { pieces: List<PieceId>, reason: Words }
 
 fn ArrivalReport.shortfall(self) -> Shortfall? {
   if @missing.is_empty() { return none }
@@ -80,7 +80,7 @@ fn post_arrive(
   })
 }
 
-pub fn arrive(edit state: State, tx: Tx, flight_id: Str, shortfall: Shortfall?) {
+fn arrive(edit state: State, tx: Tx, flight_id: Str, shortfall: Shortfall?) {
   spec lost = shortfall?.pieces else []
   claim succeeds
     == ((old state).flights.row(flight_id)?.status is some(:departed)

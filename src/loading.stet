@@ -31,7 +31,7 @@ fn post_assign(agent: Agent, request: Request, id: Str, body: AssignRequest) -> 
 }
 
 // Unscreened and incompatible goods may be assigned, since it's closing that refuses them.
-pub fn assign(edit state: State, tx: Tx, flight_id: Str, ids: [PieceId]) {
+fn assign(edit state: State, tx: Tx, flight_id: Str, ids: [PieceId]) {
   // It takes pieces only from the warehouse at an open flight's origin, and then refuses them only
   // if they don't fit.
   claim succeeds
@@ -95,7 +95,7 @@ fn post_offload(agent: Agent, request: Request, id: Str, body: OffloadRequest) -
 
 // The request names the flight, so that an agent who is out of date can't take a piece off the one
 // that it has since been moved to.
-pub fn offload(edit state: State, tx: Tx, flight_id: Str, ids: [PieceId], reason: Words) {
+fn offload(edit state: State, tx: Tx, flight_id: Str, ids: [PieceId], reason: Words) {
   claim if succeeds {
     (old state).flights.row(flight_id) is some(was)
       and was.status is :open | :closed

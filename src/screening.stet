@@ -23,7 +23,7 @@ fn add_check(screener: Screener, request: Request, id: PieceId, check: Check) ->
   })
 }
 
-pub fn screen(edit state: State, tx: Tx, id: PieceId, check: Check) {
+fn screen(edit state: State, tx: Tx, id: PieceId, check: Check) {
   claim if (old state).is_valid() {
     succeeds == match (old state).pieces.row(id.key())?.place {
       some(:warehouse(_) | :assigned(_)) => check.result is :failed
