@@ -100,6 +100,15 @@ fn Model.ids(self, chosen: [Int]) -> List<Text> { chosen.map(at => @parcels[at].
 fn Model.weight(self, chosen: [Int]) -> Int { chosen.sum(at => @parcels[at].weight) }
 fn Model.aboard(self, leg: Int) -> List<Int> { @those(parcel => parcel.spot == :aboard(leg)) }
 
+fn Model.kind(self, at: Int) -> Text {
+  match @parcels[at].spot {
+    :warehouse(_) => "warehouse"
+    :aboard(leg) => if @legs[leg].status == "departed" { "in_air" } else { "assigned" }
+    :delivered => "delivered"
+    :missing(_) => "missing"
+  }
+}
+
 fn Model.are_all_at(self, chosen: [Int], spot: Spot) -> Bool {
   chosen.all(at => @parcels[at].spot == spot)
 }
@@ -157,6 +166,8 @@ fn Model.withdraw(edit self, leg: Int, cause: Str) {
   @legs[leg].status = "open"
 }
 
+// ## What each step does to the model
+
 type Action =
   | assign
   | offload
@@ -212,133 +223,164 @@ fn Model.objection(self, at: Int, weight: Int) -> Str? {
   if @is_on_closed_leg(at) and weight != @parcels[at].weight { "wrong_status" } else { none }
 }
 
-// Returns whether the step is allowed.
+// Returns whether the step is allowed, as does each function that it calls for one kind of step.
 fn Model.act(edit self, step: Step) -> Bool {
-  Step { action, leg, pair, chosen, .. } = step
+  Step { action, leg, pair, chosen, weight, .. } = step
   @stamp = Stamp { by: step.person(), step: @stamp.step + 1 }
-  (status, flight) = (copy @legs[leg].status, flight_id(leg))
-  Route { from, to, .. } = routes[leg]
-  match action {
-    :assign => {
-      if status != "open" or not @are_all_at(chosen, :warehouse(from)) { return false }
-      if @weight(@aboard(leg) + chosen) > capacity { return false }
-      @move(chosen, :aboard(leg), tagged("assigned", [("flight", flight)]))
-    }
-    :offload => {
-      if status == "departed" or not @are_all_at(chosen, :aboard(leg)) { return false }
-      @move(
-        chosen,
-        :warehouse(from),
-        tagged("offloaded", [("flight", flight), ("reason", "no room")]),
-      )
-      if status == "closed" {
-        @withdraw(leg, tagged("offload", [("reason", "no room")]))
-        @issue(leg)
-      }
-    }
-    :pass | :pass_with_note | :reject => {
-      if @kind(chosen[0]) == "delivered" { return false }
-      if @kind(chosen[0]) is "in_air" | "missing" and action is not :reject { return false }
-      if @parcels[chosen[0]].screening == "failed" and action is :pass { return false }
-      verdict = if action is :reject { "failed" } else { "passed" }
-      var fields: List<(Str, Str)> = [("result", verdict), ("method", "x-ray")]
-      if action is :pass_with_note { fields.push(("note", "Opened: a tin of wax")) }
-      @parcels[chosen[0]].screening = verdict
-      @record(chosen[0], tagged("screened", fields))
-    }
-    :forbid | :allow => {
-      if @bans.has(pair) == (action is :forbid) { return false }
-      if action is :forbid { @bans.add(pair) } else { @bans.retain(other => other != pair) }
-      event = tagged(if action is :forbid { "added" } else { "removed" }, [
-        ("first", pairs[pair].0),
-        ("second", pairs[pair].1),
-        ("reason", "unsafe together"),
-      ])
-      @ban_history.push(Record { stamp: @stamp, what: event })
-    }
-    :close => {
-      if status != "open" or not @is_safe(leg) { return false }
-      @issue(leg)
-    }
-    :reopen => {
-      if status != "closed" { return false }
-      @withdraw(leg, tagged("reopened", [("reason", "late cargo")]))
-    }
-    :depart => {
-      if status != "closed" { return false }
-      event = json.object()
-        .put("type", "departed")
-        .put("flight", flight)
-        .put("manifest_version", @legs[leg].manifests.size)
-      @move(@aboard(leg), :aboard(leg), event.finish())
-      @legs[leg].status = "departed"
-    }
-    :arrive | :arrive_short => {
-      if status != "departed" { return false }
-      if action is :arrive_short {
-        if not @are_all_at(chosen, :aboard(leg)) { return false }
-        for at in chosen { @lose(at, to, leg, "Not on the pallet") }
-      }
-
-      @move(@aboard(leg), :warehouse(to), tagged("arrived", [("flight", flight), ("airport", to)]))
-      @legs[leg].status = "arrived"
-    }
-    :deliver => {
-      booking = @parcels[chosen[0]].booking
-      if not @share_a_booking(chosen) { return false }
-      if not @are_all_at(chosen, :warehouse(bookings[booking].to)) { return false }
-      receipt =
-        tagged("delivered", [("airport", bookings[booking].to), ("received_by", "Bolt's driver")])
-      @move(chosen, :delivered, receipt)
-    }
-    :lose => {
-      if not @share_a_booking(chosen) { return false }
-      if not chosen.all(at => @kind(at) is "warehouse" | "assigned") { return false }
-      for on, route in routes {
-        taken_off = @aboard(on).filter(at => chosen.has(at))
-        for at in taken_off { @lose(at, route.from, on, "Not at the ramp") }
-        if @legs[on].status == "closed" and not taken_off.is_empty() {
-          @withdraw(on, tagged("missing", [("reason", "Not at the ramp")]))
-        }
-      }
-
-      for at in chosen {
-        if @parcels[at].spot is :warehouse(airport) { @lose(at, airport, none, "Not at the ramp") }
-      }
-    }
-    :find => {
-      if not @share_a_booking(chosen) or chosen.any(at => @kind(at) != "missing") { return false }
-      @move(chosen, :warehouse(to), tagged("found", [("airport", to)]))
-    }
-    :reweigh => {
-      if @objection(chosen[0], step.weight) is not none { return false }
-      weights = "\"from_kg\":{@parcels[chosen[0]].weight}.000,\"to_kg\":{step.weight}.000"
-      @record(chosen[0], `{"type":"reweighed",` + weights + `,"reason":"On the scale"}`)
-      @parcels[chosen[0]].weight = step.weight
-    }
+  is_allowed = match action {
+    :assign => @assign(leg, chosen)
+    :offload => @offload(leg, chosen)
+    :pass => @screen(chosen[0], "passed", note: none)
+    :pass_with_note => @screen(chosen[0], "passed", note: "Opened: a tin of wax")
+    :reject => @screen(chosen[0], "failed", note: none)
+    :forbid => @set_ban(pair, is_banned: true)
+    :allow => @set_ban(pair, is_banned: false)
+    :close => @close(leg)
+    :reopen => @reopen(leg)
+    :depart => @depart(leg)
+    :arrive => @arrive(leg, lost: [])
+    :arrive_short => @arrive(leg, lost: chosen)
+    :deliver => @deliver(chosen)
+    :lose => @report_missing(chosen)
+    :find => @report_found(chosen, routes[leg].to)
+    :reweigh => @reweigh(chosen[0], weight)
   }
 
-  for each_leg in 0..@legs.size {
-    if @legs[each_leg].status == "closed" and not @is_safe(each_leg) {
-      cause = if action is :forbid {
-        tagged("new_incompatibility", [("first", pairs[pair].0), ("second", pairs[pair].1)])
-      } else {
-        tagged("failed_screening", [("piece", @parcels[chosen[0]].id)])
-      }
+  if is_allowed { @reopen_unsafe_legs(step) }
+  is_allowed
+}
 
-      @withdraw(each_leg, cause)
-    }
+fn Model.assign(edit self, leg: Int, chosen: [Int]) -> Bool {
+  if @legs[leg].status != "open" { return false }
+  if not @are_all_at(chosen, :warehouse(routes[leg].from)) { return false }
+  if @weight(@aboard(leg) + chosen) > capacity { return false }
+  @move(chosen, :aboard(leg), tagged("assigned", [("flight", flight_id(leg))]))
+  true
+}
+
+fn Model.offload(edit self, leg: Int, chosen: [Int]) -> Bool {
+  if @legs[leg].status == "departed" or not @are_all_at(chosen, :aboard(leg)) { return false }
+  event = tagged("offloaded", [("flight", flight_id(leg)), ("reason", "no room")])
+  @move(chosen, :warehouse(routes[leg].from), event)
+  if @legs[leg].status == "closed" {
+    @withdraw(leg, tagged("offload", [("reason", "no room")]))
+    @issue(leg)
   }
 
   true
 }
 
-fn Model.kind(self, at: Int) -> Text {
-  match @parcels[at].spot {
-    :warehouse(_) => "warehouse"
-    :aboard(leg) => if @legs[leg].status == "departed" { "in_air" } else { "assigned" }
-    :delivered => "delivered"
-    :missing(_) => "missing"
+fn Model.screen(edit self, at: Int, verdict: Str, note: Str?) -> Bool {
+  if @kind(at) == "delivered" { return false }
+  if verdict == "passed" {
+    if @kind(at) is "in_air" | "missing" { return false }
+    if @parcels[at].screening == "failed" and note is none { return false }
+  }
+
+  var fields: List<(Str, Str)> = [("result", verdict), ("method", "x-ray")]
+  if note is some(words) { fields.push(("note", words)) }
+  @parcels[at].screening = verdict
+  @record(at, tagged("screened", fields))
+  true
+}
+
+fn Model.set_ban(edit self, pair: Int, is_banned: Bool) -> Bool {
+  if @bans.has(pair) == is_banned { return false }
+  if is_banned { @bans.add(pair) } else { @bans.retain(other => other != pair) }
+  event = tagged(if is_banned { "added" } else { "removed" }, [
+    ("first", pairs[pair].0),
+    ("second", pairs[pair].1),
+    ("reason", "unsafe together"),
+  ])
+  @ban_history.push(Record { stamp: @stamp, what: event })
+  true
+}
+
+fn Model.close(edit self, leg: Int) -> Bool {
+  if @legs[leg].status != "open" or not @is_safe(leg) { return false }
+  @issue(leg)
+  true
+}
+
+fn Model.reopen(edit self, leg: Int) -> Bool {
+  if @legs[leg].status != "closed" { return false }
+  @withdraw(leg, tagged("reopened", [("reason", "late cargo")]))
+  true
+}
+
+fn Model.depart(edit self, leg: Int) -> Bool {
+  if @legs[leg].status != "closed" { return false }
+  event = json.object()
+    .put("type", "departed")
+    .put("flight", flight_id(leg))
+    .put("manifest_version", @legs[leg].manifests.size)
+  @move(@aboard(leg), :aboard(leg), event.finish())
+  @legs[leg].status = "departed"
+  true
+}
+
+fn Model.arrive(edit self, leg: Int, lost: [Int]) -> Bool {
+  if @legs[leg].status != "departed" or not @are_all_at(lost, :aboard(leg)) { return false }
+  to = routes[leg].to
+  for at in lost { @lose(at, to, leg, "Not on the pallet") }
+  event = tagged("arrived", [("flight", flight_id(leg)), ("airport", to)])
+  @move(@aboard(leg), :warehouse(to), event)
+  @legs[leg].status = "arrived"
+  true
+}
+
+fn Model.deliver(edit self, chosen: [Int]) -> Bool {
+  to = bookings[@parcels[chosen[0]].booking].to
+  if not @share_a_booking(chosen) or not @are_all_at(chosen, :warehouse(to)) { return false }
+  receipt = tagged("delivered", [("airport", to), ("received_by", "Bolt's driver")])
+  @move(chosen, :delivered, receipt)
+  true
+}
+
+fn Model.report_missing(edit self, chosen: [Int]) -> Bool {
+  if not @share_a_booking(chosen) { return false }
+  if not chosen.all(at => @kind(at) is "warehouse" | "assigned") { return false }
+  for leg, route in routes {
+    taken_off = @aboard(leg).filter(at => chosen.has(at))
+    for at in taken_off { @lose(at, route.from, leg, "Not at the ramp") }
+    if @legs[leg].status == "closed" and not taken_off.is_empty() {
+      @withdraw(leg, tagged("missing", [("reason", "Not at the ramp")]))
+    }
+  }
+
+  for at in chosen {
+    if @parcels[at].spot is :warehouse(airport) { @lose(at, airport, none, "Not at the ramp") }
+  }
+
+  true
+}
+
+fn Model.report_found(edit self, chosen: [Int], airport: Str) -> Bool {
+  if not @share_a_booking(chosen) or chosen.any(at => @kind(at) != "missing") { return false }
+  @move(chosen, :warehouse(airport), tagged("found", [("airport", airport)]))
+  true
+}
+
+fn Model.reweigh(edit self, at: Int, weight: Int) -> Bool {
+  if @objection(at, weight) is not none { return false }
+  weights = "\"from_kg\":{@parcels[at].weight}.000,\"to_kg\":{weight}.000"
+  @record(at, `{"type":"reweighed",` + weights + `,"reason":"On the scale"}`)
+  @parcels[at].weight = weight
+  true
+}
+
+// Only a new ban or a failed check should ever make a closed leg unsafe.
+fn Model.reopen_unsafe_legs(edit self, step: Step) {
+  for leg in 0..@legs.size {
+    if @legs[leg].status != "closed" or @is_safe(leg) { continue }
+    cause = if step.action is :forbid {
+      (first, second) = pairs[step.pair]
+      tagged("new_incompatibility", [("first", first), ("second", second)])
+    } else {
+      tagged("failed_screening", [("piece", @parcels[step.chosen[0]].id)])
+    }
+
+    @withdraw(leg, cause)
   }
 }
 
