@@ -384,35 +384,60 @@ fn Model.reopen_unsafe_legs(edit self, step: Step) {
   }
 }
 
-// ## The requests
+// ## The walks
+// A walk is a hundred steps. Each kind has `count` of them, with seeds from `first_seed` on, and
+// reweighs parcels as up to `heaviest` kg.
 
-const tracing_actions: List<Action> = [
-  :lose,
-  :lose,
-  :arrive_short,
-  :arrive_short,
-  :find,
-  :find,
-  :find,
-]
+table WalkKind | first_seed: Int | count: Int | heaviest: Int {
+  // Nothing goes missing, so cargo gets far enough to connect and be delivered.
+  journeys     | 0               | 30         | 0
+  // Parcels go missing, on the ground and on arrival, and are found.
+  tracing      | 30              | 30         | 0
+  // Parcels are reweighed as well, and the new weight usually fits the flight.
+  reweighing   | 60              | 15         | 6
+  // The new weight often doesn't fit, even on a closed flight.
+  overloading  | 75              | 10         | 2 * capacity
+}
 
-const weighing_actions: List<Action> = List.filled(6, Action.reweigh)
-const later_actions: List<Action> = tracing_actions + weighing_actions
+// An action is drawn as often as it's listed. Cargo gets further if it's passed and assigned more
+// often than it's failed and offloaded.
+fn WalkKind.actions(self) -> List<Action> {
+  once: List<Action> = [
+    :assign,
+    :offload,
+    :pass,
+    :pass_with_note,
+    :reject,
+    :forbid,
+    :allow,
+    :close,
+    :reopen,
+    :depart,
+    :arrive,
+    :deliver,
+  ]
+  again: List<Action> = [
+    :pass_with_note,
+    :pass_with_note,
+    :assign,
+    :assign,
+    :assign,
+    :close,
+    :close,
+    :allow,
+    :depart,
+    :arrive,
+    :deliver,
+  ]
+  losses: List<Action> = [:lose, :lose, :arrive_short, :arrive_short, :find, :find, :find]
+  match self {
+    :journeys => once + again
+    :tracing => once + again + losses
+    :reweighing | :overloading => once + again + losses + List.filled(6, Action.reweigh)
+  }
+}
 
-// Cargo gets further if it's passed and assigned more often than it's failed and offloaded.
-const actions: List<Action> = Action.all.filter(action => not later_actions.has(action)) + [
-  :pass_with_note,
-  :pass_with_note,
-  :assign,
-  :assign,
-  :assign,
-  :close,
-  :close,
-  :allow,
-  :depart,
-  :arrive,
-  :deliver,
-]
+expect Action.all.all(action => WalkKind.all.any(kind => kind.actions().has(action)))
 
 fn draw_step(edit rng: random.Rng, model: Model, action: Action, heaviest: Int) -> Step {
   first = rng.below(model.parcels.size)
@@ -432,54 +457,16 @@ fn draw_step(edit rng: random.Rng, model: Model, action: Action, heaviest: Int) 
   }
 }
 
-// Names a step that's refused for a reason that's easy to get wrong.
-fn near_miss(model: Model, step: Step) -> Str? {
-  Step { action, leg, chosen, .. } = step
-  (loaded, is_open) = (model.aboard(leg), model.legs[leg].status == "open")
-  match action {
-    :assign
-      if is_open
-        and model.are_all_at(chosen, :warehouse(routes[leg].from))
-        and model.weight(loaded + chosen) > capacity => "overweight"
-    :pass
-      if model.kind(chosen[0]) is "warehouse" | "assigned"
-        and model.parcels[chosen[0]].screening == "failed" => "no note"
-    :pass_with_note
-      if model.kind(chosen[0]) == "in_air" and model.parcels[chosen[0]].screening == "failed" =>
-        "a note in the air"
-    :pass_with_note if model.kind(chosen[0]) == "missing" => "a pass while missing"
-    :lose if model.share_a_booking(chosen) and chosen.any(at => model.kind(at) == "in_air") =>
-      "a loss in the air"
-    :close if is_open and model.broken_bans(leg).size > 1 => "two broken bans"
-    :close if is_open and 0 < model.clashing(leg).size < loaded.size => "a bystander"
-    :deliver
-      if model.are_all_at(chosen, :warehouse("JFK"))
-        and chosen.all(at => model.parcels[at].booking == 1) => "delivery on the way"
-    :reweigh => match model.objection(chosen[0], step.weight) {
-      some("overweight") if model.is_on_closed_leg(chosen[0]) => "too heavy after closure"
-      some("overweight") => "reweighed too heavy"
-      some("wrong_status") => "reweighed after closure"
-      else => none
-    }
-    else => none
-  }
-}
-
 // Most steps would be refused, so this usually draws again until the model allows one that's of
 // some use. It also holds each flight back for a while, since little can happen to one that has
 // left.
-fn draw(
-  edit rng: random.Rng,
-  model: Model,
-  steps_so_far: Int,
-  choices: [Action],
-  heaviest: Int,
-) -> Step {
+fn draw(edit rng: random.Rng, model: Model, steps_so_far: Int, kind: WalkKind) -> Step {
+  choices = kind.actions()
   (takes_any, takes_near_miss) = (rng.below(4) == 0, rng.below(2) == 0)
   loop {
     action = choices[rng.below(choices.size)]
     for _ in 0..20 {
-      step = draw_step(edit rng, model, action, heaviest)
+      step = draw_step(edit rng, model, action, kind.heaviest)
       if action is :depart and steps_so_far < 20 + 15 * step.leg { continue }
       if takes_any or (takes_near_miss and near_miss(model, step) is not none) { return step }
       if action is :close and model.aboard(step.leg).is_empty() { continue }
@@ -493,30 +480,129 @@ fn draw(
   }
 }
 
-// Cargo seldom gets far if it keeps going missing, so that only happens in the later walks.
-const walks_without_losses = 30
-const walks_without_reweighing = 60
-const walks_with_light_weights = 75
-const walks = 85
-
 // It starts with a flight that's ready to close, which chance would seldom arrange.
-fn walk(seed: Int) -> List<Step> {
-  var rng = random.new(seed), model = Model.new()
+fn walk(kind: WalkKind, number: Int) -> List<Step> {
+  var rng = random.new(kind.first_seed + number), model = Model.new()
   var steps = [0, 1, 4, 5, 6, 7].map(at => Step { action: :pass, chosen: [at] })
   steps.push(Step { action: :assign, chosen: [0, 1, 4] })
   for step in steps { _ = model.act(step) }
-  var choices = copy actions
-  if seed >= walks_without_losses { choices += tracing_actions }
-  if seed >= walks_without_reweighing { choices += weighing_actions }
-  heaviest = if seed < walks_with_light_weights { 6 } else { 2 * capacity }
   while steps.size < 100 {
-    step = draw(edit rng, model, steps.size, choices, heaviest)
+    step = draw(edit rng, model, steps.size, kind)
     _ = model.act(step)
     steps.push(step)
   }
 
   steps
 }
+
+// ## The hard cases
+// These are easy to get wrong, and each has a kind of walk that's there to meet it.
+
+table HardCase              | met_by: WalkKind {
+  // These are refused.
+  assigned_too_heavy        | :journeys
+  pass_without_note         | :journeys
+  pass_in_the_air           | :journeys
+  two_broken_bans           | :journeys
+  clash_with_bystander      | :journeys
+  delivery_on_the_way       | :journeys
+  pass_while_missing        | :tracing
+  loss_in_the_air           | :tracing
+  reweighed_after_closure   | :reweighing
+  reweighed_too_heavy       | :overloading
+  too_heavy_after_closure   | :overloading
+
+  // These are allowed. A late one comes after its flight has closed.
+  late_offload              | :journeys
+  late_failure              | :journeys
+  late_ban                  | :journeys
+  failure_in_the_air        | :journeys
+  mixed_load                | :journeys
+  delivery_after_connection | :journeys
+  late_loss                 | :tracing
+  failure_while_missing     | :tracing
+  some_arrive               | :tracing
+  none_arrives              | :tracing
+  found_elsewhere           | :tracing
+  found_and_flown           | :tracing
+  reweighed_aboard          | :reweighing
+  confirmed_after_closure   | :reweighing
+}
+
+// The hard case, if any, in a step that's refused.
+fn near_miss(model: Model, step: Step) -> HardCase? {
+  Step { action, leg, chosen, .. } = step
+  (loaded, is_open) = (model.aboard(leg), model.legs[leg].status == "open")
+  match action {
+    :assign
+      if is_open
+        and model.are_all_at(chosen, :warehouse(routes[leg].from))
+        and model.weight(loaded + chosen) > capacity => :assigned_too_heavy
+    :pass
+      if model.kind(chosen[0]) is "warehouse" | "assigned"
+        and model.parcels[chosen[0]].screening == "failed" => :pass_without_note
+    :pass_with_note
+      if model.kind(chosen[0]) == "in_air" and model.parcels[chosen[0]].screening == "failed" =>
+        :pass_in_the_air
+    :pass_with_note if model.kind(chosen[0]) == "missing" => :pass_while_missing
+    :lose if model.share_a_booking(chosen) and chosen.any(at => model.kind(at) == "in_air") =>
+      :loss_in_the_air
+    :close if is_open and model.broken_bans(leg).size > 1 => :two_broken_bans
+    :close if is_open and 0 < model.clashing(leg).size < loaded.size => :clash_with_bystander
+    :deliver
+      if model.are_all_at(chosen, :warehouse("JFK"))
+        and chosen.all(at => model.parcels[at].booking == 1) => :delivery_on_the_way
+    :reweigh => match model.objection(chosen[0], step.weight) {
+      some("overweight") if model.is_on_closed_leg(chosen[0]) => :too_heavy_after_closure
+      some("overweight") => :reweighed_too_heavy
+      some("wrong_status") => :reweighed_after_closure
+      else => none
+    }
+    else => none
+  }
+}
+
+// The hard case, if any, in a step that was allowed.
+fn feat(before: Model, step: Step, after: Model) -> HardCase? {
+  loaded = before.aboard(step.leg).map(at => before.parcels[at])
+  reopens = after.legs.map(leg => leg.status) != before.legs.map(leg => leg.status)
+  match step.action {
+    :offload if before.legs[step.leg].status == "closed" => :late_offload
+    :reject if reopens => :late_failure
+    :reject if before.kind(step.chosen[0]) == "in_air" => :failure_in_the_air
+    :forbid if reopens => :late_ban
+    :lose if reopens => :late_loss
+    :reject if before.kind(step.chosen[0]) == "missing" => :failure_while_missing
+    :arrive_short => if step.chosen.size < loaded.size { :some_arrive } else { :none_arrives }
+    :find if not before.are_all_at(step.chosen, :missing(routes[step.leg].to)) => :found_elsewhere
+    :depart if loaded.any(parcel => parcel.history.any(record => record.what.contains("found"))) =>
+      :found_and_flown
+    :depart if loaded.any(parcel => parcel.booking != loaded[0].booking) => :mixed_load
+    :deliver if before.parcels[step.chosen[0]].booking == 1 => :delivery_after_connection
+    :reweigh if before.is_on_closed_leg(step.chosen[0]) => :confirmed_after_closure
+    :reweigh if before.kind(step.chosen[0]) == "assigned" => :reweighed_aboard
+    else => none
+  }
+}
+
+test "each kind of walk meets each of its hard cases at least three times" {
+  kind = each(WalkKind.all)
+  var met = List<HardCase>()
+  for number in 0..kind.count {
+    var model = Model.new()
+    for step in walk(kind, number) {
+      before = copy model
+      found = if model.act(step) { feat(before, step, model) } else { near_miss(before, step) }
+      if found is some(hard_case) { met.push(hard_case) }
+    }
+  }
+
+  own = HardCase.all.filter(hard_case => hard_case.met_by == kind)
+  missed = own.filter(hard_case => met.count(other => other == hard_case) < 3)
+  expect missed == []
+}
+
+// ## The requests
 
 fn set_up(team: Team, model: Model) {
   expect desk.add_category(team.supervisor, "FUEL").status() == 201
@@ -683,7 +769,8 @@ fn compare_all(team: Team, model: Model) {
 
 test "the server agrees with a plain model" with scenarios {
   set_time_limit(5m)
-  steps = walk(each(0..walks))
+  kind = each(WalkKind.all)
+  steps = walk(kind, each(0..kind.count))
   with_desk(team => {
     var model = Model.new()
     set_up(team, model)
@@ -718,45 +805,4 @@ test "the server agrees with a plain model" with scenarios {
       compare_all(team, model)
     }
   })
-}
-
-// Names what's of interest in a step that was allowed.
-fn feat(before: Model, step: Step, after: Model) -> Str? {
-  loaded = before.aboard(step.leg).map(at => before.parcels[at])
-  reopens = after.legs.map(leg => leg.status) != before.legs.map(leg => leg.status)
-  match step.action {
-    :offload if before.legs[step.leg].status == "closed" => "late offload"
-    :reject if reopens => "late failure"
-    :reject if before.kind(step.chosen[0]) == "in_air" => "failure in the air"
-    :forbid if reopens => "late ban"
-    :lose if reopens => "late loss"
-    :reject if before.kind(step.chosen[0]) == "missing" => "failure while missing"
-    :arrive_short => if step.chosen.size < loaded.size { "some arrive" } else { "none arrives" }
-    :find if not before.are_all_at(step.chosen, :missing(routes[step.leg].to)) => "found elsewhere"
-    :depart if loaded.any(parcel => parcel.history.any(record => record.what.contains("found"))) =>
-      "flies again"
-    :depart if loaded.any(parcel => parcel.booking != loaded[0].booking) => "mixed load"
-    :deliver if before.parcels[step.chosen[0]].booking == 1 => "connection"
-    :reweigh if before.parcels[step.chosen[0]].spot is :aboard(leg) => if before.legs[leg].status
-        == "closed" {
-      "confirmed after closure"
-    } else {
-      "reweighed aboard"
-    }
-    else => none
-  }
-}
-
-test "the model's walks meet each of the harder cases several times" {
-  var met = Map<Text, Int>()
-  for seed in 0..walks {
-    var model = Model.new()
-    for step in walk(seed) {
-      before = copy model
-      found = if model.act(step) { feat(before, step, model) } else { near_miss(before, step) }
-      if found is some(name) { met.increment(name) }
-    }
-  }
-
-  expect met.size == 25 and met.values().all(times => times >= 3)
 }
