@@ -8,6 +8,11 @@ import ./manifest { Manifest }
 
 const waybill_number = "074-00000001"
 
+// A changed piece needs an entry, or the rule on histories would hide the one that a test is after.
+// The rules that run only read checks and reweighings, so any other event will do for every edit.
+// That an entry tells the truth is proved instead, as `history_is_true`.
+const any_event: Event = :accepted(Acceptance { airport: "AMS" })
+
 fn edit_piece(edit state: State, number: PieceNumber, change: fn(edit Piece)) {
   key: PieceKey = (waybill_number, number)
   var piece = state.pieces.get(key)
@@ -15,7 +20,7 @@ fn edit_piece(edit state: State, number: PieceNumber, change: fn(edit Piece)) {
   change(edit piece)
   tx = saved_state.fake_tx("ann", Moment.epoch())
   state.pieces.put(key, piece)
-  add_entry(edit state.history, tx, key, :accepted(Acceptance { airport: "AMS" }))
+  add_entry(edit state.history, tx, key, any_event)
 }
 
 fn place(edit state: State, number: PieceNumber, to: Place) {
@@ -142,8 +147,7 @@ test "a flight that was loaded before totals were saved has the right load, and 
   expect state.loads.size() == 0 and state.load("closed") == 8 and state.load("empty") == 0
 
   tx = saved_state.fake_tx("ann", Moment.epoch())
-  event: Event = :accepted(Acceptance { airport: "AMS" })
-  state.move_pieces(tx, [(waybill_number, 1), (waybill_number, 4)], :assigned("open"), event)
+  state.move_pieces(tx, [(waybill_number, 1), (waybill_number, 4)], :assigned("open"), any_event)
   expect state.loads.all().to_list() == [("closed", 4), ("open", 12)]
 }
 
@@ -239,7 +243,7 @@ test "a failure can't be cleared, except by a pass with a note" {
     Event.screened(explained),
     Event.screened(history.Check { ..explained, note: none }),
     Event.screened(history.Check { ..explained, result: :failed }),
-    Event.accepted(Acceptance { airport: "AMS" }),
+    any_event,
   )
 
   var after = copy before, tx = saved_state.fake_tx("sam", Moment.epoch(), roles.screener_code)
