@@ -68,9 +68,8 @@ pub fn add_pair(mixed_count: Int, plain_count: Int, key: Str? = none) -> Int {
 
   if refusals == 1 and reopened.sorted() != mixed { panic("the wrong flights were named") }
   expect_desk(agent, mixed, plain, 1)
-  _ = exec.stop(server, :kill, 0s)
-  server = live.start(settings)
+  live.crash_and_restart(edit server, settings)
   expect_desk(agent, mixed, plain, 1)
-  if exec.stop(server, :term, 10s) is not :exited(0) { panic("the server didn't stop cleanly") }
+  live.stop(server)
   refusals
 }

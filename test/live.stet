@@ -22,6 +22,16 @@ pub fn start(extra: [exec.Variable] = []) -> exec.Child {
   server
 }
 
+// Kills the server, as a crash would, and starts it again.
+pub fn crash_and_restart(edit server: exec.Child, extra: [exec.Variable] = []) {
+  _ = exec.stop(server, :kill, 0s)
+  server = start(extra)
+}
+
+pub fn stop(server: exec.Child) {
+  if exec.stop(server, :term, 10s) is not :exited(0) { panic("the server didn't stop cleanly") }
+}
+
 fn client(token: Str) -> web.Client {
   url = settings.url("URL") else panic("URL isn't set")
   web.Client { site: web.site(url), auth: web.bearer_from_secret(copy token, url) }
@@ -47,12 +57,18 @@ pub fn call(by: web.Client, method: Str, path: Url, body: Str, status: Int) -> j
   reply
 }
 
-// Returns this field of each item, from all the pages of a list. `path` has to have a query.
+// Returns a field of each item, such as "id" or "event.type", from all the pages of a list. `path`
+// has to have a query.
 pub fn listed(by: web.Client, path: Url, field: Str) -> List<Text> {
   var cursor = "", found = List<Text>()
   loop {
     page = call(by, "GET", "{path}&from={cursor}", "", 200)
-    for item in page.at("items").items() { found.push(item.at(field).text()) }
+    for item in page.at("items").items() {
+      var value = item
+      for name in field.split('.') { value = value.at(name) }
+      found.push(value.text())
+    }
+
     cursor = page.at("next").opt_text() else return found
   }
 }

@@ -1,5 +1,4 @@
 // Takes the largest shipment through the built server, from acceptance to delivery.
-import exec
 import json { Json }
 import tasks
 import web
@@ -52,23 +51,12 @@ fn record_longest_pairs(supervisor: web.Client, longest: Str) {
   }
 
   // Entries this long end a page before its limit.
-  var cursor = "", count = 0
-  loop {
-    page = call(supervisor, "GET", "/incompatibilities/history?limit=500&from={cursor}", "", 200)
-    for entry in page.at("items").items() {
-      kind = if count % 2 == 0 { "added" } else { "removed" }
-      event = entry.at("event")
-      if event.at("type").text() != kind or event.at("reason").text() != longest {
-        panic("entry {count} is wrong")
-      }
-
-      count += 1
-    }
-
-    cursor = page.at("next").opt_text() else break
+  path: Url = "/incompatibilities/history?limit=500"
+  kinds = List.filled_by(500, at => Text(if at % 2 == 0 { "added" } else { "removed" }))
+  if live.listed(supervisor, path, "event.type") != kinds
+      or live.listed(supervisor, path, "event.reason") != List.filled(500, Text(longest)) {
+    panic("the table's history is wrong")
   }
-
-  if count != 500 { panic("the history has {count} entries") }
 }
 
 // Every piece goes missing from a closed flight and then on arrival, and is found at the origin.
@@ -166,8 +154,7 @@ fn main() {
   )
 
   // It's all really on the disk.
-  _ = exec.stop(server, :kill, 0s)
-  server = start()
+  live.crash_and_restart(edit server)
   if call(agent, "GET", "/waybills/{number}", "", 200).at("counts").at("delivered").int()
       != most_pieces {
     panic("a delivery is lost")
@@ -178,5 +165,5 @@ fn main() {
     panic("the first manifest is lost")
   }
 
-  if exec.stop(server, :term, 10s) is not :exited(0) { panic("the server didn't stop cleanly") }
+  live.stop(server)
 }
