@@ -2,8 +2,9 @@
 import exec
 import tasks
 import web
-import ./filling { closed_flight }
-import ./live { call, hire, listed, post }
+import ./filling
+import ./live { listed, post }
+import ./setup { Team }
 
 const pair = `{"first":"FOOD","second":"ACID","reason":"Leak"}`
 
@@ -31,20 +32,16 @@ pub fn add_pair(mixed_count: Int, plain_count: Int, key: Str? = none) -> Int {
     exec.Variable { name: "DATA", value: "data-{mixed_count}-{plain_count}" },
   ]
   var server = live.start(settings)
-  (agent, screener, supervisor) = (hire("agent"), hire("screener"), hire("supervisor"))
-  filling.add_categories(supervisor)
-  flights = tasks.map_index(mixed_count + plain_count, max_tasks: 16, at => {
-    closed_flight(
-      agent,
-      screener,
-      supervisor,
-      at + 1,
-      if at < mixed_count { "ACID" } else { "FOOD" },
-    )
+  team = setup.hire_team()
+  Team { agent, screener, supervisor } = team
+  setup.add_categories(supervisor)
+  closed = tasks.map_index(mixed_count + plain_count, max_tasks: 16, at => {
+    setup.closed_flight(team, at + 1, if at < mixed_count { "ACID" } else { "FOOD" })
   })
 
+  flights = closed.map(flight => flight.id)
   (mixed, plain) = (flights[..mixed_count].sorted(), flights[mixed_count..].sorted())
-  filling.fill(screener)
+  filling.fill(screener, closed[0].spare)
 
   var sender = copy supervisor, reopened = List<Text>(), refusals = 0
   if key is some(text) { sender.headers.push(("idempotency-key", text)) }
