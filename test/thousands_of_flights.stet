@@ -3,5 +3,11 @@
 import ./crowd
 
 fn main() {
-  if crowd.add_pair(2_000, 1) != 1 { panic("the flights weren't named at once") }
+  var desk = crowd.start(mixed_count: 2_000, plain_count: 1)
+  if desk.send_pair() != :refused(desk.mixed) { panic("the flights weren't named at once") }
+  desk.expect_no_pair()
+  desk.reopen(desk.mixed)
+  if desk.send_pair() is not :added { panic("the pair was refused again") }
+  desk.expect_pair_outlasts_crash()
+  desk.stop()
 }
