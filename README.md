@@ -42,7 +42,7 @@ The staff's tokens still work. Whatever was saved after the backup is lost, so b
 ## Monitoring it
 **`ok` from `/healthz` only means that the desk is running and answering.** It doesn't mean that anything can be saved: it's still `ok` when memory or the disk is full, or the data folder is gone. That keeps a desk that's short of room reachable for failed checks.
 
-To learn that writes are failing, watch for replies with a 5xx status. 507 means that there's no room. 503 usually means that the disk is failing or the folder is gone, and then not even a failed check is saved. The desk also logs these on standard error, though it may leave out repeats. If you keep that in `desk.log`, alert on each line that this finds:
+To learn that writes are failing, watch for replies with a 5xx status. 507 means that there's no room. A 503 for a write usually means that the disk is failing or the folder is gone, and then not even a failed check is saved. The desk also logs these on standard error, though it may leave out repeats. If you keep that in `desk.log`, alert on each line that this finds:
 
 ```sh
 grep -E 'http: (5[0-9][0-9] |.* was stopped )|store: (WARNING|a (write|sync) failed)' desk.log
@@ -115,7 +115,7 @@ A piece is in a `warehouse`, `assigned` to a flight, `in_air`, `delivered` or `m
 
 Closing, departing and removing a pair take no body, an empty one or `{}`. Anything else gets 400 and changes nothing. So if a piece is left behind, offload it or report it missing before the flight departs. A body of over 1 MiB gets 413 on any route, even a revocation, which otherwise ignores its body.
 
-A list is `{"items":[…],"next":…}`. Pass `next` as `?from=` for the following page, and `?limit=` for up to 500 items. A refusal has an `error` code and a `message`, and when a move is refused because of some of its pieces, `details.pieces` names them. A write that's repeated within a day under the same `Idempotency-Key` header is done only once.
+A list is `{"items":[…],"next":…}`. Pass `next` as `?from=` for the following page, and `?limit=` for up to 500 items. A `?from=` that no page gave gets the first page. A refusal has an `error` code and a `message`, and when a move is refused because of some of its pieces, `details.pieces` names them. A write that's repeated within a day under the same `Idempotency-Key` header is done only once.
 
 **If an assigned piece's new weight is refused, offload the piece and then reweigh it.** A weight that would take its flight over the limit gets 409 `overweight`, with the load and the limit, whether the flight is open or closed. A different weight that would fit a closed flight gets 409 `wrong_status`. Neither is recorded, and neither holds the flight, so until you offload the piece it can still leave with the old figure. An offload needs no supervisor, and a closed flight stays closed under a new manifest. To put the piece back, have the flight reopened if it's closed, and assign it again.
 
@@ -165,6 +165,8 @@ A new version of a manifest is usually saved as its differences from the last, s
 
 ## When there's no room
 Set `STET_MEMORY` to the memory that the server may use. From three quarters of that, or when the disk is full, writes get 507 and save nothing. The store keeps a reserve for a failed check, a reopening, a revocation and a new or removed pair. It takes only small changes, of about 1 KB, so keep their words short: 100 plain letters fit, even with the longest names and an `Idempotency-Key`. The reserve runs out too, after about 1,600 failed checks at 64M, so make room soon.
+
+**With memory nearly full, a large read can get 503, while the paged lists still read.** At 64M, that happened to the waybill, the manifest and the blockers of 3,000 pieces. Read `/waybills/:number/pieces` or `/flights/:id/pieces` instead.
 
 **A new pair may have to wait until its flights are reopened.** It reopens the closed flights that hold both goods in the same change, and the reserve takes only a few: about nine, five under an `Idempotency-Key`, and fewer with long names. With more, it gets 507, nothing changes, and `details.flights` names just those flights. They aren't held meanwhile, so reopen each one at once, and send the same request again. With a short reason, it then goes through while the reserve lasts.
 
