@@ -1,21 +1,21 @@
 #!/bin/bash
-# Runs README.md's commands as they're written there, apart from the port.
+# Runs README.md's commands as they're written there, apart from the port and the build.
 set -eu
 readme=$(dirname "$0")/../README.md
-export ADMIN_TOKEN=the-administrators-own-token
 unset DATA DATA_THERE
 mkdir tmp
 ln -s "$PROGRAM" tmp/main
+stet() { [ "$*" = build ]; }
 
 fail() { echo "$1" >&2; exit 1; }
 
-# Prints the nth block of commands under a heading.
+# Prints the nth block under a heading, of commands or of another language.
 block() {
-  awk -v heading="## $1" -v wanted="$2" '
+  awk -v heading="## $1" -v wanted="$2" -v fence="\`\`\`${3:-sh}" '
     /^## / { is_under = $0 == heading }
     /^```$/ { is_in = 0 }
     is_in { gsub(/8080/, ENVIRON["PORT"]); print; is_found = 1 }
-    /^```sh$/ && is_under { is_in = ++count == wanted }
+    $0 == fence && is_under { is_in = ++count == wanted }
     END { exit !is_found }' "$readme"
 }
 
@@ -45,8 +45,34 @@ later_start=$(block "Keeping the data" 1)
 back_up=$(block "Keeping the data" 2)
 restore=$(block "Keeping the data" 3)
 find_alerts=$(block "Monitoring it" 1)
-first_shipment=$(block "A first shipment" 1)
 
+# Runs the nth block of the first shipment, and keeps what it prints in `replies`.
+example() {
+  commands=$(block "A first shipment" "$1")
+  eval "$commands" > replies
+}
+
+# The last reply is the nth that README.md shows, where it's broken into lines.
+last_reply_is() {
+  shown=$(block "A first shipment" "$1" json | sed 's/^ *//' | tr -d '\n')
+  [ "$(tail -n 1 replies)" = "$shown" ] || fail "README.md doesn't show $(tail -n 1 replies)"
+}
+
+example 1
+desk=$!
+grep -qx ok replies || fail "the desk didn't answer: $(cat desk.log)"
+example 2
+example 3
+last_reply_is 1
+example 4
+example 5
+last_reply_is 2
+example 6
+wait "$desk"
+desk=
+rm -r data
+
+# The rest are the steps for an operator.
 mkdir empty
 for folder in nowhere empty; do
   status=0
@@ -55,7 +81,7 @@ for folder in nowhere empty; do
 done
 
 start tmp/main
-eval "$first_shipment" > /dev/null
+for step in 2 3 4; do example $step; done
 shows "$flight" '"status":"closed"'
 post "$sam" /pieces/074-12345675-1/checks '{"result":"failed","method":"x-ray"}' > /dev/null
 stop
