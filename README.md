@@ -181,39 +181,87 @@ All data is kept in memory as well as on disk, and nothing is archived. On a fou
 
 A new version of a manifest is usually saved as its differences from the last, so offloading a closed flight's 5,000 pieces one at a time added about 3 MB. Nobody has a quota. The reason for an offload or a report of missing pieces is saved with each piece, so the largest one takes about 10 MB, or twice that if it reopens a flight for each.
 
-## What's proved, checked and tested
-The proofs trust Stet's store, which saves changes one at a time and undoes one that fails. Most of them show that a new store starts out valid, and that every change keeps it so (src/valid.stet). Nothing examines the rows that are already saved when the server starts.
+## What's proved, and what's only tested
+In short, it's proved that no piece is lost or counted twice, that no flight is loaded past its limit, that none closes or departs with unscreened or incompatible goods, and that the record is never rewritten. The role behind a change is checked as it's made. Sign-in, the replies, and what happens when requests race or the machine fails are only tested. `stet prove` runs the proofs, and `stet test --scripts` runs the tests.
 
-The rules go by what's on record, so they know nothing of a weight that was refused.
+The proofs have these limits:
+- They trust Stet's store, which saves changes one at a time and undoes one that fails.
+- Most show that a new store starts out valid, and that every change keeps it so. Nothing examines the rows that are already saved when the server starts.
+- They go by what's on record, so they know nothing of a weight that was refused.
+- They don't promise room to save. Even a failed check or a new pair can get 507.
 
-**Proved of every route:**
-- A waybill always has as many pieces as it declares, each in one place. No piece is removed, and its category never changes.
-- A piece's weight changes only when it's reweighed, in a warehouse or assigned, and its history then shows the old weight and the new one. A reweighing changes neither its place nor its screening, and no other piece.
-- The weights of the pieces on a flight add up to no more than its limit, which never changes. The running total that's shown as its load is that sum.
-- A piece starts in its origin's warehouse, and is assigned only to an open flight from the airport where it is. It gets to another airport only when its flight arrives there, or when it's found there after going missing. It never stays on a flight that has arrived. It's delivered only from its destination's warehouse, and then never changes.
-- A flight starts open, departs only when it's closed, and takes all of its pieces. After that it can only arrive.
-- Every piece on a closed flight has passed screening, and no two are in the table of incompatible goods, whatever checks and pairs have been recorded since it closed. The same holds as it departs.
-- From closure until arrival, a flight's latest manifest lists each piece aboard once, with its weight and category, and no others.
-- A flight's manifests are numbered from 1. All are marked as withdrawn, except for the latest one of a flight that isn't open.
+### Proved of every route
+**Pieces**
+- A waybill always has as many pieces as it declares, each in one place.
+- No piece is removed, and its category never changes.
+- A piece starts in its origin's warehouse, and is assigned only to an open flight from the airport where it is.
+- It gets to another airport only when its flight arrives there, or when it's found there after going missing.
+- It's delivered only from its destination's warehouse, and then never changes.
+
+**Weights**
+- The pieces on a flight weigh no more than its limit, which never changes. Its load is the sum of their weights.
+- A weight changes only when the piece is reweighed, in a warehouse or assigned. Its history then shows both weights.
+- A reweighing changes neither the piece's place nor its screening, and no other piece.
+
+**Flights and manifests**
+- A flight starts open, departs only when it's closed, and takes all of its pieces.
+- After that it can only arrive, and no piece then stays on it.
+- While a flight is closed, and as it departs, all of its pieces have passed screening and no two are incompatible. That holds whatever checks and pairs were recorded since it closed.
+- From closure until arrival, its latest manifest lists each piece aboard once, with its weight and category, and no others.
+- Its manifests are numbered from 1. All are marked as withdrawn, except for the latest one of a flight that isn't open.
+
+**Failed and missing pieces**
+- A failed piece doesn't take off. It stays failed until it's passed on the ground, with a note that's in its history.
+- No piece is passed in the air, or while it's missing.
+- A piece goes missing at the airport where it should have been, and loses any pass as it does.
+- It stays missing until it's found in a warehouse, which doesn't change its screening.
+- It never takes off again without a new pass on the ground, which is in its history.
+
+**The record**
 - No manifest, withdrawal or history entry is changed or removed.
-- Each change to a piece adds to its history, and each entry has the right event, flight, airport, result, weights, user and time. The words that staff type into a piece's entry are only tested.
-- Each addition to the table of goods, and each removal, puts one entry at the end of its history, with the right pair, reason, user and time. No other entry is added, and none is changed or removed. A pair's latest entry agrees with the table. Pairs that were saved before the table had a history have no entry until they're removed.
-- A failed piece stays failed until it's passed on the ground, with a note that's in its history, and doesn't take off meanwhile. No piece is passed in the air, or while it's missing.
-- A piece goes missing at the airport where it should have been, and loses any pass as it does. It then stays missing until it's found in a warehouse, which doesn't change its screening. It never takes off again without a new pass on the ground, which is in its history.
+- Each change to a piece adds to its history. Each entry has the right event, flight, airport, result, weights, user and time.
+- Adding or removing a pair puts one entry at the end of the table's history, with the right pair, reason, user and time. Nothing else adds one.
+- A pair's latest entry agrees with the table. A pair that was saved before the table had a history has no entry until it's removed.
 
-**Proved of the functions behind the routes.** That a route passes on what was asked, and sends the answer, is only tested. A change that succeeds here can still get 507 if there's no room to save it, even a failed check or a new pair.
-- Assigning, offloading, delivering, departing, arriving, reporting pieces missing and finding them each succeed exactly when their conditions are met, and move just the pieces concerned. On arrival, the pieces that were named go missing and the rest land. Refusing a piece that's named twice is only tested. An assignment is refused for weight or number only if those pieces would really take the flight over its limit, or over 5,000 pieces.
-- A piece in a warehouse can always be reweighed. An assigned piece can always have its weight confirmed, and can be given a different one exactly when its flight is open and would stay within its limit. No other piece can be reweighed. Which refusal it gets, and what that says, is only tested. The piece gets the weight that was given and one entry, and no flight's status or manifest changes.
-- A failure is recorded exactly when the piece exists and isn't delivered. A pass is recorded exactly when the piece is in a warehouse or assigned, and either isn't `failed` or the pass has a note. A check gives its result to that piece alone. It reopens a closed flight only if the piece failed and is on it, and changes no other flight.
-- An open flight can be closed exactly when all of its pieces have passed screening and no two are incompatible. It then gets the next version of its manifest. The lists of pieces and pairs that stop it closing have those responsible and no others. Putting those lists in the refusal is only tested.
-- A version of a manifest reads back with just the lines that it was issued with, each once, and issuing it changes no earlier one. Their order, and converting the manifests of an earlier release, are only tested.
-- A flight can be reopened exactly when it's closed, and its manifest is then withdrawn with the cause. An offload after closure withdraws the manifest too, but issues the next version, so the flight stays closed.
-- A report of pieces missing on the ground reopens just the closed flights that had one of them, and withdraws each one's manifest with its reason.
-- The flights that are reopened for a new pair are just the closed ones that hold both goods. What those withdrawals say is only tested.
-- Adding or removing a pair changes just that row of the table, in whichever order it's named, and a new pair has the reason that was given. A removal succeeds exactly when the pair is there. Which additions are accepted is only tested.
-- Each of a waybill's five counts is the number of its own pieces in that kind of place, and they add up to what it declares. Its `delivery` is `not_started` exactly when none is delivered, and `complete` exactly when all are.
-- Accepted pieces are stored with the weights and categories that were declared. Which shipments are accepted is only tested.
+### Proved of the functions behind the routes
+**Moving cargo**
+- Accepted pieces are stored with the weights and categories that were declared.
+- Assigning, offloading, delivering, departing, arriving, reporting pieces missing and finding them each succeed exactly when their conditions are met. They move just the pieces concerned.
+- An assignment is refused for weight or number only if those pieces would really take the flight over its limit, or over 5,000 pieces.
+- On arrival, the pieces that were named go missing, and the rest land.
+- Each of a waybill's five counts is the number of its own pieces in that kind of place, and they add up to what it declares.
+- Its `delivery` is `not_started` exactly when no piece is delivered, and `complete` exactly when all are.
 
-**Checked on every change, and not proved:** only the right role moves cargo, reweighs it, reports it missing or finds it, records a check, schedules or closes a flight, issues or withdraws a manifest, or edits the table of goods or the staff. A change that would break that is refused. Most of the proved rules are checked then too (src/rules.stet).
+**Reweighing and screening**
+- A piece in a warehouse can always be reweighed, and one that's in the air, missing or delivered never can.
+- An assigned piece can always have its weight confirmed. It can be given a different one exactly when its flight is open and would stay within its limit.
+- The piece gets the weight that was given and one entry, and no flight's status or manifest changes.
+- A failure is recorded exactly when the piece exists and isn't delivered.
+- A pass is recorded exactly when the piece is in a warehouse or assigned, and either it isn't `failed` or the pass has a note.
+- A check gives its result to that piece alone. A failure reopens the piece's flight if that's closed, and no other flight changes.
 
-**Only tested:** sign-in, who may use the other routes, that every write but a revocation refuses a body that it can't act on, the replies and their pages, a waybill's total weight, what's on the tracing list, that a piece gets no more than one entry for each event, opening an earlier release's data, and what happens when requests race, the power fails or the disk or memory is full, including that a refused pair gets in once its flights are reopened. So is how much room a manifest takes. The tests also compare the server with a plain model, over connections, mixed loads, missing pieces, corrected weights and every history entry, take a 5,000-piece shipment through the built program, and run this page's commands for keeping the data and monitoring.
+**Closing and reopening**
+- An open flight can be closed exactly when all of its pieces have passed and no two are incompatible. It then gets the next version of its manifest.
+- The lists of what stops it closing have the pieces and pairs responsible, and no others.
+- A version reads back with just the lines that it was issued with, each once, and issuing it changes no earlier one.
+- A flight can be reopened exactly when it's closed, and its manifest is then withdrawn with the cause.
+- An offload after closure withdraws the manifest and issues the next, so the flight stays closed.
+- Reporting pieces missing on the ground reopens just the closed flights that had one, and withdraws their manifests with its reason.
+
+**The table of goods**
+- Adding or removing a pair changes just that row, in whichever order it's named. A new pair has the reason that was given.
+- A new pair reopens just the closed flights that hold both goods.
+- A removal succeeds exactly when the pair is there.
+
+### Checked on every change, and not proved
+Only the right role moves cargo, reweighs it, reports it missing or finds it, records a check, schedules or closes a flight, issues or withdraws a manifest, or edits the table of goods or the staff. A change that would break that is refused. Most of the proved rules are checked then too (src/rules.stet).
+
+### Only tested
+- **Callers.** The tests cover sign-in, and who may use the other routes.
+- **Requests.** They check that a route passes on what was asked, and which shipments and pairs are accepted. They check that a piece can't be named twice, and that every write but a revocation refuses a body that it can't act on.
+- **Replies.** They check each reply and its pages. That includes the pieces in a refusal, which refusal a reweighing gets, a waybill's total weight, the order of a manifest's lines and the tracing list.
+- **The record.** They check the words that staff type into a piece's entry, that it gets no more than one entry for each event, and what a new pair's withdrawals say.
+- **Storage.** They open data from earlier releases, convert an old manifest, and measure how much room manifests take.
+- **Trouble.** They race requests, cut the power, and fill the disk and the memory. They check that a refused pair gets in once its flights are reopened.
+
+The tests also compare the server with a plain model, take a 5,000-piece shipment through the built program, and run this page's commands.
