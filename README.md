@@ -168,7 +168,7 @@ grep -E 'http: (5[0-9][0-9] |.* was stopped )|store: (WARNING|a (write|sync) fai
 That includes a warning once half of memory is used. The rest only appear when a write is tried, so a quiet log from an idle desk proves nothing.
 
 ## When there's no room
-Set `STET_MEMORY` to the memory that the server may use. From three quarters of that, or when the disk is full, writes get 507 and save nothing. The store keeps a reserve for a failed check, a reopening, a revocation and a new or removed pair. It takes only small changes, of about 1 KB, so keep their words short: 100 plain letters fit, even with the longest names and an `Idempotency-Key`. The reserve runs out too, after about 1,600 failed checks at 64M, so make room soon.
+Set `STET_MEMORY` to the memory that the server may use. From three quarters of that, or when the disk is full, writes get 507 and save nothing. The store keeps a reserve for a failed check, a reopening, a revocation and a new or removed pair. It takes only small changes, of about 1 KB, and a larger one gets 507. So keep their words short: 100 plain letters fit, even with the longest names and an `Idempotency-Key`. The reserve runs out too, after about 1,600 failed checks at 64M, so make room soon.
 
 **With memory nearly full, a large read can get 503, while the paged lists still read.** At 64M, that happened to the waybill, the manifest and the blockers of 3,000 pieces. Read `/waybills/:number/pieces` or `/flights/:id/pieces` instead.
 
