@@ -1,5 +1,5 @@
-// An air cargo desk. NOTES.md lists what must never happen, and `State.rules` in state.stet holds
-// every change to that.
+// An air cargo desk. NOTES.md lists what must never happen, and rules.stet holds every change to
+// that.
 import cores
 import settings
 import system
